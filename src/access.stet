@@ -1,0 +1,40 @@
+// Who is calling, and which rows they may reach. A statement takes each table from one of these
+// functions, so a handler can't forget a rule. A `Staff` caller is a coordinator.
+
+import json { Json }
+import keys
+import sql { Row }
+import server/auth
+import server/http { Staff }
+import server/row_ids
+import server/tables
+
+// ## Callers
+
+// In order of rank, since the library knows a role by its number.
+pub type Role = aide | coordinator
+pub Role is Json
+pub Role is Row
+
+// The first migration adds this person, who is a coordinator.
+const admin_id: Str = "1"
+
+pub fn sign_in(request: http.SignInRequest, admin_token: keys.Key) -> auth.SignIn<Text> {
+  proof = auth.verify_key("ADMIN_TOKEN", request.bearer(), admin_token) catch e {
+    return auth.key_unavailable(e)
+  }
+
+  auth.by_proof_lookup(proof, _ => :found(copy admin_id, Int(Role.coordinator)))
+}
+
+// ## People
+
+pub type People {}
+People is tables.Shared { name = "person" }
+
+pub People is row_ids.Table {
+  Key = Int
+  fn column() -> row_ids.Column { People.whole().ids_in("id") }
+}
+
+pub fn editable_people(_: Staff<Text>) -> sql.Writable<People, sql.Everyone> { People.rows() }

@@ -5,7 +5,7 @@ import json { Json }
 import keys
 import sql { Row }
 import server/auth
-import server/http { Staff }
+import server/http { SignedIn, Staff }
 import server/row_ids
 import server/tables
 
@@ -19,12 +19,22 @@ pub Role is Row
 // The first migration adds this person, who is a coordinator.
 const admin_id: Str = "1"
 
+data TokenOwner is Row { id: Int, role: Role }
+
+// The admin's token is a setting. Every other is stored, as its hash.
 pub fn sign_in(request: http.SignInRequest, admin_token: keys.Key) -> auth.SignIn<Text> {
   proof = auth.verify_key("ADMIN_TOKEN", request.bearer(), admin_token) catch e {
     return auth.key_unavailable(e)
   }
 
-  auth.by_proof_lookup(proof, _ => :found(copy admin_id, Int(Role.coordinator)))
+  if proof is not none {
+    return auth.by_proof_lookup(proof, _ => :found(copy admin_id, Int(Role.coordinator)))
+  }
+
+  auth.by_hash(request.bearer(), hash => {
+    owner = People.whole().find_by_token<TokenOwner>("token_hash", hash) else return :unknown
+    :found("{owner.id}", Int(owner.role))
+  })
 }
 
 // ## People
@@ -36,5 +46,7 @@ pub People is row_ids.Table {
   Key = Int
   fn column() -> row_ids.Column { People.whole().ids_in("id") }
 }
+
+pub fn people(_: SignedIn<Text>) -> sql.Rows<People> { People.rows().read_only() }
 
 pub fn editable_people(_: Staff<Text>) -> sql.Writable<People, sql.Everyone> { People.rows() }

@@ -1,23 +1,50 @@
 // The routes for the people who work in the home.
 import json { Json }
 import sql { Row }
-import server/db { Tx }
-import server/http { Created, Staff }
+import server/auth
+import server/db { Page, Tx }
+import server/http { Created, SignedIn, Staff }
+import server/owned
 import server/row
 import server/row_ids { Id }
 import server/verbs { Verbs }
 import ./access { People, Role }
 
-pub fn add_routes(edit router: http.Router<Text>) { router.change("POST /people", add_person) }
+pub fn add_routes(edit router: http.Router<Text>) {
+  router.read("GET /people", list_people)
+  router.change("POST /people", add_person)
+
+  // A token is never stored, so a retry can't be sent the same one. It gets a new one.
+  router.change("POST /people/:id/token", replace_token, key: :ignored)
+  router.change("DELETE /people/:id/token", revoke_token)
+}
 
 type Name = Text where not it.is_blank() and it.char_count() <= 100, "must have 1 to 100 characters"
 
 data NewPerson is Json { name: Name, role: Role }
 data Person is Json, Row { id: Id<People>, name: Text, role: Role }
 
+fn list_people(user: SignedIn<Text>, paging: owned.Wanted<200>) -> Page<Person> {
+  db.page<Person>(access.people(user), "id", paging.page())
+}
+
 fn add_person(coordinator: Staff<Text>, edit tx: Tx, new: NewPerson) -> Created<Person> {
   Created(row.required(tx.execute_one<Person>("""
     insert into {access.editable_people(coordinator)} (name, role) values ({new.name}, {new.role})
     returning id, name, role
     """)))
+}
+
+// The person's last token stops working.
+fn replace_token(coordinator: Staff<Text>, edit tx: Tx, id: Int) -> http.Response {
+  token = auth.new_token()
+  people = access.editable_people(coordinator)
+  tx.must_change("update {people} set token_hash = {token.hash} where id = {id}")
+  http.json_with_token(201, "token", token)
+}
+
+// Someone who leaves loses their token, but stays in the record of past nights.
+fn revoke_token(coordinator: Staff<Text>, edit tx: Tx, id: Int) {
+  people = access.editable_people(coordinator)
+  tx.must_change("update {people} set token_hash = null where id = {id}")
 }

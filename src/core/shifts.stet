@@ -1,0 +1,103 @@
+// Where each person is in a given minute, and who counts there.
+import ./spans { Minute, Span }
+
+pub type WingId = distinct Int
+
+pub type Grade = trainee | aide | supervisor
+pub data Qualification { grade: Grade, span: Span }
+
+pub data Move { wing: WingId, span: Span }
+
+// The database keeps one person's shifts from overlapping, so in any minute a shift is a person.
+pub data Shift {
+  id: Int,
+  person_id: Int,
+  wing: WingId,
+  span: Span,
+  qualifications: List<Qualification>,
+  moves: List<Move> = [],  // In the order that they were recorded.
+  away: List<Span> = [],   // Breaks and absences.
+}
+
+// Returns the wing that the person is meant to be on, even if they're away from it. Where moves
+// overlap, the last one that was recorded wins.
+pub fn Shift.posting_at(self, minute: Minute) -> WingId? {
+  if not @span.has(minute) { return none }
+  move = @moves.last_where(each => each.span.has(minute)) else return @wing
+  move.wing
+}
+
+// Returns the one wing that the person is on, if any.
+pub fn Shift.wing_at(self, minute: Minute) -> WingId? {
+  claim (result is not none)
+    == (@span.start <= minute < @span.end
+      and every gap in @away { minute < gap.start or gap.end <= minute })
+
+  if @away.any(gap => gap.has(minute)) { return none }
+  @posting_at(minute)
+}
+
+pub fn Shift.holds(self, grade: Grade, minute: Minute) -> Bool {
+  claim result == any held in @qualifications {
+    held.grade == grade and held.span.start <= minute < held.span.end
+  }
+
+  @qualifications.any(held => held.grade == grade and held.span.has(minute))
+}
+
+// Returns the highest grade that the person holds.
+pub fn Shift.grade_at(self, minute: Minute) -> Grade? {
+  if @holds(:supervisor, minute) { return :supervisor }
+  if @holds(:aide, minute) { return :aide }
+  if @holds(:trainee, minute) { return :trainee }
+  none
+}
+
+// Returns the person's grade if they're on this wing.
+pub fn Shift.grade_on(self, wing: WingId, minute: Minute) -> Grade? {
+  if @wing_at(minute) == wing { @grade_at(minute) } else { none }
+}
+
+// The qualified people on a wing.
+pub data Headcount { trainees: Size = 0, aides: Size = 0, supervisors: Size = 0 }
+
+pub fn headcount(shifts: [Shift], wing: WingId, minute: Minute) -> Headcount {
+  Headcount {
+    trainees: shifts.count(shift => shift.grade_on(wing, minute) == :trainee),
+    aides: shifts.count(shift => shift.grade_on(wing, minute) == :aide),
+    supervisors: shifts.count(shift => shift.grade_on(wing, minute) == :supervisor),
+  }
+}
+
+// Returns how many of them count as staff.
+pub fn Headcount.staff(self) -> Int {
+  @aides + @supervisors + if @supervisors > 0 { @trainees } else { 0 }
+}
+
+// ## Who counts, in the words of the rules
+
+pub spec fn is_supervised(shifts: [Shift], wing: WingId, minute: Minute) -> Bool {
+  any shift in shifts {
+    shift.wing_at(minute) == wing and shift.holds(:supervisor, minute)
+  }
+}
+
+pub spec fn counts(shift: Shift, wing: WingId, minute: Minute, has_supervisor: Bool) -> Bool {
+  shift.wing_at(minute) == wing
+    and (shift.holds(:supervisor, minute)
+      or shift.holds(:aide, minute)
+      or (shift.holds(:trainee, minute) and has_supervisor))
+}
+
+pub proof fn staff_are_those_who_count(shifts: [Shift], wing: WingId, minute: Minute) {
+  claim headcount(shifts, wing, minute).staff()
+    == shifts.count(shift => counts(shift, wing, minute, is_supervised(shifts, wing, minute)))
+}
+
+// Two wings never have more staff between them than there are people at work.
+pub proof fn nobody_counts_twice(shifts: [Shift], a: WingId, b: WingId, minute: Minute) {
+  require a != b
+
+  claim headcount(shifts, a, minute).staff() + headcount(shifts, b, minute).staff()
+    <= shifts.count(shift => shift.wing_at(minute) is not none)
+}

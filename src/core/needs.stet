@@ -1,0 +1,96 @@
+// What a wing needs in a given minute, and how far the people on it fall short of that.
+import ./shifts { Headcount, Shift, WingId }
+import ./spans { Minute }
+
+// A number of beds or of people. The limit is far above any wing's.
+pub type Count = Int where 0 <= it <= 10_000
+pub type Ratio = Int where 1 <= it <= 10_000
+
+pub data Rule { residents_per_staff: Ratio, min_staff: Count, min_supervisors: Count }
+
+// A value that holds from `start` until the next one begins.
+pub data Dated<T> { start: Minute, value: T }
+
+pub data Wing { id: WingId, rules: List<Dated<Rule>>, occupied_beds: List<Dated<Count>> }
+
+// Returns the latest entry that has begun. They may be in any order.
+pub fn in_force<T: Plain + Copy + Equal>(entries: [Dated<T>], minute: Minute) -> Dated<T>? {
+  claim (result is none) == every entry in entries { minute < entry.start }
+  claim if result is some(found) {
+    entries.has(found)
+      and found.start <= minute
+      and every entry in entries { entry.start <= found.start or minute < entry.start }
+  }
+
+  entries.filter(entry => entry.start <= minute).max_by(entry => entry.start)
+}
+
+// The supervisors are among the staff, and not on top of them.
+pub data Need { staff: Count, supervisors: Count }
+
+pub fn Rule.need(self, residents: Count) -> Need {
+  spec is_enough = result.staff * @residents_per_staff >= residents
+    and result.staff >= @min_staff
+    and result.staff >= @min_supervisors
+  spec is_least = (result.staff - 1) * @residents_per_staff < residents
+    or result.staff == @min_staff
+    or result.staff == @min_supervisors
+  claim if residents > 0 {
+    is_enough and is_least and result.supervisors == @min_supervisors
+  }
+
+  claim if residents == 0 { result == Need { staff: 0, supervisors: 0 } }
+
+  // No rule lets residents be left alone.
+  claim if residents > 0 { result.staff >= 1 }
+
+  if residents == 0 { return Need { staff: 0, supervisors: 0 } }
+  for_residents = residents.ceil_div(@residents_per_staff)
+  Need {
+    staff: max(for_residents, max(@min_staff, @min_supervisors)),
+    supervisors: @min_supervisors,
+  }
+}
+
+// Returns none until the wing has both a rule and a bed count.
+pub fn Wing.need_at(self, minute: Minute) -> Need? {
+  rule = try in_force(@rules, minute)
+  beds = try in_force(@occupied_beds, minute)
+  rule.value.need(beds.value)
+}
+
+// A wing in one minute. It's covered, it's short, or its need isn't known.
+pub data Cover { need: Need?, present: Headcount }
+
+pub fn Wing.cover_at(self, roster: [Shift], minute: Minute) -> Cover {
+  Cover { need: @need_at(minute), present: shifts.headcount(roster, @id, minute) }
+}
+
+// Returns how many staff the wing is known to lack. One supervisor can fill a place in both parts
+// of the need, so the two shortfalls aren't added.
+pub fn Cover.missing(self) -> Int {
+  claim 0 <= result <= 10_000
+
+  need = @need else return 0
+  max(0, max(need.staff - @present.staff(), need.supervisors - @present.supervisors))
+}
+
+pub fn Cover.is_covered(self) -> Bool {
+  claim result
+    == (@need is some(need)
+      and @present.staff() >= need.staff
+      and @present.supervisors >= need.supervisors)
+
+  @need is not none and @missing() == 0
+}
+
+pub proof fn residents_are_never_alone_when_covered(wing: Wing, roster: [Shift], minute: Minute) {
+  require in_force(wing.occupied_beds, minute) is some(beds) and beds.value > 0
+
+  claim if wing.cover_at(roster, minute).is_covered() {
+    any shift in roster {
+      shift.wing_at(minute) == wing.id
+        and (shift.holds(:aide, minute) or shift.holds(:supervisor, minute))
+    }
+  }
+}

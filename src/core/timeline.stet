@@ -1,0 +1,154 @@
+// A wing's cover over a span of time. The people present are compared with the need at every
+// change, and the claims show that this gives the same answer as looking at every minute.
+import ./needs { Cover, Dated, Wing }
+import ./shifts { Shift, WingId }
+import ./spans { Minute, Span }
+
+pub data Period { span: Span, cover: Cover }
+
+// Splits `window` wherever the wing's cover changes.
+pub fn periods(wing: Wing, roster: [Shift], window: Span) -> List<Period> {
+  claim tiles(result, window.start, window.end)
+  claim every period in result {
+    every minute in period.span.start..period.span.end {
+      period.cover == wing.cover_at(roster, minute)
+    }
+  }
+
+  claim staff_minutes_short(result)
+    == range_list(window.start, window.end).sum(minute => wing.cover_at(roster, minute).missing())
+
+  // This is only for speed, since most of a home's shifts are on other wings.
+  visitors = roster.filter(shift => visits(shift, wing.id))
+  var found = List<Period>(), start = window.start
+  while start < window.end {
+    invariant window.start <= start <= window.end and tiles(found, window.start, start)
+    invariant every period in found {
+      every minute in period.span.start..period.span.end {
+        period.cover == wing.cover_at(visitors, minute)
+      }
+    }
+
+    end = next_change(wing, visitors, Span { start, end: window.end })
+    cover = wing.cover_at(visitors, start)
+    if edit found.last() is some(last) and last.cover == cover {
+      last.span.end = end
+    } else {
+      found.push(Period { span: Span { start, end }, cover })
+    }
+
+    start = end
+  }
+
+  proof periods_add_up(wing, roster, found, window.start, window.end)
+  found
+}
+
+// The periods run from `start` to `end`, with no gap and no overlap.
+spec fn tiles(list: [Period], start: Minute, end: Minute) -> Bool {
+  if list.size == 0 { return start == end }
+  list[0].span.start == start
+    and list[list.size - 1].span.end == end
+    and every i in 1..list.size { list[i - 1].span.end == list[i].span.start }
+}
+
+pub fn staff_minutes_short(list: [Period]) -> Int {
+  list.sum(period => period.cover.missing() * period.span.minutes())
+}
+
+proof fn periods_add_up(wing: Wing, roster: [Shift], list: [Period], start: Minute, end: Minute) {
+  require tiles(list, start, end)
+  require every period in list {
+    every minute in period.span.start..period.span.end {
+      period.cover == wing.cover_at(roster, minute)
+    }
+  }
+
+  claim start <= end
+  claim list.sum(period => period.cover.missing() * (period.span.end - period.span.start))
+    == range_list(start, end).sum(minute => wing.cover_at(roster, minute).missing())
+
+  last = list.last() else return
+  (middle, each) = (last.span.start, last.cover.missing())
+  periods_add_up(wing, roster, list[..list.size - 1], start, middle)
+  range_list_join(start, middle, end)
+  sum_bounds(range_list(middle, end), minute => wing.cover_at(roster, minute).missing(), each, each)
+}
+
+fn visits(shift: Shift, wing: WingId) -> Bool {
+  claim every minute: Minute { result or shift.wing_at(minute) != wing }
+
+  shift.wing == wing or shift.moves.any(move => move.wing == wing)
+}
+
+// ## Finding the next change
+// Each of these returns the first minute after `rest.start` at which something may change, or
+// `rest.end` if nothing does before then.
+
+fn next_change(wing: Wing, roster: [Shift], rest: Span) -> Minute {
+  claim rest.start < result <= rest.end
+  claim every minute in rest.start..result {
+    wing.cover_at(roster, minute) == wing.cover_at(roster, rest.start)
+  }
+
+  first = min(next_entry(wing.rules, rest), next_entry(wing.occupied_beds, rest))
+  var end = first
+  for at, shift in roster {
+    invariant rest.start < end <= rest.end and end <= first
+    invariant every done in roster[..at] { is_steady(done, rest.start, end) }
+
+    end = min(end, next_in_shift(shift, rest))
+  }
+
+  prove every minute in rest.start..end { wing.need_at(minute) == wing.need_at(rest.start) }
+  prove every minute in rest.start..end {
+    shifts.headcount(roster, wing.id, minute) == shifts.headcount(roster, wing.id, rest.start)
+  }
+
+  end
+}
+
+fn next_entry<T: Plain + Copy + Equal>(entries: [Dated<T>], rest: Span) -> Minute {
+  claim rest.start < result <= rest.end
+  claim every entry in entries { entry.start <= rest.start or result <= entry.start }
+
+  var end = rest.end
+  for entry in entries {
+    if entry.start > rest.start { end = min(end, entry.start) }
+  }
+
+  end
+}
+
+spec fn is_steady(shift: Shift, start: Minute, end: Minute) -> Bool {
+  every minute in start..end {
+    shift.wing_at(minute) == shift.wing_at(start)
+      and (shift.wing_at(start) is none or shift.grade_at(minute) == shift.grade_at(start))
+  }
+}
+
+fn next_in_shift(shift: Shift, rest: Span) -> Minute {
+  claim rest.start < result <= rest.end
+  claim is_steady(shift, rest.start, result)
+
+  var end = next_edge(shift.span, rest)
+  if not shift.span.has(rest.start) { return end }
+  end = min(end, next_edge_in(shift.away, rest, gap => gap))
+  end = min(end, next_edge_in(shift.moves, rest, move => move.span))
+  min(end, next_edge_in(shift.qualifications, rest, held => held.span))
+}
+
+fn next_edge_in<T>(items: [T], rest: Span, span_of: pure fn(T) -> Span) -> Minute {
+  claim rest.start < result <= rest.end
+  claim every item in items { result <= next_edge(span_of(item), rest) }
+
+  var end = rest.end
+  for item in items { end = min(end, next_edge(span_of(item), rest)) }
+  end
+}
+
+fn next_edge(span: Span, rest: Span) -> Minute {
+  if span.start > rest.start { return min(span.start, rest.end) }
+  if span.end > rest.start { return min(span.end, rest.end) }
+  rest.end
+}

@@ -1,11 +1,12 @@
 // Who is calling, and which rows they may reach. A statement takes each table from one of these
-// functions, so a handler can't forget a rule. A `Staff` caller is a coordinator.
+// functions, so a handler can't forget a rule. Everyone who's signed in may read the whole roster.
+// A `Staff` caller is a coordinator.
 
 import json { Json }
 import keys
 import sql { Row }
 import server/auth
-import server/http { SignedIn, Staff }
+import server/http { Staff }
 import server/row_ids
 import server/tables
 
@@ -47,6 +48,46 @@ pub People is row_ids.Table {
   fn column() -> row_ids.Column { People.whole().ids_in("id") }
 }
 
-pub fn people(_: SignedIn<Text>) -> sql.Rows<People> { People.rows().read_only() }
+pub fn people() -> sql.Rows<People> { People.rows().read_only() }
 
 pub fn editable_people(_: Staff<Text>) -> sql.Writable<People, sql.Everyone> { People.rows() }
+
+// ## Wings
+
+pub type Wings {}
+Wings is tables.Shared { name = "wing" }
+
+pub Wings is row_ids.Table {
+  Key = Int
+  fn column() -> row_ids.Column { Wings.whole().ids_in("id") }
+}
+
+pub fn wings() -> sql.Rows<Wings> { Wings.rows().read_only() }
+
+pub fn editable_wings(_: Staff<Text>) -> sql.Writable<Wings, sql.Everyone> { Wings.rows() }
+
+pub type Rules {}
+Rules is tables.Shared { name = "staffing_rule" }
+
+pub Rules is row_ids.Table {
+  Key = Int
+  fn column() -> row_ids.Column { Rules.whole().ids_in("id") }
+}
+
+pub fn rules() -> sql.Rows<Rules> { Rules.rows().read_only() }
+
+pub fn editable_rules(_: Staff<Text>) -> sql.Writable<Rules, sql.Everyone> { Rules.rows() }
+
+pub type BedCounts {}
+BedCounts is tables.Shared { name = "bed_count" }
+
+pub BedCounts is row_ids.Table {
+  Key = Int
+  fn column() -> row_ids.Column { BedCounts.whole().ids_in("id") }
+}
+
+pub fn bed_counts() -> sql.Rows<BedCounts> { BedCounts.rows().read_only() }
+
+pub fn editable_bed_counts(_: Staff<Text>) -> sql.Writable<BedCounts, sql.Everyone> {
+  BedCounts.rows()
+}

@@ -22,5 +22,26 @@ pub Migrations is db.Schema {
         insert into person (name, role) values ('admin', 'coordinator')
         """,
     ),
+    db.step(
+      "create_wing",
+      """
+        create domain whole_minute as timestamptz check (extract(epoch from value) % 60 = 0);
+        create table wing (id bigserial primary key, name text not null unique);
+        create table staffing_rule (
+          id bigserial primary key,
+          wing_id bigint not null references wing,
+          starts_at whole_minute not null,
+          residents_per_staff integer not null check (residents_per_staff >= 1),
+          min_staff integer not null check (min_staff >= 0),
+          min_supervisors integer not null check (min_supervisors >= 0),
+          unique (wing_id, starts_at));
+        create table bed_count (
+          id bigserial primary key,
+          wing_id bigint not null references wing,
+          starts_at whole_minute not null,
+          occupied integer not null check (occupied >= 0),
+          unique (wing_id, starts_at))
+        """,
+    ),
   ]
 }

@@ -2,7 +2,7 @@
 import json
 import keys { FakeKeys }
 import server/db { Schema }
-import server/scenarios { TestClient, anonymous, as_user }
+import server/scenarios { Reply, TestClient, anonymous, as_user }
 import server/test_db
 
 with scenarios
@@ -20,6 +20,12 @@ fn with_token(name: Str, token: Str) -> TestClient {
 }
 
 fn admin() -> TestClient { with_token("admin", admin_token) }
+
+// A time such as "22:30" or "03:00", on the night that begins on 1 March. That's still to come,
+// since the clock starts at 09:00 on that day.
+fn at(clock: Str) -> Text {
+  if clock >= "12:00" { "2027-03-01T{clock}:00Z" } else { "2027-03-02T{clock}:00Z" }
+}
 
 // ## People
 
@@ -61,5 +67,64 @@ test "a token stops working when it's replaced or revoked" {
     expect bo.client.get("/people").status() == 200
     expect admin().delete("/people/{bo.id}/token").status() == 204
     expect bo.client.get("/people").status() == 401
+  })
+}
+
+// ## Wings
+
+fn add_bare_wing(name: Str) -> Int {
+  admin().post("/wings", json.object().put("name", name).finish()).int_at("id")
+}
+
+fn set_rule(wing: Int, starts_at: Str, ratio: Int, min_supervisors: Int = 0) -> Reply {
+  body = json.object()
+    .put("starts_at", starts_at)
+    .put("residents_per_staff", ratio)
+    .put("min_staff", 1)
+    .put("min_supervisors", min_supervisors)
+  admin().post("/wings/{wing}/rules", body.finish())
+}
+
+fn set_beds(wing: Int, starts_at: Str, occupied: Int) -> Reply {
+  body = json.object().put("starts_at", starts_at).put("occupied", occupied)
+  admin().post("/wings/{wing}/bed-counts", body.finish())
+}
+
+test "two wings can't have the same name" {
+  with_server(() => {
+    expect add_bare_wing("East") == 1
+    expect admin().post("/wings", `{"name":"East"}`).text_at("code") == "name_taken"
+    expect admin().get("/wings").json_at("items") == `[{"id":1,"name":"East"}]`
+  })
+}
+
+test "bed counts and rules are listed latest first, and can be corrected or deleted" {
+  with_server(() => {
+    east = add_bare_wing("East")
+    for (clock, number) in [("03:00", 9), ("22:00", 7), ("03:00", 8)] {
+      expect set_beds(east, at(clock), number).status() == 201
+      expect set_rule(east, at(clock), number).status() == 201
+    }
+
+    for (kind, field) in [("bed-counts", "occupied"), ("rules", "residents_per_staff")] {
+      listed = admin().get("/wings/{east}/{kind}")
+      expect listed.int_at("items.size") == 2 and listed.int_at("items.0.{field}") == 8
+      expect listed.text_at("items.0.starts_at") == at("03:00")
+      older = admin().get("/wings/{east}/{kind}?limit=1").text_at("next")
+      expect admin().get("/wings/{east}/{kind}?after={older}").int_at("items.0.{field}") == 7
+
+      expect admin().delete("/{kind}/{listed.int_at("items.0.id")}").status() == 204
+      expect admin().get("/wings/{east}/{kind}").int_at("items.0.{field}") == 7
+    }
+  })
+}
+
+test "a rule or a bed count that makes no sense is refused" {
+  with_server(() => {
+    east = add_bare_wing("East")
+    expect set_rule(east, at("22:00"), 0).text_at("field") == "residents_per_staff"
+    expect set_beds(east, at("22:00"), -1).text_at("field") == "occupied"
+    expect set_beds(east, "2027-03-01T22:00:30Z", 1).text_at("field") == "starts_at"
+    expect set_beds(99, at("22:00"), 1).status() == 404
   })
 }

@@ -24,8 +24,8 @@ type Name = Text where not it.is_blank() and it.char_count() <= 100, "must have 
 data NewPerson is Json { name: Name, role: Role }
 data Person is Json, Row { id: Id<People>, name: Text, role: Role }
 
-fn list_people(user: SignedIn<Text>, paging: owned.Wanted<200>) -> Page<Person> {
-  db.page<Person>(access.people(user), "id", paging.page())
+fn list_people(_: SignedIn<Text>, paging: owned.Wanted<200>) -> Page<Person> {
+  db.page<Person>(access.people(), "id", paging.page())
 }
 
 fn add_person(coordinator: Staff<Text>, edit tx: Tx, new: NewPerson) -> Created<Person> {

@@ -52,6 +52,20 @@ pub fn people() -> sql.Rows<People> { People.rows().read_only() }
 
 pub fn editable_people(_: Staff<Text>) -> sql.Writable<People, sql.Everyone> { People.rows() }
 
+pub type Qualifications {}
+Qualifications is tables.Shared { name = "qualification" }
+
+pub Qualifications is row_ids.Table {
+  Key = Int
+  fn column() -> row_ids.Column { Qualifications.whole().ids_in("id") }
+}
+
+pub fn qualifications() -> sql.Rows<Qualifications> { Qualifications.rows().read_only() }
+
+pub fn editable_qualifications(_: Staff<Text>) -> sql.Writable<Qualifications, sql.Everyone> {
+  Qualifications.rows()
+}
+
 // ## Wings
 
 pub type Wings {}

@@ -43,5 +43,17 @@ pub Migrations is db.Schema {
           unique (wing_id, starts_at))
         """,
     ),
+    db.step(
+      "create_qualification",
+      """
+        create table qualification (
+          id bigserial primary key,
+          person_id bigint not null references person,
+          grade text not null check (grade in ('trainee', 'aide', 'supervisor')),
+          valid_from date not null,
+          valid_through date check (valid_through >= valid_from));
+        create index qualification_by_person on qualification (person_id, id)
+        """,
+    ),
   ]
 }

@@ -11,11 +11,13 @@ import server/http
 import ./access { Role }
 import ./database
 import ./people
+import ./qualifications
 import ./wings
 
 fn add_routes(edit router: http.Router<Text>) {
   people.add_routes(edit router)
   wings.add_routes(edit router)
+  qualifications.add_routes(edit router)
   router.health("/healthz", () => true)
 }
 

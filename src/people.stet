@@ -1,4 +1,5 @@
 // The routes for the people who work in the home.
+import error
 import json { Json }
 import sql { Row }
 import server/auth
@@ -22,7 +23,10 @@ pub fn add_routes(edit router: http.Router<Text>) {
 type Name = Text where not it.is_blank() and it.char_count() <= 100, "must have 1 to 100 characters"
 
 data NewPerson is Json { name: Name, role: Role }
-data Person is Json, Row { id: Id<People>, name: Text, role: Role }
+pub data Person is Json, Row { id: Id<People>, name: Text, role: Role }
+
+// Fails with 404 if there's no such person.
+pub fn find(edit tx: Tx, id: Int) -> Person { error.found(tx.find<Person>(access.people(), id)) }
 
 fn list_people(_: SignedIn<Text>, paging: owned.Wanted<200>) -> Page<Person> {
   db.page<Person>(access.people(), "id", paging.page())

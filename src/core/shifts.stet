@@ -1,9 +1,14 @@
 // Where each person is in a given minute, and who counts there.
+import json { Json }
+import sql { Row }
 import ./spans { Minute, Span }
 
 pub type WingId = distinct Int
 
 pub type Grade = trainee | aide | supervisor
+pub Grade is Json
+pub Grade is Row
+
 pub data Qualification { grade: Grade, span: Span }
 
 pub data Move { wing: WingId, span: Span }

@@ -105,3 +105,21 @@ pub fn bed_counts() -> sql.Rows<BedCounts> { BedCounts.rows().read_only() }
 pub fn editable_bed_counts(_: Staff<Text>) -> sql.Writable<BedCounts, sql.Everyone> {
   BedCounts.rows()
 }
+
+// ## Shifts
+
+pub type Shifts {}
+
+Shifts is tables.Shared {
+  name = "shift"
+  fixed = ["person_id"]
+}
+
+pub Shifts is row_ids.Table {
+  Key = Int
+  fn column() -> row_ids.Column { Shifts.whole().ids_in("id") }
+}
+
+pub fn shifts() -> sql.Rows<Shifts> { Shifts.rows().read_only() }
+
+pub fn editable_shifts(_: Staff<Text>) -> sql.Writable<Shifts, sql.Everyone> { Shifts.rows() }

@@ -55,5 +55,23 @@ pub Migrations is db.Schema {
         create index qualification_by_person on qualification (person_id, id)
         """,
     ),
+    // The range of one id stands in for `person_id with =`, which would need an extension.
+    db.step(
+      "create_shift",
+      """
+        create table shift (
+          id bigserial primary key,
+          person_id bigint not null references person,
+          wing_id bigint not null references wing,
+          starts_at whole_minute not null,
+          ends_at whole_minute not null check (ends_at > starts_at),
+          constraint one_shift_at_a_time exclude using gist (
+            int8range(person_id, person_id, '[]') with &&,
+            tstzrange(starts_at, ends_at) with &&));
+        create index shift_by_end on shift (ends_at);
+        create index shift_by_start on shift (starts_at, id);
+        create index shift_by_person on shift (person_id, starts_at, id)
+        """,
+    ),
   ]
 }

@@ -12,12 +12,14 @@ import ./access { Role }
 import ./database
 import ./people
 import ./qualifications
+import ./schedule
 import ./wings
 
 fn add_routes(edit router: http.Router<Text>) {
   people.add_routes(edit router)
   wings.add_routes(edit router)
   qualifications.add_routes(edit router)
+  schedule.add_routes(edit router)
   router.health("/healthz", () => true)
 }
 

@@ -1,6 +1,7 @@
 // These tests run the real server beside an empty database, on a simulated network and clock.
 import json
 import keys { FakeKeys }
+import tasks
 import server/db { Schema }
 import server/scenarios { Reply, TestClient, anonymous, as_user }
 import server/test_db
@@ -157,5 +158,69 @@ test "a qualification needs a known grade, a person and dates in order" {
     backward = terms("aide", valid_through: "2025-12-31")
     expect admin().post(path, backward).text_at("field") == "valid_through"
     expect admin().post("/people/99/qualifications", terms("aide")).status() == 404
+  })
+}
+
+// ## Shifts
+
+fn times_body(start: Str, end: Str) -> json.Writer {
+  json.object().put("starts_at", at(start)).put("ends_at", at(end))
+}
+
+fn add_shift(person: Int, wing: Int, start: Str = "22:00", end: Str = "07:00") -> Reply {
+  body = times_body(start, end).put("person_id", person).put("wing_id", wing)
+  admin().post("/shifts", body.finish())
+}
+
+test "one person's shifts may meet, but not overlap" {
+  with_server(() => {
+    (ann, east, west) = (add_member("Ann").id, add_bare_wing("East"), add_bare_wing("West"))
+    first = add_shift(ann, east, "22:00", "03:00").int_at("id")
+    overlapping = add_shift(ann, west, "02:59", "07:00")
+    expect overlapping.status() == 409 and overlapping.text_at("code") == "shifts_overlap"
+    expect add_shift(ann, west, "03:00", "07:00").status() == 201
+    expect admin().patch("/shifts/{first}", times_body("22:00", "03:01").finish()).status() == 409
+    expect add_shift(add_member("Bo").id, east).status() == 201
+  })
+}
+
+test "when someone is put on two wings at once, only one gets them" {
+  with_server(() => {
+    (ann, both) = (add_member("Ann").id, [add_bare_wing("East"), add_bare_wing("West")])
+    statuses = simulate(only: [], () => tasks.map_index(2, i => add_shift(ann, both[i]).status()))
+    expect statuses.sorted() == [201, 409]
+  })
+}
+
+test "shifts are changed, searched and deleted" {
+  with_server(() => {
+    (ann, east, west) = (add_member("Ann"), add_bare_wing("East"), add_bare_wing("West"))
+    id = add_shift(ann.id, east).int_at("id")
+    changes = json.object().put("wing_id", west).put("ends_at", at("03:00"))
+    changed = admin().patch("/shifts/{id}", changes.finish())
+    expect changed.text_at("starts_at") == at("22:00") and changed.text_at("ends_at") == at("03:00")
+    expect ann.client.get("/shifts/{id}").body == changed.body
+
+    for query in ["from={at("02:59")}", "to={at("22:01")}", "wing_id={west}&person_id={ann.id}"] {
+      expect ann.client.get("/shifts?{query}").int_at("items.size") == 1
+    }
+
+    for query in ["from={at("03:00")}", "to={at("22:00")}", "wing_id={east}", "person_id=1"] {
+      expect ann.client.get("/shifts?{query}").int_at("items.size") == 0
+    }
+
+    expect admin().delete("/shifts/{id}").status() == 204
+    expect ann.client.get("/shifts/{id}").status() == 404
+  })
+}
+
+test "a shift needs a person, a wing and a sensible length" {
+  with_server(() => {
+    (ann, east) = (add_member("Ann").id, add_bare_wing("East"))
+    expect add_shift(99, east).status() == 404 and add_shift(ann, 99).status() == 404
+    expect add_shift(ann, east, "22:00", "22:00").text_at("field") == "ends_at"
+    path = "/shifts/{add_shift(ann, east).int_at("id")}"
+    expect admin().patch(path, `{"ends_at":"2027-03-03T22:00:00Z"}`).status() == 200
+    expect admin().patch(path, `{"ends_at":"2027-03-03T22:01:00Z"}`).status() == 400
   })
 }

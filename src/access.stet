@@ -6,7 +6,7 @@ import json { Json }
 import keys
 import sql { Row }
 import server/auth
-import server/http { Staff }
+import server/http { MaybeStaff, Staff }
 import server/row_ids
 import server/tables
 
@@ -123,3 +123,27 @@ pub Shifts is row_ids.Table {
 pub fn shifts() -> sql.Rows<Shifts> { Shifts.rows().read_only() }
 
 pub fn editable_shifts(_: Staff<Text>) -> sql.Writable<Shifts, sql.Everyone> { Shifts.rows() }
+
+pub type Departures {}
+
+Departures is tables.Shared {
+  name = "departure"
+  fixed = ["shift_id", "kind"]
+}
+
+pub Departures is row_ids.Table {
+  Key = Int
+  fn column() -> row_ids.Column { Departures.whole().ids_in("id") }
+}
+
+pub fn departures() -> sql.Rows<Departures> { Departures.rows().read_only() }
+
+// A coordinator may record anything for anyone, and an aide only their own breaks and moves.
+pub fn editable_departures(user: MaybeStaff<Text>) -> sql.Writable<Departures, sql.Everyone> {
+  if user.staff is not none { return Departures.rows() }
+  me = user.caller.id.to_int() else panic("sign_in only returns a person's id")
+  Departures.rows().restrict_to("""
+    kind <> 'absence'
+    and shift_id in (select shift.id from {Shifts.rows()} where shift.person_id = {me})
+    """)
+}

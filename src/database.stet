@@ -1,5 +1,6 @@
 // The tables, and the rules that the database keeps about them.
 import server/db
+import server/db_rules
 import server/idempotency_sql
 
 pub type Migrations {}
@@ -72,6 +73,36 @@ pub Migrations is db.Schema {
         create index shift_by_start on shift (starts_at, id);
         create index shift_by_person on shift (person_id, starts_at, id)
         """,
+    ),
+    db.step(
+      "create_departure",
+      """
+        create table departure (
+          id bigserial primary key,
+          shift_id bigint not null references shift on delete cascade,
+          kind text not null check (kind in ('break', 'move', 'absence')),
+          wing_id bigint references wing check ((wing_id is not null) = (kind = 'move')),
+          starts_at whole_minute not null,
+          ends_at whole_minute not null check (ends_at > starts_at));
+        create index departure_by_shift on departure (shift_id, id)
+        """,
+    ),
+    db_rules.always(
+      "departures_are_inside_shift",
+      "shift",
+      """
+        not exists (
+          select 1 from departure
+          where departure.shift_id = shift.id
+            and (departure.starts_at < shift.starts_at or departure.ends_at > shift.ends_at))
+        """,
+      message: "A shift's breaks, moves and absences have to be inside it.",
+    ),
+    db_rules.always(
+      "departures_are_limited",
+      "shift",
+      "(select count(*) from departure where departure.shift_id = shift.id) <= 100",
+      message: "A shift can have at most 100 breaks, moves and absences.",
     ),
   ]
 }

@@ -10,6 +10,7 @@ import server/db { Db }
 import server/http
 import ./access { Role }
 import ./database
+import ./departures
 import ./people
 import ./qualifications
 import ./schedule
@@ -20,6 +21,7 @@ fn add_routes(edit router: http.Router<Text>) {
   wings.add_routes(edit router)
   qualifications.add_routes(edit router)
   schedule.add_routes(edit router)
+  departures.add_routes(edit router)
   router.health("/healthz", () => true)
 }
 

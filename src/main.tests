@@ -224,3 +224,98 @@ test "a shift needs a person, a wing and a sensible length" {
     expect admin().patch(path, `{"ends_at":"2027-03-03T22:01:00Z"}`).status() == 400
   })
 }
+
+// ## Breaks, moves and absences
+
+// A qualified person, and their shift from 22:00 to 07:00.
+data Worker { id: Int, shift: Int, client: TestClient }
+
+fn add_worker(name: Str, wing: Int, grade: Str = "aide") -> Worker {
+  Member { id, client } = add_member(name)
+  expect admin().post("/people/{id}/qualifications", terms(grade)).status() == 201
+  Worker { id, shift: add_shift(id, wing).int_at("id"), client }
+}
+
+fn Worker.take_break(self, start: Str, end: Str) -> Reply {
+  @client.post("/shifts/{@shift}/breaks", times_body(start, end).finish())
+}
+
+fn Worker.move_to(self, wing: Int, start: Str, end: Str) -> Reply {
+  @client.post("/shifts/{@shift}/moves", times_body(start, end).put("wing_id", wing).finish())
+}
+
+fn mark_absent(worker: Worker, start: Str) -> Reply {
+  admin()
+    .post("/shifts/{worker.shift}/absences", json.object().put("starts_at", at(start)).finish())
+}
+
+test "an aide records, corrects and deletes their breaks and moves" {
+  with_server(() => {
+    (east, west) = (add_bare_wing("East"), add_bare_wing("West"))
+    ann = add_worker("Ann", east)
+    rest = ann.take_break("02:00", "02:30").int_at("id")
+    move = ann.move_to(west, "01:00", "04:00").int_at("id")
+    expect ann.client.patch("/departures/{rest}", `{"ends_at":"2027-03-02T02:40:00Z"}`).status()
+      == 200
+
+    listed = ann.client.get("/shifts/{ann.shift}/departures")
+    expect listed.text_at("items.0.kind") == "break"
+      and listed.text_at("items.0.ends_at") == at("02:40")
+    expect listed.text_at("items.1.kind") == "move" and listed.int_at("items.1.wing_id") == west
+    expect ann.client.delete("/departures/{move}").status() == 204
+    expect ann.client.get("/shifts/{ann.shift}/departures").int_at("items.size") == 1
+  })
+}
+
+test "an aide can't touch someone else's departures, or their own absence" {
+  with_server(() => {
+    east = add_bare_wing("East")
+    (ann, bo) = (add_worker("Ann", east), add_worker("Bo", east))
+    body = times_body("03:00", "03:30").finish()
+    expect bo.client.post("/shifts/{ann.shift}/breaks", body).status() == 403
+    expect Worker { ..copy bo, shift: ann.shift }.move_to(east, "03:00", "03:30").status() == 403
+    expect bo.client.post("/shifts/{bo.shift}/absences", body).status() == 403
+
+    absence = mark_absent(bo, "04:00")
+    expect absence.text_at("ends_at") == at("07:00")
+    for id in [ann.take_break("02:00", "02:30").int_at("id"), absence.int_at("id")] {
+      expect bo.client.patch("/departures/{id}", body).status() == 404
+      expect bo.client.delete("/departures/{id}").status() == 404
+      expect admin().delete("/departures/{id}").status() == 204
+    }
+  })
+}
+
+test "a departure stays inside its shift, whichever of them changes" {
+  with_server(() => {
+    ann = add_worker("Ann", add_bare_wing("East"))
+    expect ann.take_break("21:59", "22:30").status() == 409
+    expect ann.take_break("06:30", "07:01").status() == 409
+    expect ann.take_break("03:00", "03:00").status() == 400
+    id = ann.take_break("06:30", "07:00").int_at("id")
+    expect ann.client.patch("/departures/{id}", times_body("06:30", "07:01").finish()).status()
+      == 409
+    expect admin().patch("/shifts/{ann.shift}", times_body("22:00", "06:59").finish()).status()
+      == 409
+    expect admin().delete("/shifts/{ann.shift}").status() == 204
+    expect test_db.rows("select id from departure").is_empty()
+  })
+}
+
+test "a shift has at most 100 departures" {
+  with_server(() => {
+    ann = add_worker("Ann", add_bare_wing("East"))
+    for _ in 0..100 { expect ann.take_break("03:00", "03:01").status() == 201 }
+    expect ann.take_break("03:00", "03:01").status() == 409
+  })
+}
+
+test "a retry doesn't record a break twice, even if a reply is lost" {
+  with_server(() => {
+    var ann = add_worker("Ann", add_bare_wing("East"))
+    ann.client = ann.client.with_header("idempotency-key", "k")
+    _ = simulate(only: [:lost_reply], () => ann.take_break("02:00", "02:30"))
+    expect ann.take_break("02:00", "02:30").status() == 201
+    expect ann.client.get("/shifts/{ann.shift}/departures").int_at("items.size") == 1
+  })
+}

@@ -5,6 +5,7 @@ import cores
 import keys
 import settings
 import system
+import tzdata
 import server/config
 import server/db { Db }
 import server/http
@@ -13,6 +14,7 @@ import ./database
 import ./departures
 import ./people
 import ./qualifications
+import ./reports
 import ./schedule
 import ./wings
 
@@ -22,6 +24,7 @@ fn add_routes(edit router: http.Router<Text>) {
   qualifications.add_routes(edit router)
   schedule.add_routes(edit router)
   departures.add_routes(edit router)
+  reports.add_routes(edit router)
   router.health("/healthz", () => true)
 }
 
@@ -34,6 +37,10 @@ fn main() {
   if not keys.has_min_size(admin_token, 16) {
     fail config.invalid("ADMIN_TOKEN", "it's under 16 bytes, so it could be guessed")
   }
+
+  // There's no default, since a wrong zone would let a qualification lapse at the wrong hour.
+  home_zone = settings.parsed("TIME_ZONE", tzdata.load, "a zone's name, such as Europe/London")
+    else fail config.invalid("TIME_ZONE", "it isn't set")
 
   http_config = http.Config { max_body: 65_536, staff_role: Int(Role.coordinator) }
 
@@ -48,7 +55,7 @@ fn main() {
   // Up to four cores serve requests. They share what's created above, and the database's
   // connections. Each has its own copy of anything that's created inside this call.
   cores.each(config.core_count(port), _ => {
-    with Db = opened {
+    with Db = opened, settings.Given = settings.give(home_zone) {
       http.serve(
         host,
         port,

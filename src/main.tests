@@ -14,7 +14,10 @@ const admin_token: Str = "the admin's token for tests"
 with Keys, KeyChecks =
   FakeKeys.with_keys([("DATABASE_URL", "".bytes), ("ADMIN_TOKEN", admin_token.bytes)])
 
-fn with_server(scene: fn()) { test_db.run(main, database.Migrations.steps, scene) }
+// In March, midnight in New York is at 05:00 UTC.
+fn with_server(scene: fn()) {
+  test_db.run(main, database.Migrations.steps, settings: ["TIME_ZONE=America/New_York"], scene)
+}
 
 fn with_token(name: Str, token: Str) -> TestClient {
   as_user(name).with_header("authorization", "Bearer {token}")
@@ -22,8 +25,8 @@ fn with_token(name: Str, token: Str) -> TestClient {
 
 fn admin() -> TestClient { with_token("admin", admin_token) }
 
-// A time such as "22:30" or "03:00", on the night that begins on 1 March. That's still to come,
-// since the clock starts at 09:00 on that day.
+// A time such as "22:30" or "03:00" in UTC, on the night that begins on 1 March. That's still to
+// come, since the clock starts at 09:00 on that day.
 fn at(clock: Str) -> Text {
   if clock >= "12:00" { "2027-03-01T{clock}:00Z" } else { "2027-03-02T{clock}:00Z" }
 }
@@ -317,5 +320,104 @@ test "a retry doesn't record a break twice, even if a reply is lost" {
     _ = simulate(only: [:lost_reply], () => ann.take_break("02:00", "02:30"))
     expect ann.take_break("02:00", "02:30").status() == 201
     expect ann.client.get("/shifts/{ann.shift}/departures").int_at("items.size") == 1
+  })
+}
+
+// ## Reports
+
+// A wing that needs one of its staff for every ten residents.
+fn add_wing(name: Str, residents: Int) -> Int {
+  id = add_bare_wing(name)
+  expect set_rule(id, at("12:00"), 10).status() == 201
+  expect set_beds(id, at("12:00"), residents).status() == 201
+  id
+}
+
+fn night() -> Text { "from={at("22:00")}&to={at("07:00")}" }
+
+fn report() -> Reply { admin().get("/shortages?{night()}") }
+
+// Returns each item of a list in the reply as its times and some fields, as in "03:00-03:30 1".
+fn listed(reply: Reply, path: Str, fields: [Str] = []) -> List<Text> {
+  List.filled_by(reply.int_at("{path}.size"), i => {
+    (start, end) = (reply.text_at("{path}.{i}.starts_at"), reply.text_at("{path}.{i}.ends_at"))
+    var line = "{start[11..16]}-{end[11..16]}"
+    for field in fields { line.add(" {reply.text_at("{path}.{i}.{field}")}") }
+    line
+  })
+}
+
+test "a roster that looks complete leaves a wing unattended at three in the morning" {
+  with_server(() => {
+    (east, west) = (add_wing("East", 10), add_wing("West", 10))
+    (ann, _) = (add_worker("Ann", east), add_worker("Bo", west))
+    expect report().json_at("is_covered") == "true"
+
+    _ = ann.take_break("03:00", "03:30")
+    _ = ann.move_to(west, "03:20", "03:45")
+    expect report().json_at("is_covered") == "false"
+      and report().int_at("staff_minutes_short") == 45
+    expect report().json_at("wings.0.periods")
+      == `[{"starts_at":"2027-03-02T03:00:00Z",`
+        + `"ends_at":"2027-03-02T03:45:00Z","status":"short","need":{"staff":1,"supervisors":0},`
+        + `"present":{"trainees":0,"aides":0,"supervisors":0},"counted":0,"missing":1,`
+        + `"staff_minutes_short":45}]`
+
+    shown = ann.client.get("/wings/{west}/timeline?{night()}")
+    expect listed(shown, "periods", ["status", "counted"])
+      == ["22:00-03:30 covered 1", "03:30-03:45 covered 2", "03:45-07:00 covered 1"]
+  })
+}
+
+test "a supervisor's qualification lapses at the home's midnight, and the trainee stops counting" {
+  with_server(() => {
+    (east, sue) = (add_wing("East", 20), add_member("Sue").id)
+    _ = admin()
+      .post("/people/{sue}/qualifications", terms("supervisor", valid_through: "2027-03-01"))
+    _ = (add_shift(sue, east), add_worker("Tim", east, "trainee"))
+    expect listed(report(), "wings.0.periods", ["missing"]) == ["05:00-07:00 2"]
+    expect report().int_at("staff_minutes_short") == 240
+  })
+}
+
+test "the need follows admissions and new rules" {
+  with_server(() => {
+    east = add_wing("East", 99)
+    _ = add_worker("Ann", east)
+    _ = (
+      set_beds(east, at("20:00"), 10),
+      set_beds(east, at("01:00"), 11),
+      set_beds(east, at("02:00"), 9),
+    )
+    _ = set_rule(east, at("06:00"), 10, min_supervisors: 1)
+    expect listed(report(), "wings.0.periods", ["missing"]) == ["01:00-02:00 1", "06:00-07:00 1"]
+  })
+}
+
+test "a wing is unchecked, and not covered, until it has a rule and a bed count" {
+  with_server(() => {
+    east = add_bare_wing("East")
+    _ = (add_worker("Ann", east), set_rule(east, at("23:00"), 10), set_beds(east, at("01:00"), 5))
+    expect listed(report(), "wings.0.periods", ["status"]) == ["22:00-01:00 unchecked"]
+    expect report().json_at("is_covered") == "false" and report().int_at("minutes_unchecked") == 180
+  })
+}
+
+test "a night on which the clocks go forward has its real length" {
+  with_server(() => {
+    _ = add_wing("East", 10)
+    reply = admin().get("/shortages?from=2027-03-13T22:00:00-05:00&to=2027-03-14T07:00:00-04:00")
+    expect reply.int_at("staff_minutes_short") == 8 * 60
+  })
+}
+
+test "a report covers from a minute to 35 days" {
+  with_server(() => {
+    _ = add_wing("East", 10)
+    path = "/shortages?from=2027-04-01T00:00:00Z&to="
+    expect admin().get("{path}2027-05-06T00:00:00Z").int_at("staff_minutes_short") == 35 * 1440
+    expect admin().get("{path}2027-05-06T00:01:00Z").text_at("field") == "to"
+    expect admin().get("{path}2027-04-01T00:00:00Z").text_at("field") == "to"
+    expect admin().get("/wings/99/timeline?{night()}").status() == 404
   })
 }

@@ -1,6 +1,7 @@
 // Times as the API and the database have them, and as the core's minutes.
 import error
-import time { Timestamp }
+import time { Date, Timestamp }
+import zone { Zone }
 import ./core/spans { Minute, Span }
 
 // RFC 3339, with any offset. Seconds are refused and not rounded, so that totals stay exact.
@@ -25,4 +26,20 @@ pub fn span_between(starts_at: Time, ends_at: Time, end_field: Str) -> Span {
   }
 
   Span { start, end }
+}
+
+// Returns the minutes from the start of the first day to the end of the last, on the home's clocks.
+// It's none if those clocks skipped the only day, as Samoa's did on 30 December 2011.
+pub fn span_of_days(home_zone: Zone, first: Date, last: Date?) -> Span? {
+  start = first_minute(home_zone, first)
+  end = match last?.plus_days(1) {
+    some(day_after) => first_minute(home_zone, day_after)
+    none => year_10000_in_seconds / 60
+  }
+
+  if start < end { Span { start, end } } else { none }
+}
+
+fn first_minute(home_zone: Zone, day: Date) -> Minute {
+  home_zone.start_of_day(day).seconds().ceil_div(60)
 }

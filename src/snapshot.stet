@@ -1,0 +1,119 @@
+// Reads everything that bears on a span of time, as the core's values.
+import settings
+import sql { Row }
+import time { Date }
+import zone { Zone }
+import server/db { Tx }
+import ./access
+import ./core/needs { Count, Dated, Rule, Wing }
+import ./core/shifts { Grade, Move, Qualification, Shift, WingId }
+import ./core/spans { Span }
+import ./times { Time, minute_of, time_of }
+
+// It's only complete for the span that it was loaded for.
+pub data Snapshot { wings: List<Wing>, roster: List<Shift> }
+
+pub fn load(edit tx: Tx, window: Span) -> Snapshot {
+  (from, to) = (time_of(window.start), time_of(window.end))
+  ids = tx.all<Int>("select id from {access.wings()} order by id")
+  var wings = List<Wing>()
+  for id in ids { wings.push(load_wing(edit tx, id, from, to)) }
+  Snapshot { wings, roster: load_roster(edit tx, from, to) }
+}
+
+// ## Wings
+
+data RuleRow is Row { starts_at: Time, rule: Rule }
+data BedCountRow is Row { starts_at: Time, occupied: Count }
+
+// Each list has the entry that's in force at `from`, and those that begin later in the span.
+fn load_wing(edit tx: Tx, id: Int, from: Time, to: Time) -> Wing {
+  all_rules = access.rules().where("wing_id = {id}")
+  rules = tx.all<RuleRow>("""
+    select * from {all_rules} where starts_at < {to} and starts_at >=
+      coalesce((select max(starts_at) from {all_rules} where starts_at <= {from}), {from})
+    """)
+
+  all_counts = access.bed_counts().where("wing_id = {id}")
+  counts = tx.all<BedCountRow>("""
+    select * from {all_counts} where starts_at < {to} and starts_at >=
+      coalesce((select max(starts_at) from {all_counts} where starts_at <= {from}), {from})
+    """)
+
+  Wing {
+    id: WingId(id),
+    rules: rules.map(row => Dated { start: minute_of(row.starts_at), value: row.rule }),
+    occupied_beds: counts.map(row => Dated {
+      start: minute_of(row.starts_at),
+      value: row.occupied,
+    }),
+  }
+}
+
+// ## Shifts
+
+data Times is Row { starts_at: Time, ends_at: Time }
+
+fn Times.span(self) -> Span {
+  Span { start: minute_of(@starts_at), end: minute_of(@ends_at) }
+}
+
+data ShiftRow is Row { id: Int, person_id: Int, wing_id: Int, times: Times }
+
+// A departure with a wing is a move, and one without is time away.
+data DepartureRow is Row { shift_id: Int, wing_id: Int?, times: Times }
+
+fn load_roster(edit tx: Tx, from: Time, to: Time) -> List<Shift> {
+  in_window = access.shifts().where("ends_at > {from} and starts_at < {to}")
+  rows = tx.all<ShiftRow>("select * from {in_window} order by id")
+  held = load_qualifications(edit tx, rows.map(row => row.person_id))
+  var roster = Map.of(
+    rows,
+    row => (
+      row.id,
+      Shift {
+        id: row.id,
+        person_id: row.person_id,
+        wing: WingId(row.wing_id),
+        span: row.times.span(),
+        qualifications: held.get(row.person_id) else [],
+      },
+    ),
+  )
+
+  // The order matters, since the last move that was recorded wins.
+  departures = tx.all<DepartureRow>(
+    "select * from {access.departures()} where shift_id = any({roster.keys()}) order by id"
+  )
+  for row in departures {
+    edit shift = roster.get(row.shift_id) else panic("only these shifts' departures were read")
+    match row.wing_id {
+      some(id) => shift.moves.push(Move { wing: WingId(id), span: row.times.span() })
+      none => shift.away.push(row.times.span())
+    }
+  }
+
+  roster.values()
+}
+
+data QualificationRow is Row {
+  person_id: Int,
+  grade: Grade,
+  valid_from: Date,
+  valid_through: Date?,
+}
+
+fn load_qualifications(edit tx: Tx, people: [Int]) -> Map<Int, List<Qualification>> {
+  home_zone = settings.Given<Zone>.get()
+  rows = tx.all<QualificationRow>(
+    "select * from {access.qualifications()} where person_id = any({people})"
+  )
+
+  var held = Map<Int, List<Qualification>>()
+  for row in rows {
+    span = times.span_of_days(home_zone, row.valid_from, row.valid_through) else continue
+    held.get_or_insert(row.person_id, []).push(Qualification { grade: row.grade, span })
+  }
+
+  held
+}

@@ -79,6 +79,16 @@ pub fn Headcount.staff(self) -> Int {
   @aides + @supervisors + if @supervisors > 0 { @trainees } else { 0 }
 }
 
+// Returns the headcount with `change` more people of this grade. People with no grade aren't in it.
+pub fn Headcount.plus(self, grade: Grade?, change: Int) -> Headcount {
+  match grade {
+    some(:trainee) => Headcount { ..self, trainees: @trainees + change }
+    some(:aide) => Headcount { ..self, aides: @aides + change }
+    some(:supervisor) => Headcount { ..self, supervisors: @supervisors + change }
+    none => self
+  }
+}
+
 // ## Who counts, in the words of the rules
 
 pub spec fn is_supervised(shifts: [Shift], wing: WingId, minute: Minute) -> Bool {

@@ -9,3 +9,42 @@ pub data Span { start: Minute, end: Minute } where start < end
 pub fn Span.has(self, minute: Minute) -> Bool { @start <= minute < @end }
 
 pub fn Span.minutes(self) -> Int { @end - @start }
+
+// Returns the longest spans in which every minute passes the test, in order.
+pub fn Span.parts_where(self, test: pure fn(Minute) -> Bool) -> List<Span> {
+  claim every part in result {
+    @start <= part.start
+      and part.end <= @end
+      and every minute in part.start..part.end { test(minute) }
+  }
+
+  claim every minute in @start..@end {
+    if test(minute) {
+      any part in result { part.has(minute) }
+    }
+  }
+
+  var parts = List<Span>()
+  for next in @start..@end {
+    invariant every part in parts {
+      @start <= part.start
+        and part.end <= next
+        and every minute in part.start..part.end { test(minute) }
+    }
+
+    invariant every minute in @start..next {
+      if test(minute) {
+        any part in parts { part.has(minute) }
+      }
+    }
+
+    if not test(next) { continue }
+    if edit parts.last() is some(last) and last.end == next {
+      last.end = next + 1
+    } else {
+      parts.push(Span { start: next, end: next + 1 })
+    }
+  }
+
+  parts
+}

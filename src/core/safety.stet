@@ -1,0 +1,91 @@
+// When a wing can spare someone. Here a person is named by `who`, the index of their shift in the
+// roster.
+import ./needs { Cover, Wing }
+import ./shifts { Move, Shift, WingId }
+import ./spans { Minute, Span }
+
+// Returns true if the person's wing would be covered without them, or if they aren't on a wing. It
+// isn't enough that the wing gets no worse, or a trainee who's alone on it could be taken away.
+pub fn can_leave(wings: [Wing], roster: [Shift], who: Size, minute: Minute) -> Bool {
+  require who < roster.size
+
+  here = roster[who].wing_at(minute) else return true
+  grade = roster[who].grade_at(minute)
+  wings.all(wing => {
+    if wing.id != here { return true }
+    cover = wing.cover_at(roster, minute)
+    Cover { need: cover.need, present: cover.present.plus(grade, -1) }.is_covered()
+  })
+}
+
+// Returns the parts of `span` in which it isn't safe for the person to go to `destination`, or to
+// leave the floor if that's none.
+pub fn unsafe_parts(
+  wings: [Wing],
+  roster: [Shift],
+  who: Size,
+  destination: WingId?,
+  span: Span,
+) -> List<Span> {
+  require who < roster.size
+  claim result.is_empty() == is_safe(wings, roster, who, destination, span)
+
+  span.parts_where(minute => {
+    roster[who].wing_at(minute) != destination and not can_leave(wings, roster, who, minute)
+  })
+}
+
+pub spec fn is_safe(
+  wings: [Wing],
+  roster: [Shift],
+  who: Int,
+  destination: WingId?,
+  span: Span,
+) -> Bool {
+  0 <= who < roster.size and every minute in span.start..span.end {
+    roster[who].wing_at(minute) == destination or can_leave(wings, roster, who, minute)
+  }
+}
+
+// ## What being safe means
+// These compare a whole roster before and after a change, on any wing and in any minute.
+
+// No wing is shorter than it was, and a wing that has lost the person is covered.
+spec fn does_no_harm(wing: Wing, roster: [Shift], who: Int, after: Shift, minute: Minute) -> Bool {
+  cover = wing.cover_at(roster.with_item_at(who, after), minute)
+  has_left = roster[who].wing_at(minute) == wing.id and after.wing_at(minute) != wing.id
+  cover.missing() <= wing.cover_at(roster, minute).missing()
+    and (cover.is_covered() or not has_left)
+}
+
+pub proof fn a_safe_break_does_no_harm(
+  wings: [Wing],
+  roster: [Shift],
+  who: Size,
+  rest: Span,
+  after: Shift,
+  wing: Wing,
+  minute: Minute,
+) {
+  require is_safe(wings, roster, who, none, rest), wings.has(wing)
+  require after.away == roster[who].away + [rest]
+  require after == Shift { ..roster[who], away: after.away }
+
+  claim does_no_harm(wing, roster, who, after, minute)
+}
+
+pub proof fn a_safe_move_does_no_harm(
+  wings: [Wing],
+  roster: [Shift],
+  who: Size,
+  move: Move,
+  after: Shift,
+  wing: Wing,
+  minute: Minute,
+) {
+  require is_safe(wings, roster, who, move.wing, move.span), wings.has(wing)
+  require after.moves == roster[who].moves + [move]
+  require after == Shift { ..roster[who], moves: after.moves }
+
+  claim does_no_harm(wing, roster, who, after, minute)
+}

@@ -1,6 +1,7 @@
 // The routes for breaks, moves and absences. Each is a departure from a shift: a time when the
 // person isn't simply on the shift's wing.
 import error
+import format
 import json { Json }
 import sql { Row }
 import server/db { Page, Tx }
@@ -10,9 +11,12 @@ import server/row
 import server/row_ids { Id }
 import server/verbs { Verbs }
 import ./access { Departures }
+import ./core/safety
+import ./core/shifts { WingId }
 import ./core/spans { Span }
 import ./schedule
-import ./times { Time, time_of }
+import ./snapshot
+import ./times { SpanView, Time, time_of }
 import ./wings
 
 pub fn add_routes(edit router: http.Router<Text>) {
@@ -57,49 +61,71 @@ fn list_departures(
   tx.page<Departure>(access.departures().where("shift_id = {shift.id}"), "id", paging.page())
 }
 
-data NewBreak is Json { starts_at: Time, ends_at: Time }
-data NewMove is Json { wing_id: Int, starts_at: Time, ends_at: Time }
+// What really happened has to be recorded even if it left a wing short, or the reports would hide
+// it. Someone who's asking first sends `only_if_safe`.
+data NewBreak is Json { starts_at: Time, ends_at: Time, only_if_safe: Bool = false }
+data NewMove is Json { wing_id: Int, starts_at: Time, ends_at: Time, only_if_safe: Bool = false }
 
 // With no end, it lasts for the rest of the shift.
 data NewAbsence is Json { starts_at: Time, ends_at: Time? = none }
 
-fn add_break(user: MaybeStaff<Text>, edit tx: Tx, id: Int, new: NewBreak) -> Created<Departure> {
+data Draft { kind: Kind, wing_id: Int? = none, span: Span, only_if_safe: Bool = false }
+
+// `unsafe_times` are those in which the wing that the person leaves isn't covered.
+data Recorded is Json { departure: format.Flat<Departure>, unsafe_times: List<SpanView> }
+
+fn add_break(user: MaybeStaff<Text>, edit tx: Tx, id: Int, new: NewBreak) -> Created<Recorded> {
   shift = schedule.find(edit tx, id)
   span = times.span_between(new.starts_at, new.ends_at, "ends_at")
-  Created(record(edit tx, user, shift, :on_break, none, span))
+  record(edit tx, user, shift, Draft { kind: :on_break, span, only_if_safe: new.only_if_safe })
 }
 
-fn add_move(user: MaybeStaff<Text>, edit tx: Tx, id: Int, new: NewMove) -> Created<Departure> {
+fn add_move(user: MaybeStaff<Text>, edit tx: Tx, id: Int, new: NewMove) -> Created<Recorded> {
   (shift, wing) = (schedule.find(edit tx, id), wings.find(edit tx, new.wing_id))
   span = times.span_between(new.starts_at, new.ends_at, "ends_at")
-  Created(record(edit tx, user, shift, :moved, wing.id.value, span))
+  draft = Draft { kind: :moved, wing_id: wing.id.value, span, only_if_safe: new.only_if_safe }
+  record(edit tx, user, shift, draft)
 }
 
-fn add_absence(
-  user: MaybeStaff<Text>,
-  edit tx: Tx,
-  id: Int,
-  new: NewAbsence,
-) -> Created<Departure> {
+fn add_absence(user: MaybeStaff<Text>, edit tx: Tx, id: Int, new: NewAbsence) -> Created<Recorded> {
   shift = schedule.find(edit tx, id)
   span = times.span_between(new.starts_at, new.ends_at else shift.ends_at, "ends_at")
-  Created(record(edit tx, user, shift, :absent, none, span))
+  record(edit tx, user, shift, Draft { kind: :absent, span })
 }
 
-// The database refuses a departure that isn't inside its shift.
+// Transactions are serializable, so of two people who each rely on the other staying, the second
+// sees that the first has gone.
 fn record(
   edit tx: Tx,
   user: MaybeStaff<Text>,
   shift: schedule.Shift,
-  kind: Kind,
-  wing_id: Int?,
-  span: Span,
-) -> Departure {
-  row.required(tx.execute_one<Departure>("""
+  draft: Draft,
+) -> Created<Recorded> {
+  // The database checks this too, but only after every minute of the span has been looked at.
+  span = draft.span
+  if span.start < shift.span().start or span.end > shift.span().end {
+    fail error.conflict("A shift's breaks, moves and absences have to be inside it.")
+  }
+
+  home = snapshot.load(edit tx, span)
+  who = home.index_of(shift.id.value)
+  destination = draft.wing_id.map(id => WingId(id))
+  unsafe_times = safety.unsafe_parts(home.wings, home.roster, who, destination, span)
+
+  // This comes before the refusal, which undoes it, so that the wrong person always gets 403.
+  departure = row.required(tx.execute_one<Departure>("""
     insert into {access.editable_departures(user)} (shift_id, kind, wing_id, starts_at, ends_at)
-    values ({shift.id}, {kind}, {wing_id}, {time_of(span.start)}, {time_of(span.end)})
+    values ({shift.id}, {draft.kind}, {draft.wing_id}, {time_of(span.start)}, {time_of(span.end)})
     returning *
     """))
+  if draft.only_if_safe and not unsafe_times.is_empty() {
+    fail error.conflict("The wing wouldn't be covered without this person.", code: "unsafe")
+  }
+
+  Created(Recorded {
+    departure: format.Flat(departure),
+    unsafe_times: unsafe_times.map(times.view),
+  })
 }
 
 data Changes { starts_at: Time?, ends_at: Time? }

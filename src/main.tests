@@ -421,3 +421,49 @@ test "a report covers from a minute to 35 days" {
     expect admin().get("/wings/99/timeline?{night()}").status() == 404
   })
 }
+
+// ## Asking first
+
+// Asks for a break, or for a move if there's a wing.
+fn Worker.ask(self, start: Str, end: Str, wing: Int? = none) -> Reply {
+  body = times_body(start, end).put("only_if_safe", true)
+  id = wing else return @client.post("/shifts/{@shift}/breaks", body.finish())
+  @client.post("/shifts/{@shift}/moves", body.put("wing_id", id).finish())
+}
+
+test "an unsafe break or move is refused to someone who asks, but recorded if it happened" {
+  with_server(() => {
+    (east, west) = (add_wing("East", 10), add_wing("West", 0))
+    (ann, bo) = (add_worker("Ann", east), add_worker("Bo", east))
+    expect listed(ann.ask("02:00", "02:30"), "unsafe_times").is_empty()
+    expect bo.ask("02:29", "03:00").text_at("code") == "unsafe"
+    expect bo.ask("01:00", "02:01", west).text_at("code") == "unsafe"
+    expect Worker { ..copy ann, shift: bo.shift }.ask("02:29", "03:00").status() == 403
+    expect bo.ask("01:00", "02:00", west).status() == 201
+    expect report().int_at("staff_minutes_short") == 0
+
+    expect listed(bo.take_break("02:20", "02:50"), "unsafe_times") == ["02:20-02:30"]
+    expect report().int_at("staff_minutes_short") == 10
+  })
+}
+
+test "when three people ask to step away at once, one of them has to stay" {
+  with_server(() => {
+    (east, west) = (add_wing("East", 10), add_wing("West", 0))
+    workers = ["Ann", "Bo", "Cy"].map(name => add_worker(name, east))
+    statuses = simulate(only: [], () => tasks.map_index(3, i => {
+      workers[i].ask("02:00", "02:30", if i == 0 { some(west) } else { none }).status()
+    }))
+
+    expect statuses.sorted() == [201, 201, 409]
+    expect report().int_at("staff_minutes_short") == 0
+  })
+}
+
+test "a break of thousands of years is refused without being checked minute by minute" {
+  with_server(() => {
+    ann = add_worker("Ann", add_wing("East", 10))
+    body = `{"starts_at":"1970-01-01T00:00:00Z","ends_at":"9999-12-31T23:59:00Z"}`
+    expect ann.client.post("/shifts/{ann.shift}/breaks", body).status() == 409
+  })
+}

@@ -9,8 +9,9 @@ import server/row
 import server/row_ids { Id }
 import server/verbs { Verbs }
 import ./access { Shifts }
+import ./core/spans { Span }
 import ./people
-import ./times { Time }
+import ./times { Time, minute_of }
 import ./wings
 
 pub fn add_routes(edit router: http.Router<Text>) {
@@ -32,6 +33,10 @@ pub data Shift is Json, Row {
   wing_id: Int,
   starts_at: Time,
   ends_at: Time,
+}
+
+pub fn Shift.span(self) -> Span {
+  Span { start: minute_of(@starts_at), end: minute_of(@ends_at) }
 }
 
 // Fails with 404 if there's no such shift.

@@ -21,6 +21,11 @@ pub fn load(edit tx: Tx, window: Span) -> Snapshot {
   Snapshot { wings, roster: load_roster(edit tx, from, to) }
 }
 
+// The shift has to overlap the span that was loaded.
+pub fn Snapshot.index_of(self, shift_id: Int) -> Size {
+  @roster.find_where(shift => shift.id == shift_id) else panic("the shift overlaps the span")
+}
+
 // ## Wings
 
 data RuleRow is Row { starts_at: Time, rule: Rule }

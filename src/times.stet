@@ -1,5 +1,6 @@
 // Times as the API and the database have them, and as the core's minutes.
 import error
+import json { Json }
 import time { Date, Timestamp }
 import zone { Zone }
 import ./core/spans { Minute, Span }
@@ -17,6 +18,12 @@ fn is_whole_minute(at: Timestamp) -> Bool {
 pub fn minute_of(at: Time) -> Minute { at.to_parts().0 / 60 }
 
 pub fn time_of(minute: Minute) -> Time { Timestamp.of(Moment.from_seconds(minute * 60)) }
+
+pub data SpanView is Json { starts_at: Time, ends_at: Time }
+
+pub fn view(span: Span) -> SpanView {
+  SpanView { starts_at: time_of(span.start), ends_at: time_of(span.end) }
+}
 
 // Fails with 400, naming `end_field`, unless the end comes after the start.
 pub fn span_between(starts_at: Time, ends_at: Time, end_field: Str) -> Span {

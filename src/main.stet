@@ -16,6 +16,7 @@ import ./people
 import ./qualifications
 import ./reports
 import ./schedule
+import ./suggestions
 import ./wings
 
 fn add_routes(edit router: http.Router<Text>) {
@@ -25,6 +26,7 @@ fn add_routes(edit router: http.Router<Text>) {
   schedule.add_routes(edit router)
   departures.add_routes(edit router)
   reports.add_routes(edit router)
+  suggestions.add_routes(edit router)
   router.health("/healthz", () => true)
 }
 

@@ -3,7 +3,7 @@ import json
 import keys { FakeKeys }
 import tasks
 import server/db { Schema }
-import server/scenarios { Reply, TestClient, anonymous, as_user }
+import server/scenarios { Reply, TestClient, anonymous, as_user, wait }
 import server/test_db
 
 with scenarios
@@ -465,5 +465,36 @@ test "a break of thousands of years is refused without being checked minute by m
     ann = add_worker("Ann", add_wing("East", 10))
     body = `{"starts_at":"1970-01-01T00:00:00Z","ends_at":"9999-12-31T23:59:00Z"}`
     expect ann.client.post("/shifts/{ann.shift}/breaks", body).status() == 409
+  })
+}
+
+// ## Suggestions
+
+test "a suggested break can be taken, and the next person is steered around it" {
+  with_server(() => {
+    east = add_wing("East", 10)
+    (ann, bo) = (add_worker("Ann", east), add_worker("Bo", east))
+    first = ann.client.get("/shifts/{ann.shift}/break-times?minutes=30")
+    expect first.json_at("best") == times_body("02:15", "02:45").finish()
+    expect ann.ask("02:15", "02:45").status() == 201
+
+    path = "/shifts/{bo.shift}/break-times?minutes="
+    expect listed(bo.client.get("{path}30"), "openings") == ["22:00-02:15", "02:45-07:00"]
+    expect listed(bo.client.get("{path}30&from={at("01:46")}&to={at("04:00")}"), "openings")
+      == ["02:45-04:00"]
+    expect bo.client.get("{path}{each(256, Int.max_value())}").body == `{"best":null,"openings":[]}`
+    expect bo.client.get("{path}0").status() == 400
+  })
+}
+
+test "no break is suggested in the past, unless that's asked for" {
+  with_server(() => {
+    ann = add_worker("Ann", add_wing("East", 0))
+    path = "/shifts/{ann.shift}/break-times?minutes=30"
+    wait(20h)
+    expect listed(ann.client.get(path), "openings") == ["05:00-07:00"]
+    wait(2h)
+    expect ann.client.get(path).text_at("code") == "outside_shift"
+    expect listed(ann.client.get("{path}&from={at("12:00")}"), "openings") == ["22:00-07:00"]
   })
 }

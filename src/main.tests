@@ -498,3 +498,27 @@ test "no break is suggested in the past, unless that's asked for" {
     expect listed(ann.client.get("{path}&from={at("12:00")}"), "openings") == ["22:00-07:00"]
   })
 }
+
+test "a sudden absence is covered from the wing that can spare someone" {
+  with_server(() => {
+    (east, west, north) = (add_wing("East", 10), add_wing("West", 10), add_wing("North", 10))
+    (ann, _) = (add_worker("Ann", east), add_worker("Bo", west))
+    (cy, di) = (add_worker("Cy", north), add_worker("Di", north))
+    _ = di.take_break("06:00", "07:00")
+
+    path = "/shifts/{ann.shift}/cover?from={at("03:00")}"
+    supposed = admin().get(path)
+    expect listed(mark_absent(ann, "03:00"), "unsafe_times") == ["03:00-07:00"]
+    expect admin().get(path).body == supposed.body
+    expect listed(supposed, "gaps", ["wing_id", "missing"]) == ["03:00-07:00 {east} 1"]
+    expect listed(supposed, "offers", ["person_id", "shift_id", "wing_id", "staff_minutes_saved"])
+      == ["03:00-06:00 {cy.id} {cy.shift} {east} 180", "03:00-06:00 {di.id} {di.shift} {east} 180"]
+
+    // The offers are alternatives, so taking one rules out the other.
+    expect cy.ask("03:00", "06:00", east).status() == 201
+    expect di.ask("03:00", "06:00", east).text_at("code") == "unsafe"
+    expect admin().get(path).int_at("offers.size") == 0
+    expect admin().get(path).int_at("staff_minutes_short") == 60
+    expect report().int_at("staff_minutes_short") == 60
+  })
+}

@@ -1,0 +1,89 @@
+// Who could cover for someone who's away. The roster has that absence in it already.
+import ./needs { Cover, Wing }
+import ./safety
+import ./shifts { Grade, Move, Shift, WingId }
+import ./spans { Minute, Span }
+import ./timeline { Period }
+
+// A time in which the absent person's wing isn't covered.
+pub data Gap { wing: WingId, period: Period }
+
+// The person may have been due on several wings, if they were to move. The earliest gap is first.
+pub fn gaps(wings: [Wing], roster: [Shift], absent: Size, window: Span) -> List<Gap> {
+  require absent < roster.size
+
+  var found = List<Gap>()
+  for wing in wings {
+    for due in window.parts_where(minute => roster[absent].posting_at(minute) == wing.id) {
+      for period in timeline.periods(wing, roster, due) {
+        if not period.cover.is_covered() { found.push(Gap { wing: wing.id, period }) }
+      }
+    }
+  }
+
+  found.sorted_by(gap => gap.period.span.start)
+}
+
+pub data Offer { who: Size, move: Move, staff_minutes_saved: Int }
+
+// Returns every move that helps for all of its length, and that's safe if it's the only one made.
+// Those that save the most come first, and then the longest.
+pub fn offers(wings: [Wing], roster: [Shift], absent: Size, window: Span) -> List<Offer> {
+  require absent < roster.size
+  claim every offer in result {
+    safety.is_safe(wings, roster, offer.who, offer.move.wing, offer.move.span)
+  }
+
+  var found = List<Offer>()
+  for wing in wings {
+    for due in window.parts_where(minute => roster[absent].posting_at(minute) == wing.id) {
+      found.append(offers_on(wing, wings, roster, due))
+    }
+  }
+
+  found.sorted_by(offer => (-offer.staff_minutes_saved, -offer.move.span.minutes(), offer.who))
+}
+
+fn offers_on(target: Wing, wings: [Wing], roster: [Shift], due: Span) -> List<Offer> {
+  claim every offer in result {
+    safety.is_safe(wings, roster, offer.who, offer.move.wing, offer.move.span)
+  }
+
+  covers = List.filled_by(due.minutes(), i => target.cover_at(roster, due.start + i))
+  var found = List<Offer>()
+  for who, shift in roster {
+    usable = due.parts_where(minute => {
+      shift.wing_at(minute) is some(here)
+        and here != target.id
+        and helps(covers[minute - due.start], shift.grade_at(minute))
+        and safety.can_leave(wings, roster, who, minute)
+    })
+
+    for span in usable {
+      saved = minutes_saved(shift, covers[span.start - due.start..span.end - due.start], span.start)
+      found.push(Offer { who, move: Move { wing: target.id, span }, staff_minutes_saved: saved })
+    }
+  }
+
+  found
+}
+
+// Either part of the need will do. An aide saves no staff minutes on a wing that only needs a
+// supervisor and has nobody, but it's better than leaving the residents alone.
+fn helps(cover: Cover, grade: Grade?) -> Bool {
+  need = cover.need else return false
+  (before, after) = (cover.present, cover.present.plus(grade, 1))
+  (before.staff() < need.staff and after.staff() > before.staff())
+    or (before.supervisors < need.supervisors and after.supervisors > before.supervisors)
+}
+
+// `covers` has the wing's cover in each minute from `start`.
+fn minutes_saved(helper: Shift, covers: [Cover], start: Minute) -> Int {
+  var saved = 0
+  for i, before in covers {
+    after = Cover { need: before.need, present: before.present.plus(helper.grade_at(start + i), 1) }
+    saved += before.missing() - after.missing()
+  }
+
+  saved
+}

@@ -2,8 +2,9 @@
 import json
 import keys { FakeKeys }
 import tasks
+import server/access_test { Customer }
 import server/db { Schema }
-import server/scenarios { Reply, TestClient, anonymous, as_user, wait }
+import server/scenarios { Reply, TestClient, anonymous, as_user, kill, start, wait }
 import server/test_db
 
 with scenarios
@@ -192,6 +193,15 @@ test "when someone is put on two wings at once, only one gets them" {
     (ann, both) = (add_member("Ann").id, [add_bare_wing("East"), add_bare_wing("West")])
     statuses = simulate(only: [], () => tasks.map_index(2, i => add_shift(ann, both[i]).status()))
     expect statuses.sorted() == [201, 409]
+  })
+}
+
+test "an aide can't add a shift" {
+  with_server(() => {
+    (ann, east) = (add_member("Ann"), add_bare_wing("East"))
+    body = times_body("22:00", "07:00").put("person_id", ann.id).put("wing_id", east)
+    expect ann.client.post("/shifts", body.finish()).status() == 403
+    expect test_db.rows("select id from shift").is_empty()
   })
 }
 
@@ -521,4 +531,57 @@ test "a sudden absence is covered from the wing that can spare someone" {
     expect admin().get(path).int_at("staff_minutes_short") == 60
     expect report().int_at("staff_minutes_short") == 60
   })
+}
+
+// ## The whole server
+
+test "the roster outlasts a restart" {
+  with_server(() => {
+    ann = add_worker("Ann", add_wing("East", 10))
+    _ = ann.take_break("03:00", "03:30")
+    kill()
+    start([])
+    expect ann.client.get("/shortages?{night()}").int_at("staff_minutes_short") == 30
+  })
+}
+
+fn set_up_wing(name: Str) -> Customer {
+  wing = add_wing(name, 10)
+  (aide, other) = (add_worker("{name} one", wing), add_worker("{name} two", wing))
+  for worker in [aide, other] {
+    _ = (worker.take_break("01:00", "01:30"), worker.move_to(wing, "02:00", "02:30"))
+    _ = mark_absent(worker, "06:00")
+  }
+
+  coordinator = add_member("{name} three", "coordinator").client
+  _ = coordinator.get("/shortages?{night()}")
+  _ = coordinator.get("/wings/{wing}/timeline?{night()}")
+  Customer {
+    people: [coordinator, aide.client],
+    refused: [
+      (
+        aide.client,
+        "POST PUT PATCH DELETE /* except /shifts/:id/breaks /shifts/:id/moves /departures/:id",
+      ),
+    ],
+    never_changes: [
+      (
+        [aide.client],
+        "select * from departure where (shift_id <> {aide.shift} or kind = 'absence')",
+      ),
+    ],
+  }
+}
+
+// This finds each route by itself, including any that's added later. There's one home, so everyone
+// shares its records, and only the roles are kept apart. The token routes have scenes of their own,
+// because trying them here as the coordinator would sign the aide out.
+test "an aide can change nothing but their own breaks and moves" {
+  set_time_limit(5m)
+  access_test.run(
+    with_server,
+    set_up_wing,
+    [:shared("/*"), :untested("/people/:id/token")],
+    read_rows: test_db.rows,
+  )
 }

@@ -1,0 +1,211 @@
+#!/usr/bin/env python3
+"""Enters random nights, and compares the replies with a plain model that looks at every minute.
+
+The model is written from SPEC.md and NOTES.md. The nights are short and crowded, so that times
+often meet or tie, and each crosses the home's midnight, when qualifications begin and lapse.
+"""
+import random
+import sys
+from collections import Counter
+from datetime import date, datetime, timedelta
+from zoneinfo import ZoneInfo
+
+sys.dont_write_bytecode = True
+from service import call, minutes_in, running, stamp, times
+
+ZONE = "Europe/Berlin"
+GRADES = ["trainee", "aide", "supervisor"]
+seen = Counter()
+
+
+class Night:
+    def __init__(self, rng, wings, day):
+        midnight = int(datetime(day.year, day.month, day.day, tzinfo=ZoneInfo(ZONE)).timestamp()) // 60
+        self.rng, self.wings, self.day, self.midnight = rng, wings, day, midnight
+        self.minutes = range(midnight - 15, midnight + 15)
+        self.shifts = []
+
+    # Entering a night
+
+    def some_part(self, minutes):
+        return range(*sorted(self.rng.sample(range(minutes.start, minutes.stop + 1), 2)))
+
+    def enter(self):
+        rng = self.rng
+        for wing, history in self.wings.items():
+            for start in rng.sample(self.minutes, 2):
+                rule = {"residents_per_staff": rng.randint(3, 9), "min_staff": rng.randint(0, 2),
+                        "min_supervisors": rng.choice([0, 0, 1])}
+                call("POST", f"/wings/{wing}/rules", {"starts_at": stamp(start), **rule})
+                history["rules"][start] = rule
+            for start in rng.sample(self.minutes, 2):
+                beds = rng.randint(0, 10)
+                call("POST", f"/wings/{wing}/bed-counts", {"starts_at": stamp(start), "occupied": beds})
+                history["beds"][start] = beds
+        for _ in range(rng.randint(4, 10)):
+            self.add_person()
+
+    def add_person(self):
+        rng = self.rng
+        person = call("POST", "/people", {"name": "Someone", "role": "aide"})["id"]
+        held = []
+        for grade in rng.sample(GRADES, rng.randint(1, 2)):
+            first, last = (self.day + timedelta(n) for n in rng.choice([(-1, -1), (0, 0), (-1, 0), (-9, 9)]))
+            terms = {"grade": grade, "valid_from": str(first), "valid_through": str(last)}
+            call("POST", f"/people/{person}/qualifications", terms)
+            held.append((grade, first, last))
+
+        start, end, handover = self.minutes.start, self.minutes.stop, rng.choice(self.minutes[1:])
+        for minutes in rng.choice([[self.minutes], [range(start, handover), range(handover, end)],
+                                   [self.minutes], [self.some_part(self.minutes)]]):
+            wing = rng.choice(list(self.wings))
+            body = {"person_id": person, "wing_id": wing, **times(minutes.start, minutes.stop)}
+            shift = {"id": call("POST", "/shifts", body)["id"], "person": person, "wing": wing,
+                     "minutes": minutes, "held": held, "departures": []}
+            self.shifts.append(shift)
+            for _ in range(rng.randint(0, 2)):
+                self.add_departure(shift)
+
+    def add_departure(self, shift):
+        kind = self.rng.choice(["breaks", "moves", "moves", "absences"])
+        part = self.some_part(shift["minutes"])
+        wing = self.rng.choice(list(self.wings)) if kind == "moves" else None
+        body = times(part.start, part.stop) | ({"wing_id": wing} if wing else {})
+        reply = call("POST", f"/shifts/{shift['id']}/{kind}", body)
+
+        was = {minute: self.wing_of(shift, minute) for minute in part}
+        shift["departures"].append((part, wing))
+        unsafe = [m for m in part if was[m] not in (None, wing) and self.missing(was[m], m) != 0]
+        assert [minutes_in(each) for each in reply["unsafe_times"]] == runs(unsafe)
+
+    # The model
+
+    def posting_of(self, shift, minute):
+        moves = [wing for part, wing in shift["departures"] if wing and minute in part]
+        return ([shift["wing"]] + moves)[-1] if minute in shift["minutes"] else None
+
+    def wing_of(self, shift, minute):
+        is_away = any(minute in part and not wing for part, wing in shift["departures"])
+        return None if is_away else self.posting_of(shift, minute)
+
+    def shortfalls(self, wing, minute):
+        """Returns how many staff and supervisors are lacking, or None if that isn't known."""
+        rule, beds = (latest(self.wings[wing][kind], minute) for kind in ("rules", "beds"))
+        if rule is None or beds is None:
+            return None
+        if beds == 0:
+            return (0, 0)
+        today = self.day - timedelta(minute < self.midnight)
+        people = [{grade for grade, first, last in shift["held"] if first <= today <= last}
+                  for shift in self.shifts if self.wing_of(shift, minute) == wing]
+        supervisors = sum("supervisor" in grades for grades in people)
+        staff = sum(bool(grades - {"trainee"} or (grades and supervisors)) for grades in people)
+        need = max(-(-beds // rule["residents_per_staff"]), rule["min_staff"], rule["min_supervisors"])
+        return (max(0, need - staff), max(0, rule["min_supervisors"] - supervisors))
+
+    def missing(self, wing, minute):
+        shortfalls = self.shortfalls(wing, minute)
+        return shortfalls and max(shortfalls)
+
+    def supposing(self, shift, departure, question):
+        shift["departures"].append(departure)
+        answer = question()
+        shift["departures"].pop()
+        return answer
+
+    # Comparing
+
+    def check_report(self):
+        window = self.some_part(self.minutes) if self.rng.random() < 0.5 else self.minutes
+        report = call("GET", f"/shortages?from={stamp(window.start)}&to={stamp(window.stop)}")
+        expected = [(wing, m, self.missing(wing, m)) for wing in self.wings for m in window
+                    if self.missing(wing, m) != 0]
+        assert expected == [(wing["wing_id"], m, None if each["status"] == "unchecked" else each["missing"])
+                            for wing in report["wings"] for each in wing["periods"] for m in minutes_in(each)]
+        assert report["staff_minutes_short"] == sum(missing or 0 for _, _, missing in expected)
+        assert report["minutes_unchecked"] == sum(missing is None for _, _, missing in expected)
+        seen.update(short=report["staff_minutes_short"], unchecked=report["minutes_unchecked"])
+
+    def check_breaks(self, shift):
+        length = self.rng.randint(1, 5)
+        reply = call("GET", f"/shifts/{shift['id']}/break-times?from={stamp(0)}&minutes={length}")
+        safe = [m for m in shift["minutes"] if (wing := self.wing_of(shift, m))
+                and self.supposing(shift, ([m], None), lambda: self.missing(wing, m)) == 0]
+        openings = [run for run in runs(safe) if len(run) >= length]
+        assert [minutes_in(each) for each in reply["openings"]] == openings
+
+        starts = [m for run in openings for m in run if m + length <= run.stop]
+        twice_middle = shift["minutes"].start + shift["minutes"].stop
+        best = min(starts, key=lambda m: abs(2 * m + length - twice_middle), default=None)
+        assert reply["best"] == (best and times(best, best + length))
+        seen.update(openings=len(openings))
+
+    def check_cover(self, absent):
+        reply = call("GET", f"/shifts/{absent['id']}/cover?from={stamp(0)}")
+        absent["departures"].append((absent["minutes"], None))
+        due = {m: self.posting_of(absent, m) for m in absent["minutes"]}
+        assert reply["staff_minutes_short"] == sum(self.missing(due[m], m) or 0 for m in due)
+
+        expected = []
+        for shift in self.shifts:
+            for wing in self.wings:
+                saved = {m: self.saved_by(shift, wing, m) for m in due if due[m] == wing}
+                for run in runs([m for m in saved if saved[m] is not None]):
+                    expected.append({"person_id": shift["person"], "shift_id": shift["id"], "wing_id": wing,
+                                     **times(run.start, run.stop),
+                                     "staff_minutes_saved": sum(saved[m] for m in run)})
+        absent["departures"].pop()
+
+        offers = reply["offers"]
+        assert len(offers) == len(expected) and all(offer in offers for offer in expected)
+        assert offers == sorted(offers, key=lambda offer: -offer["staff_minutes_saved"])
+        for offer in offers[:2]:
+            self.check_taking(offer)
+        seen.update(offers=len(offers))
+
+    def saved_by(self, shift, wing, minute):
+        """Returns what a move of one minute saves, or None if it's unsafe or no help."""
+        source, before = self.wing_of(shift, minute), self.shortfalls(wing, minute)
+        if source in (None, wing) or before is None:
+            return None
+        left, after = self.supposing(shift, ([minute], wing), lambda: (
+            self.missing(source, minute), self.shortfalls(wing, minute)))
+        return max(before) - max(after) if left == 0 and after != before else None
+
+    def check_taking(self, offer):
+        """The server accepts its own offer, and by its own report no wing is then shorter."""
+        def reported():
+            report = call("GET", f"/shortages?from={offer['starts_at']}&to={offer['ends_at']}")
+            return Counter({(wing["wing_id"], m): each["missing"] for wing in report["wings"]
+                            for each in wing["periods"] for m in minutes_in(each)})
+
+        before = reported()
+        body = {name: offer[name] for name in ("wing_id", "starts_at", "ends_at")}
+        move = call("POST", f"/shifts/{offer['shift_id']}/moves", {**body, "only_if_safe": True})
+        assert not reported() - before
+        call("DELETE", f"/departures/{move['id']}")
+
+
+def latest(entries, minute):
+    return entries.get(max((start for start in entries if start <= minute), default=None))
+
+
+def runs(minutes):
+    starts = [m for m in minutes if m - 1 not in minutes]
+    ends = [m + 1 for m in minutes if m + 1 not in minutes]
+    return [range(start, end) for start, end in zip(starts, ends)]
+
+
+with running(ZONE):
+    wings = {call("POST", "/wings", {"name": name})["id"]: {"rules": {}, "beds": {}} for name in "ABC"}
+    for seed in range(40):
+        print("night", seed)
+        night = Night(random.Random(seed), wings, date(2027, 3, 1) + timedelta(seed))
+        night.enter()
+        night.check_report()
+        for shift in night.shifts:
+            night.check_breaks(shift)
+            night.check_cover(shift)
+
+print(dict(seen))
+assert seen["unchecked"] > 0 and all(seen[kind] > 50 for kind in ("short", "openings", "offers"))

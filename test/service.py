@@ -1,0 +1,62 @@
+"""Starts the built program for the scripts beside this file, and calls it."""
+import contextlib
+import http.client
+import json
+import os
+import subprocess
+import time
+from datetime import datetime, timezone
+
+ADMIN_TOKEN = "the admin's token for scripts"
+PORT = int(os.environ["PORT"])
+
+
+def stamp(minute):
+    return datetime.fromtimestamp(minute * 60, timezone.utc).strftime("%Y-%m-%dT%H:%M:%SZ")
+
+
+def minute_of(text):
+    return int(datetime.strptime(text, "%Y-%m-%dT%H:%M:%S%z").timestamp()) // 60
+
+
+def times(start, end):
+    return {"starts_at": stamp(start), "ends_at": stamp(end)}
+
+
+def minutes_in(item):
+    return range(minute_of(item["starts_at"]), minute_of(item["ends_at"]))
+
+
+def call(method, path, body=None):
+    """Returns the reply's JSON, and fails unless its status is 2xx."""
+    headers = {"authorization": f"Bearer {ADMIN_TOKEN}", "content-type": "application/json"}
+    with contextlib.closing(http.client.HTTPConnection("127.0.0.1", PORT, timeout=60)) as link:
+        link.request(method, path, None if body is None else json.dumps(body), headers)
+        reply = link.getresponse()
+        text = reply.read()
+    assert 200 <= reply.status < 300, (method, path, body, reply.status, text)
+    return json.loads(text) if text else None
+
+
+@contextlib.contextmanager
+def running(time_zone):
+    settings = dict(os.environ, ADMIN_TOKEN=ADMIN_TOKEN, TIME_ZONE=time_zone)
+    with open("server.log", "w") as log:
+        server = subprocess.Popen([os.environ["PROGRAM"]], env=settings, stdout=log, stderr=log)
+    try:
+        deadline = time.monotonic() + 60
+        while True:
+            try:
+                call("GET", "/wings")
+                break
+            except ConnectionError:
+                assert server.poll() is None and time.monotonic() < deadline, "it didn't start"
+                time.sleep(0.1)
+        yield
+    except BaseException:
+        with open("server.log") as log:
+            print("".join(log.readlines()[-20:]))
+        raise
+    finally:
+        server.terminate()
+        server.wait()

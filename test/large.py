@@ -1,0 +1,77 @@
+#!/usr/bin/env python3
+"""Sends the largest requests that the limits allow, for a home with 20 wings and 100 people on duty."""
+import os
+import subprocess
+import sys
+import time
+
+sys.dont_write_bytecode = True
+from service import call, minute_of, running, stamp, times
+
+DAY = 24 * 60
+
+# Each wing has five aides and needs four.
+HOME = """
+insert into wing (name) select 'Wing ' || n from generate_series(1, 20) n;
+insert into staffing_rule (wing_id, starts_at, residents_per_staff, min_staff, min_supervisors)
+  select id, '2030-01-01Z', 10, 1, 0 from wing;
+insert into bed_count (wing_id, starts_at, occupied)
+  select id, timestamptz '2030-01-01Z' + n * interval '6 hours', 31 + n % 9
+  from wing, generate_series(0, 400) n;
+insert into person (name, role) select 'Aide ' || n, 'aide' from generate_series(1, 100) n;
+insert into qualification (person_id, grade, valid_from) select id, 'aide', '2029-01-01' from person;
+"""
+
+# Five weeks of shifts with three breaks each. A wing's five breaks begin 20 minutes apart and last
+# 30, so each round leaves it one short for 4 x 10 minutes.
+FIVE_WEEKS = """
+insert into shift (person_id, wing_id, starts_at, ends_at)
+  select id, (id - 2) / 5 + 1, timestamptz '2030-01-01Z' + n * interval '24 hours',
+    timestamptz '2030-01-02Z' + n * interval '24 hours'
+  from person, generate_series(0, 34) n where id > 1;
+insert into departure (shift_id, kind, starts_at, ends_at)
+  select id, 'break', starts_at + minutes * interval '1 minute', starts_at + (minutes + 30) * interval '1 minute'
+  from shift, generate_series(0, 2) n, lateral (select n * 400 + (person_id - 2) % 5 * 20 as minutes) m;
+"""
+
+# The longest shifts, each one short of the most departures. No two of a wing's are at once.
+LONGEST_SHIFTS = """
+insert into shift (person_id, wing_id, starts_at, ends_at)
+  select id, (id - 2) / 5 + 1, '2030-03-01Z', '2030-03-03Z' from person where id > 1;
+insert into departure (shift_id, kind, wing_id, starts_at, ends_at)
+  select id, case when n % 2 = 0 then 'break' else 'move' end, case when n % 2 = 1 then n % 20 + 1 end,
+    starts_at + minutes * interval '1 minute', starts_at + (minutes + 2) * interval '1 minute'
+  from shift, generate_series(0, 98) n, lateral (select n * 29 + (person_id - 2) % 5 * 4 as minutes) m
+  where starts_at = '2030-03-01Z';
+analyze shift, departure, bed_count;
+"""
+
+
+def timed(method, path, body=None):
+    began = time.monotonic()
+    reply = call(method, path, body)
+    print(f"{time.monotonic() - began:.2f} s for {method} {path}")
+    return reply
+
+
+with running("UTC"):
+    subprocess.run(["psql", os.environ["DATABASE_URL"], "-q", "-v", "ON_ERROR_STOP=1"],
+                   input=HOME + FIVE_WEEKS + LONGEST_SHIFTS, text=True, check=True)
+
+    start = minute_of("2030-01-01T00:00:00Z")
+    window = f"from={stamp(start)}&to={stamp(start + 35 * DAY)}"
+    assert timed("GET", f"/shortages?{window}")["staff_minutes_short"] == 20 * 35 * 3 * 40
+    assert timed("GET", f"/wings/1/timeline?{window}")["staff_minutes_short"] == 35 * 3 * 40
+
+    start = minute_of("2030-03-01T00:00:00Z")
+    window = f"from={stamp(start)}&to={stamp(start + 2 * DAY)}"
+    shift = timed("GET", f"/shifts?{window}")["items"][0]["id"]
+    assert timed("GET", f"/shortages?{window}")["is_covered"]
+    assert timed("GET", f"/shifts/{shift}/break-times?{window}&minutes=5")["best"]
+    assert timed("GET", f"/shifts/{shift}/cover?{window}")["offers"]
+
+    # Under a stricter rule the wing is short throughout, so every minute has to be searched for cover.
+    call("POST", "/wings/1/rules",
+         {"starts_at": stamp(start), "residents_per_staff": 1, "min_staff": 1, "min_supervisors": 0})
+    assert timed("GET", f"/shifts/{shift}/cover?{window}")["offers"]
+    assert timed("POST", f"/shifts/{shift}/absences", times(start, start + 2 * DAY))["unsafe_times"]

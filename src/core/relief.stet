@@ -49,14 +49,17 @@ fn offers_on(target: Wing, wings: [Wing], roster: [Shift], due: Span) -> List<Of
     safety.is_safe(wings, roster, offer.who, offer.move.wing, offer.move.span)
   }
 
-  covers = List.filled_by(due.minutes(), i => target.cover_at(roster, due.start + i))
+  // Each wing is counted once for each minute, and not again for every person on it.
+  covers = covers_by_minute(target, roster, due)
+  all_covers = wings.map(wing => (wing.id, covers_by_minute(wing, roster, due)))
   var found = List<Offer>()
   for who, shift in roster {
     usable = due.parts_where(minute => {
-      shift.wing_at(minute) is some(here)
-        and here != target.id
-        and helps(covers[minute - due.start], shift.grade_at(minute))
-        and safety.can_leave(wings, roster, who, minute)
+      here = shift.wing_at(minute) else return false
+      (i, grade) = (minute - due.start, shift.grade_at(minute))
+      here != target.id
+        and helps(covers[i], grade)
+        and all_covers.all(((id, theirs)) => id != here or safety.can_spare(theirs[i], grade))
     })
 
     for span in usable {
@@ -66,6 +69,15 @@ fn offers_on(target: Wing, wings: [Wing], roster: [Shift], due: Span) -> List<Of
   }
 
   found
+}
+
+fn covers_by_minute(wing: Wing, roster: [Shift], span: Span) -> List<Cover> {
+  claim result.size == span.end - span.start
+  claim every minute in span.start..span.end {
+    result[minute - span.start] == wing.cover_at(roster, minute)
+  }
+
+  List.filled_by(span.minutes(), i => wing.cover_at(roster, span.start + i))
 }
 
 // Either part of the need will do. An aide saves no staff minutes on a wing that only needs a

@@ -1,21 +1,22 @@
 // When a wing can spare someone. Here a person is named by `who`, the index of their shift in the
 // roster.
 import ./needs { Cover, Wing }
-import ./shifts { Move, Shift, WingId }
+import ./shifts { Grade, Move, Shift, WingId }
 import ./spans { Minute, Span }
 
-// Returns true if the person's wing would be covered without them, or if they aren't on a wing. It
-// isn't enough that the wing gets no worse, or a trainee who's alone on it could be taken away.
+// Returns true if the person's wing can spare them, or if they aren't on a wing.
 pub fn can_leave(wings: [Wing], roster: [Shift], who: Size, minute: Minute) -> Bool {
   require who < roster.size
 
   here = roster[who].wing_at(minute) else return true
   grade = roster[who].grade_at(minute)
-  wings.all(wing => {
-    if wing.id != here { return true }
-    cover = wing.cover_at(roster, minute)
-    Cover { need: cover.need, present: cover.present.plus(grade, -1) }.is_covered()
-  })
+  wings.all(wing => wing.id != here or can_spare(wing.cover_at(roster, minute), grade))
+}
+
+// Returns true if a wing would be covered without one of its people, who has this grade. It isn't
+// enough that the wing gets no worse, or a trainee who's alone on it could be taken away.
+pub fn can_spare(cover: Cover, grade: Grade?) -> Bool {
+  Cover { need: cover.need, present: cover.present.plus(grade, -1) }.is_covered()
 }
 
 // Returns the parts of `span` in which it isn't safe for the person to go to `destination`, or to

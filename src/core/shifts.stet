@@ -67,11 +67,13 @@ pub fn Shift.grade_on(self, wing: WingId, minute: Minute) -> Grade? {
 pub data Headcount { trainees: Size = 0, aides: Size = 0, supervisors: Size = 0 }
 
 pub fn headcount(shifts: [Shift], wing: WingId, minute: Minute) -> Headcount {
-  Headcount {
-    trainees: shifts.count(shift => shift.grade_on(wing, minute) == :trainee),
-    aides: shifts.count(shift => shift.grade_on(wing, minute) == :aide),
-    supervisors: shifts.count(shift => shift.grade_on(wing, minute) == :supervisor),
-  }
+  claim result.trainees == shifts.count(shift => shift.grade_on(wing, minute) == :trainee)
+  claim result.aides == shifts.count(shift => shift.grade_on(wing, minute) == :aide)
+  claim result.supervisors == shifts.count(shift => shift.grade_on(wing, minute) == :supervisor)
+
+  var found = Headcount {}
+  for shift in shifts { found = found.plus(shift.grade_on(wing, minute), 1) }
+  found
 }
 
 // Returns how many of them count as staff.

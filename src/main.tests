@@ -1,4 +1,5 @@
 // These tests run the real server beside an empty database, on a simulated network and clock.
+import error
 import json
 import keys { FakeKeys }
 import tasks
@@ -185,6 +186,18 @@ test "one person's shifts may meet, but not overlap" {
     expect add_shift(ann, west, "03:00", "07:00").status() == 201
     expect admin().patch("/shifts/{first}", times_body("22:00", "03:01").finish()).status() == 409
     expect add_shift(add_member("Bo").id, east).status() == 201
+  })
+}
+
+test "the database itself refuses overlapping shifts" {
+  with_server(() => {
+    _ = add_shift(add_member("Ann").id, add_bare_wing("East"))
+    with db.Pool = db.new_pool(), db.Db = test_db.of_scene() {
+      expect db.transaction(tx => tx.execute("""
+        insert into shift (person_id, wing_id, starts_at, ends_at)
+        select person_id, wing_id, ends_at - interval '1 minute', ends_at from shift
+        """)) fails error.Error { cause: :duplicate("one_shift_at_a_time"), .. }
+    }
   })
 }
 

@@ -71,6 +71,15 @@ pub fn Wing.cover_at(self, roster: [Shift], minute: Minute) -> Cover {
 pub fn Cover.missing(self) -> Int {
   claim 0 <= result <= 10_000
 
+  // It's the fewest places that would have to be filled to meet both parts.
+  claim if @need is some(needed) {
+    every more in 0..=10_000 {
+      (more >= result)
+        == (@present.staff() + more >= needed.staff
+          and @present.supervisors + more >= needed.supervisors)
+    }
+  }
+
   need = @need else return 0
   max(0, max(need.staff - @present.staff(), need.supervisors - @present.supervisors))
 }

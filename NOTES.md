@@ -20,3 +20,32 @@
    they can't both get it when the wing can spare only one.
 6. A wing whose need isn't known is never shown as covered.
 7. An aide changes only their own breaks and moves.
+
+## Other rules
+- One database is one home.
+- A rule or a bed count holds until the wing's next one. A second for the same minute replaces it.
+- A wing needs the largest of: its residents over `residents_per_staff`, rounded up; `min_staff`; and
+  `min_supervisors`. Supervisors count among the staff.
+- The staff who are missing are the larger of the shortfall in staff and that in supervisors, not
+  their sum. An unsupervised trainee is missing too, though one supervisor would mend both.
+- A wing is unchecked until it has both a rule and a bed count. Those minutes are totaled apart from
+  shortages, and nobody is suggested away from it.
+- A qualification runs from the start of `valid_from` to the end of `valid_through` in `TIME_ZONE`,
+  so it can lapse during a shift. The highest one held counts. A person's `role` only says what they
+  may change.
+- Departures may overlap. A break or an absence beats a move, and among moves the last one recorded
+  wins, so someone on loan can be called on to a third wing, or back to their own.
+- A shift can't be shortened past one of its departures, or given to someone else. Deleting it
+  deletes them.
+- Leaving is safe only if the wing is fully covered afterward. So nobody is suggested away from a
+  wing that's already short, even if they don't count there.
+- Correcting or deleting a record is never refused for being unsafe, and changes past reports too.
+- The best break is the one nearest the middle of the shift, or the earlier of two. Nothing checks
+  how many breaks someone has had.
+- Cover is offered where it lessens the shortfall in staff or in supervisors, so an offer can save 0
+  staff minutes and still put someone on an unattended wing. Those that save the most come first,
+  then the longest. Only single moves are offered, and walking between wings takes no time.
+- People and wings are never deleted or changed. Revoke a leaver's token, and give a closed wing 0
+  occupied beds. `ADMIN_TOKEN` is only changed by its setting.
+- A shift lasts at most 48 hours and has at most 100 departures. A report covers at most 35 days. A
+  name has at most 100 characters, and a number of beds or staff is at most 10,000.

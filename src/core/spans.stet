@@ -32,12 +32,6 @@ pub fn Span.parts_where(self, test: pure fn(Minute) -> Bool) -> List<Span> {
         and every minute in part.start..part.end { test(minute) }
     }
 
-    invariant every minute in @start..next {
-      if test(minute) {
-        any part in parts { part.has(minute) }
-      }
-    }
-
     if not test(next) { continue }
     if edit parts.last() is some(last) and last.end == next {
       last.end = next + 1

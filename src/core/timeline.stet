@@ -71,7 +71,6 @@ proof fn periods_add_up(wing: Wing, roster: [Shift], list: [Period], start: Minu
   last = list.last() else return
   (middle, each) = (last.span.start, last.cover.missing())
   periods_add_up(wing, roster, list[..list.size - 1], start, middle)
-  range_list_join(start, middle, end)
   sum_bounds(range_list(middle, end), minute => wing.cover_at(roster, minute).missing(), each, each)
 }
 

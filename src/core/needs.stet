@@ -17,12 +17,19 @@ pub data Wing { id: WingId, rules: List<Dated<Rule>>, occupied_beds: List<Dated<
 pub fn in_force<T: Plain + Copy + Equal>(entries: [Dated<T>], minute: Minute) -> Dated<T>? {
   claim (result is none) == every entry in entries { minute < entry.start }
   claim if result is some(found) {
-    entries.has(found)
-      and found.start <= minute
-      and every entry in entries { entry.start <= found.start or minute < entry.start }
+    entries.has(found) and is_latest(entries, found.start, minute)
   }
 
   entries.filter(entry => entry.start <= minute).max_by(entry => entry.start)
+}
+
+// An entry with this `start` has begun by `minute`, and no later one has.
+spec fn is_latest<T: Plain + Copy + Equal>(
+  entries: [Dated<T>],
+  start: Minute,
+  minute: Minute,
+) -> Bool {
+  start <= minute and every entry in entries { entry.start <= start or minute < entry.start }
 }
 
 // The supervisors are among the staff, and not on top of them.
@@ -54,6 +61,17 @@ pub fn Rule.need(self, residents: Count) -> Need {
 
 // Returns none until the wing has both a rule and a bed count.
 pub fn Wing.need_at(self, minute: Minute) -> Need? {
+  claim (result is not none)
+    == (@rules.any(rule => rule.start <= minute)
+      and @occupied_beds.any(beds => beds.start <= minute))
+  claim if result is some(need) {
+    any rule in @rules {
+      is_latest(@rules, rule.start, minute) and any beds in @occupied_beds {
+        is_latest(@occupied_beds, beds.start, minute) and need == rule.value.need(beds.value)
+      }
+    }
+  }
+
   rule = try in_force(@rules, minute)
   beds = try in_force(@occupied_beds, minute)
   rule.value.need(beds.value)
@@ -102,4 +120,28 @@ pub proof fn residents_are_never_alone_when_covered(wing: Wing, roster: [Shift],
         and (shift.holds(:aide, minute) or shift.holds(:supervisor, minute))
     }
   }
+}
+
+// This goes from the home's rule to the verdict, without the need or the headcount in between.
+pub proof fn a_wing_is_covered_when_its_rule_is_met(
+  wing: Wing,
+  roster: [Shift],
+  minute: Minute,
+  rule: Dated<Rule>,
+  beds: Dated<Count>,
+) {
+  require in_force(wing.rules, minute) == rule, in_force(wing.occupied_beds, minute) == beds
+
+  spec supervisors =
+    roster.count(shift => shift.wing_at(minute) == wing.id and shift.holds(:supervisor, minute))
+  spec staff = roster.count(
+    shift => shifts.counts(shift, wing.id, minute, shifts.is_supervised(roster, wing.id, minute))
+  )
+  claim wing.cover_at(roster, minute).is_covered()
+    == (beds.value == 0
+      or (staff * rule.value.residents_per_staff >= beds.value
+        and staff >= rule.value.min_staff
+        and supervisors >= rule.value.min_supervisors))
+
+  shifts.staff_are_those_who_count(roster, wing.id, minute)
 }

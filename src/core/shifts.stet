@@ -27,9 +27,26 @@ pub data Shift {
 // Returns the wing that the person is meant to be on, even if they're away from it. Where moves
 // overlap, the last one that was recorded wins.
 pub fn Shift.posting_at(self, minute: Minute) -> WingId? {
+  claim (result is not none) == (@span.start <= minute < @span.end)
+  claim if result is some(wing) and is_unmoved(@moves, 0, minute) { wing == @wing }
+  claim every i, move in @moves {
+    if result is some(wing)
+        and move.span.start <= minute < move.span.end
+        and is_unmoved(@moves, i + 1, minute) {
+      wing == move.wing
+    }
+  }
+
   if not @span.has(minute) { return none }
   move = @moves.last_where(each => each.span.has(minute)) else return @wing
   move.wing
+}
+
+// None of the moves, from the one at index `first` on, has this minute in it.
+spec fn is_unmoved(moves: [Move], first: Int, minute: Minute) -> Bool {
+  every i, move in moves {
+    i < first or minute < move.span.start or move.span.end <= minute
+  }
 }
 
 // Returns the one wing that the person is on, if any.
@@ -37,6 +54,7 @@ pub fn Shift.wing_at(self, minute: Minute) -> WingId? {
   claim (result is not none)
     == (@span.start <= minute < @span.end
       and every gap in @away { minute < gap.start or gap.end <= minute })
+  claim result is none or result == @posting_at(minute)
 
   if @away.any(gap => gap.has(minute)) { return none }
   @posting_at(minute)
@@ -109,6 +127,8 @@ pub spec fn counts(shift: Shift, wing: WingId, minute: Minute, has_supervisor: B
 pub proof fn staff_are_those_who_count(shifts: [Shift], wing: WingId, minute: Minute) {
   claim headcount(shifts, wing, minute).staff()
     == shifts.count(shift => counts(shift, wing, minute, is_supervised(shifts, wing, minute)))
+  claim headcount(shifts, wing, minute).supervisors
+    == shifts.count(shift => shift.wing_at(minute) == wing and shift.holds(:supervisor, minute))
 }
 
 // Two wings never have more staff between them than there are people at work.

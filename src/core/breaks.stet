@@ -2,7 +2,7 @@
 import ./needs { Wing }
 import ./safety
 import ./shifts { Shift }
-import ./spans { Span }
+import ./spans { Minute, Span }
 
 // Returns the stretches of `window`, of at least `minutes`, in which the person is on a wing that
 // can spare them. A break may go anywhere in one.
@@ -41,6 +41,11 @@ pub fn propose(wings: [Wing], roster: [Shift], who: Size, window: Span, minutes:
   shift = roster[who].span
   ideal = shift.start + (shift.minutes() - minutes) / 2
   starts = found.map(opening => ideal.clamp(opening.start, opening.end - minutes))
-  nearest = starts.min_by(start => (start - ideal).abs())
+  nearest = starts.min_by(start => half_minutes_off_center(shift, start, minutes))
   Proposal { best: nearest.map(start => Span { start, end: start + minutes }), openings: found }
+}
+
+// The middle of a shift or of a break may fall on a half minute, so rounding would make false ties.
+fn half_minutes_off_center(shift: Span, start: Minute, minutes: Int) -> Int {
+  ((start - shift.start) - (shift.end - (start + minutes))).abs()
 }

@@ -24,3 +24,12 @@ test "someone who's alone on a wing gets a break only while they're relieved" {
   bo.moves.push(Move { wing: east, span: span(500, 540) })
   expect propose(wings, [ann, bo], 0, night, 30).best == span(500, 530)
 }
+
+test "the best break is the nearest one when it can't be centered on a whole minute" {
+  var bo = on_duty(2, east, :aide)
+  bo.away.push(span(281, 318))
+
+  // The middle is at 300. The middles of 250 to 281 and of 318 to 349 are 34.5 and 33.5 from it.
+  expect propose([wing_with(east, 10)], [on_duty(1, east, :aide), bo], 0, night, 31).best
+    == span(318, 349)
+}

@@ -20,8 +20,16 @@ pub fn Span.parts_where(self, test: pure fn(Minute) -> Bool) -> List<Span> {
 
   claim every minute in @start..@end {
     if test(minute) {
-      any part in result { part.has(minute) }
+      any part in result { part.start <= minute < part.end }
     }
+  }
+
+  claim every part in result {
+    (part.start == @start or not test(part.start - 1)) and (part.end == @end or not test(part.end))
+  }
+
+  claim every j in 0..result.size {
+    every i in 0..j { result[i].end < result[j].start }
   }
 
   var parts = List<Span>()
@@ -30,6 +38,15 @@ pub fn Span.parts_where(self, test: pure fn(Minute) -> Bool) -> List<Span> {
       @start <= part.start
         and part.end <= next
         and every minute in part.start..part.end { test(minute) }
+    }
+
+    invariant every part in parts {
+      (part.start == @start or not test(part.start - 1))
+        and (part.end == next or not test(part.end))
+    }
+
+    invariant every j in 0..parts.size {
+      every i in 0..j { parts[i].end < parts[j].start }
     }
 
     if not test(next) { continue }

@@ -4,12 +4,12 @@ import json { Json }
 import server/db
 import server/http { SignedIn }
 import server/verbs { Verbs }
-import ./core/needs { Need }
-import ./core/shifts { Headcount, WingId }
-import ./core/spans { Span }
+import ./core/needs { Cover, Need, Wing }
+import ./core/shifts { Headcount, Shift, WingId }
+import ./core/spans { Minute, Span }
 import ./core/timeline { Period }
 import ./snapshot { Snapshot }
-import ./times { Time, time_of }
+import ./times { Time, minute_of, time_of }
 
 pub fn add_routes(edit router: http.Router<Text>) {
   router.read("GET /shortages", report_shortages)
@@ -45,9 +45,31 @@ pub PeriodView is Json { writes_null = true }
 // A wing is unchecked until it has both a rule and a bed count.
 pub type Status = covered | short | unchecked
 
+pub spec fn PeriodView.has(self, minute: Minute) -> Bool {
+  minute_of(@starts_at) <= minute < minute_of(@ends_at)
+}
+
+spec fn PeriodView.shows(self, cover: Cover) -> Bool {
+  (@status == :covered) == cover.is_covered()
+    and (@status == :short) == (cover.missing() > 0)
+    and @need == cover.need
+    and @present == cover.present
+    and @counted == cover.present.staff()
+    and @missing == cover.missing()
+    and @staff_minutes_short == @missing * (minute_of(@ends_at) - minute_of(@starts_at))
+}
+
+// The period is inside `span`, and shows the wing's cover in each of its minutes.
+pub spec fn PeriodView.is_true_of(self, wing: Wing, roster: [Shift], span: Span) -> Bool {
+  (start, end) = (minute_of(@starts_at), minute_of(@ends_at))
+  span.start <= start < end <= span.end
+    and every minute in start..end { @shows(wing.cover_at(roster, minute)) }
+}
+
 pub fn view(period: Period) -> PeriodView {
-  claim (result.status == :covered) == period.cover.is_covered()
-  claim (result.status == :short) == (period.cover.missing() > 0)
+  claim minute_of(result.starts_at) == period.span.start
+  claim minute_of(result.ends_at) == period.span.end
+  claim result.shows(period.cover)
 
   cover = period.cover
   PeriodView {
@@ -75,15 +97,24 @@ data WingReport is Json {
   periods: List<PeriodView>,
 }
 
+// The totals are exact, and each period that's listed is right. They're in order, and don't
+// overlap.
+spec fn is_true_of(report: WingReport, wing: Wing, roster: [Shift], span: Span) -> Bool {
+  list = report.periods
+  report.wing_id == Int(wing.id)
+    and report.staff_minutes_short == timeline.shortage(wing, roster, span)
+    and report.minutes_unchecked == timeline.time_unchecked(wing, span)
+    and list.all(shown => shown.is_true_of(wing, roster, span))
+    and every j in 0..list.size {
+      every i in 0..j { minute_of(list[i].ends_at) <= minute_of(list[j].starts_at) }
+    }
+}
+
 fn report_wing(id: WingId, periods: [Period]) -> WingReport {
   WingReport {
     wing_id: Int(id),
     staff_minutes_short: timeline.staff_minutes_short(periods),
-    minutes_unchecked: periods.sum(each => if each.cover.need is none {
-      each.span.minutes()
-    } else {
-      0
-    }),
+    minutes_unchecked: timeline.minutes_unchecked(periods),
     periods: periods.map(view),
   }
 }
@@ -92,7 +123,14 @@ fn show_timeline(_: SignedIn<Text>, request: http.Request, id: Int, window: Wind
   span = window.span()
   home = db.snapshot(tx => snapshot.load(edit tx, span))
   wing = error.found(home.wings.first_where(each => each.id == WingId(id)))
-  request.compute(() => report_wing(wing.id, timeline.periods(wing, home.roster, span)))
+  request.compute(() => report_timeline(wing, home.roster, span))
+}
+
+fn report_timeline(wing: Wing, roster: [Shift], span: Span) -> WingReport {
+  claim is_true_of(result, wing, roster, span)
+  claim every minute in span.start..span.end { result.periods.any(shown => shown.has(minute)) }
+
+  report_wing(wing.id, timeline.periods(wing, roster, span))
 }
 
 data HomeReport is Json {
@@ -110,15 +148,41 @@ fn report_shortages(_: SignedIn<Text>, request: http.Request, window: Window) ->
 
 // Every wing is listed, with the periods in which it isn't covered.
 fn report_home(home: Snapshot, span: Span) -> HomeReport {
-  wings = home.wings.map(wing => {
-    periods = timeline.periods(wing, home.roster, span)
-    report_wing(wing.id, periods.filter(period => not period.cover.is_covered()))
-  })
+  claim result.is_covered == every wing in home.wings {
+    every minute in span.start..span.end { wing.cover_at(home.roster, minute).is_covered() }
+  }
 
+  claim result.staff_minutes_short
+    == home.wings.sum(wing => timeline.shortage(wing, home.roster, span))
+  claim result.minutes_unchecked == home.wings.sum(wing => timeline.time_unchecked(wing, span))
+  claim result.wings.size == home.wings.size
+  claim every i, wing in home.wings { lists_shortages(result.wings[i], wing, home.roster, span) }
+
+  wings = home.wings.map(wing => report_uncovered(wing, home.roster, span))
   HomeReport {
     is_covered: wings.all(wing => wing.periods.is_empty()),
     staff_minutes_short: wings.sum(wing => wing.staff_minutes_short),
     minutes_unchecked: wings.sum(wing => wing.minutes_unchecked),
     wings,
   }
+}
+
+// The report is true, and its periods have just the minutes in which the wing isn't covered.
+spec fn lists_shortages(report: WingReport, wing: Wing, roster: [Shift], span: Span) -> Bool {
+  is_true_of(report, wing, roster, span) and every minute in span.start..span.end {
+    wing.cover_at(roster, minute).is_covered() != report.periods.any(shown => shown.has(minute))
+  }
+}
+
+fn report_uncovered(wing: Wing, roster: [Shift], span: Span) -> WingReport {
+  claim lists_shortages(result, wing, roster, span)
+  claim result.periods.is_empty()
+    == every minute in span.start..span.end { wing.cover_at(roster, minute).is_covered() }
+
+  periods = timeline.uncovered_periods(wing, roster, span)
+  prove if periods.first() is some(first) {
+    not wing.cover_at(roster, first.span.start).is_covered()
+  }
+
+  report_wing(wing.id, periods)
 }

@@ -17,7 +17,11 @@ fn is_whole_minute(at: Timestamp) -> Bool {
 
 pub fn minute_of(at: Time) -> Minute { at.to_parts().0 / 60 }
 
-pub fn time_of(minute: Minute) -> Time { Timestamp.of(Moment.from_seconds(minute * 60)) }
+pub fn time_of(minute: Minute) -> Time {
+  claim minute_of(result) == minute
+
+  Timestamp.of(Moment.from_seconds(minute * 60))
+}
 
 pub data SpanView is Json { starts_at: Time, ends_at: Time }
 

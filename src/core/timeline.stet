@@ -15,8 +15,13 @@ pub fn periods(wing: Wing, roster: [Shift], window: Span) -> List<Period> {
     }
   }
 
-  claim staff_minutes_short(result)
-    == range_list(window.start, window.end).sum(minute => wing.cover_at(roster, minute).missing())
+  claim is_in_order(result, window)
+  claim every minute in window.start..window.end {
+    any period in result { period.span.start <= minute < period.span.end }
+  }
+
+  claim total_short(result) == shortage(wing, roster, window)
+  claim total_unchecked(result) == time_unchecked(wing, window)
 
   // This is only for speed, since most of a home's shifts are on other wings.
   visitors = roster.filter(shift => visits(shift, wing.id))
@@ -44,6 +49,37 @@ pub fn periods(wing: Wing, roster: [Shift], window: Span) -> List<Period> {
   found
 }
 
+// Returns just the periods in which the wing is short, or its need isn't known.
+pub fn uncovered_periods(wing: Wing, roster: [Shift], window: Span) -> List<Period> {
+  claim is_in_order(result, window)
+  claim every period in result {
+    not period.cover.is_covered() and every minute in period.span.start..period.span.end {
+      period.cover == wing.cover_at(roster, minute)
+    }
+  }
+
+  claim every minute in window.start..window.end {
+    wing.cover_at(roster, minute).is_covered()
+      or any period in result { period.span.start <= minute < period.span.end }
+  }
+
+  claim total_short(result) == shortage(wing, roster, window)
+  claim total_unchecked(result) == time_unchecked(wing, window)
+
+  periods(wing, roster, window).filter(period => not period.cover.is_covered())
+}
+
+// The staff who are missing, added up minute by minute.
+pub spec fn shortage(wing: Wing, roster: [Shift], window: Span) -> Int {
+  range_list(window.start, window.end).sum(minute => wing.cover_at(roster, minute).missing())
+}
+
+// The number of minutes in which the wing's need isn't known.
+pub spec fn time_unchecked(wing: Wing, window: Span) -> Int {
+  range_list(window.start, window.end)
+    .sum(minute => if wing.need_at(minute) is none { 1 } else { 0 })
+}
+
 // The periods run from `start` to `end`, with no gap and no overlap.
 spec fn tiles(list: [Period], start: Minute, end: Minute) -> Bool {
   if list.size == 0 { return start == end }
@@ -52,8 +88,37 @@ spec fn tiles(list: [Period], start: Minute, end: Minute) -> Bool {
     and every i in 1..list.size { list[i - 1].span.end == list[i].span.start }
 }
 
+// The periods are inside the window, and each ends before any later one starts.
+pub spec fn is_in_order(list: [Period], window: Span) -> Bool {
+  list.all(period => window.start <= period.span.start and period.span.end <= window.end)
+    and every j in 0..list.size {
+      every i in 0..j { list[i].span.end <= list[j].span.start }
+    }
+}
+
+// These are the totals of some periods in exact arithmetic, which can't overflow.
+pub spec fn total_short(list: [Period]) -> Int {
+  list.sum(period => period.cover.missing() * (period.span.end - period.span.start))
+}
+
+pub spec fn total_unchecked(list: [Period]) -> Int {
+  list.sum(period => if period.cover.need is none {
+    period.span.end - period.span.start
+  } else {
+    0
+  })
+}
+
 pub fn staff_minutes_short(list: [Period]) -> Int {
+  claim result == total_short(list)
+
   list.sum(period => period.cover.missing() * period.span.minutes())
+}
+
+pub fn minutes_unchecked(list: [Period]) -> Int {
+  claim result == total_unchecked(list)
+
+  list.sum(period => if period.cover.need is none { period.span.minutes() } else { 0 })
 }
 
 proof fn periods_add_up(wing: Wing, roster: [Shift], list: [Period], start: Minute, end: Minute) {
@@ -65,13 +130,22 @@ proof fn periods_add_up(wing: Wing, roster: [Shift], list: [Period], start: Minu
   }
 
   claim start <= end
-  claim list.sum(period => period.cover.missing() * (period.span.end - period.span.start))
+  claim total_short(list)
     == range_list(start, end).sum(minute => wing.cover_at(roster, minute).missing())
+  claim total_unchecked(list)
+    == range_list(start, end).sum(minute => if wing.need_at(minute) is none { 1 } else { 0 })
 
   last = list.last() else return
   (middle, each) = (last.span.start, last.cover.missing())
   periods_add_up(wing, roster, list[..list.size - 1], start, middle)
   sum_bounds(range_list(middle, end), minute => wing.cover_at(roster, minute).missing(), each, each)
+  unknown = if last.cover.need is none { 1 } else { 0 }
+  sum_bounds(
+    range_list(middle, end),
+    minute => if wing.need_at(minute) is none { 1 } else { 0 },
+    unknown,
+    unknown,
+  )
 }
 
 fn visits(shift: Shift, wing: WingId) -> Bool {

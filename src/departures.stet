@@ -101,6 +101,22 @@ fn record(
   shift: schedule.Shift,
   draft: Draft,
 ) -> Created<Recorded> {
+  // Someone who asks first is only accepted if it's safe, by the roster that this transaction read.
+  claim if succeeds and draft.only_if_safe {
+    any snapshot.load(_, loaded) returned found {
+      loaded == draft.span and any at, theirs in found.roster {
+        theirs.id == shift.id.value
+          and safety.is_safe(
+            found.wings,
+            found.roster,
+            at,
+            draft.wing_id.map(id => WingId(id)),
+            draft.span,
+          )
+      }
+    }
+  }
+
   // The database checks this too, but only after every minute of the span has been looked at.
   span = draft.span
   if span.start < shift.span().start or span.end > shift.span().end {

@@ -20,6 +20,10 @@ const longest_window_in_minutes = 35 * 24 * 60
 
 data Window is http.Query { from: Time, to: Time }
 
+spec fn Window.is_span(self, span: Span) -> Bool {
+  span.start == minute_of(@from) and span.end == minute_of(@to)
+}
+
 fn Window.span(self) -> Span {
   span = times.span_between(@from, @to, "to")
   if span.minutes() > longest_window_in_minutes {
@@ -120,6 +124,17 @@ fn report_wing(id: WingId, periods: [Period]) -> WingReport {
 }
 
 fn show_timeline(_: SignedIn<Text>, request: http.Request, id: Int, window: Window) -> WingReport {
+  claim before snapshot.load(_, loaded) { window.is_span(loaded) }
+  claim before report_timeline(given, roster, asked) {
+    Int(given.id) == id and any snapshot.load(_, loaded) returned found {
+      asked == loaded and found.wings.has(given) and roster == found.roster
+    }
+  }
+
+  claim if succeeds {
+    any report_timeline(_, _, _) returned report { result == report }
+  }
+
   span = window.span()
   home = db.snapshot(tx => snapshot.load(edit tx, span))
   wing = error.found(home.wings.first_where(each => each.id == WingId(id)))
@@ -141,6 +156,15 @@ data HomeReport is Json {
 }
 
 fn report_shortages(_: SignedIn<Text>, request: http.Request, window: Window) -> HomeReport {
+  claim before snapshot.load(_, loaded) { window.is_span(loaded) }
+  claim before report_home(given, asked) {
+    any snapshot.load(_, loaded) returned found { asked == loaded and given == found }
+  }
+
+  claim if succeeds {
+    any report_home(_, _) returned report { result == report }
+  }
+
   span = window.span()
   home = db.snapshot(tx => snapshot.load(edit tx, span))
   request.compute(() => report_home(home, span))

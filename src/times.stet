@@ -15,7 +15,11 @@ fn is_whole_minute(at: Timestamp) -> Bool {
   0 <= seconds < year_10000_in_seconds and seconds % 60 == 0 and nanos == 0
 }
 
-pub fn minute_of(at: Time) -> Minute { at.to_parts().0 / 60 }
+pub fn minute_of(at: Time) -> Minute {
+  claim result * 60 == at.to_parts().0 and at.to_parts().1 == 0
+
+  at.to_parts().0 / 60
+}
 
 pub fn time_of(minute: Minute) -> Time {
   claim minute_of(result) == minute

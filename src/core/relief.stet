@@ -8,20 +8,88 @@ import ./timeline { Period }
 // A time in which the absent person's wing isn't covered.
 pub data Gap { wing: WingId, period: Period }
 
-// The person may have been due on several wings, if they were to move. The earliest gap is first.
-pub fn gaps(wings: [Wing], roster: [Shift], absent: Size, window: Span) -> List<Gap> {
-  require absent < roster.size
+// The person was due on the wing in this minute, and it isn't covered.
+pub spec fn is_gap(wing: Wing, roster: [Shift], absent: Shift, minute: Minute) -> Bool {
+  absent.posting_at(minute) == wing.id and not wing.cover_at(roster, minute).is_covered()
+}
 
-  var found = List<Gap>()
-  for wing in wings {
-    for due in window.parts_where(minute => roster[absent].posting_at(minute) == wing.id) {
-      for period in timeline.periods(wing, roster, due) {
-        if not period.cover.is_covered() { found.push(Gap { wing: wing.id, period }) }
+// The staff who are missing, added up over the minutes in which the person was due on the wing.
+pub spec fn shortage_while_due(wing: Wing, roster: [Shift], absent: Shift, window: Span) -> Int {
+  range_list(window.start, window.end).sum(minute => {
+    if absent.posting_at(minute) == wing.id { wing.cover_at(roster, minute).missing() } else { 0 }
+  })
+}
+
+pub spec fn Gap.is_true_of(self, wing: Wing, roster: [Shift], absent: Shift, window: Span) -> Bool {
+  span = @period.span
+  @wing == wing.id
+    and window.start <= span.start
+    and span.end <= window.end
+    and every minute in span.start..span.end {
+      is_gap(wing, roster, absent, minute) and @period.cover == wing.cover_at(roster, minute)
+    }
+}
+
+pub spec fn has_every_gap(
+  list: [Gap],
+  wing: Wing,
+  roster: [Shift],
+  absent: Shift,
+  window: Span,
+) -> Bool {
+  every minute in window.start..window.end {
+    if is_gap(wing, roster, absent, minute) {
+      any gap in list {
+        gap.wing == wing.id and gap.period.span.start <= minute < gap.period.span.end
       }
     }
   }
+}
 
+// The person may have been due on several wings, if they were to move. The earliest gap is first.
+pub fn gaps(wings: [Wing], roster: [Shift], absent: Size, window: Span) -> List<Gap> {
+  require absent < roster.size
+  claim every gap in result {
+    any wing in wings { gap.is_true_of(wing, roster, roster[absent], window) }
+  }
+
+  claim every wing in wings { has_every_gap(result, wing, roster, roster[absent], window) }
+  claim timeline.total_short(result.map(gap => gap.period))
+    == wings.sum(wing => shortage_while_due(wing, roster, roster[absent], window))
+  claim every i in 1..result.size {
+    result[i - 1].period.span.start <= result[i].period.span.start
+  }
+
+  var found = List<Gap>()
+  for wing in wings { found.append(gaps_on(wing, roster, roster[absent], window)) }
   found.sorted_by(gap => gap.period.span.start)
+}
+
+fn gaps_on(wing: Wing, roster: [Shift], absent: Shift, window: Span) -> List<Gap> {
+  claim every gap in result { gap.is_true_of(wing, roster, absent, window) }
+  claim has_every_gap(result, wing, roster, absent, window)
+  claim timeline.total_short(result.map(gap => gap.period))
+    == shortage_while_due(wing, roster, absent, window)
+
+  var found = List<Gap>()
+  times_due = window.parts_where(minute => absent.posting_at(minute) == wing.id)
+  for at, due in times_due {
+    invariant every done in times_due[..at] { has_every_gap(found, wing, roster, absent, done) }
+    invariant timeline.total_short(found.map(gap => gap.period))
+      == times_due[..at].sum(done => timeline.shortage(wing, roster, done))
+
+    found.append(timeline.uncovered_periods(wing, roster, due)
+      .map(period => Gap { wing: wing.id, period }))
+  }
+
+  proof spans.parts_add_up(
+    times_due,
+    window.start,
+    window.end,
+    minute => absent.posting_at(minute) == wing.id,
+    minute => wing.cover_at(roster, minute).missing(),
+  )
+  found
 }
 
 pub data Offer { who: Size, move: Move, staff_minutes_saved: Int }

@@ -59,3 +59,39 @@ pub fn Span.parts_where(self, test: pure fn(Minute) -> Bool) -> List<Span> {
 
   parts
 }
+
+// Adding up an amount over such parts counts each minute that passes the test once.
+pub proof fn parts_add_up(
+  parts: [Span],
+  start: Minute,
+  end: Minute,
+  test: fn(Minute) -> Bool,
+  amount: fn(Minute) -> Int,
+) {
+  require start <= end
+  require every part in parts {
+    start <= part.start
+      and part.end <= end
+      and every minute in part.start..part.end { test(minute) }
+  }
+
+  require every minute in start..end {
+    if test(minute) {
+      any part in parts { part.start <= minute < part.end }
+    }
+  }
+
+  require every j in 0..parts.size {
+    every i in 0..j { parts[i].end < parts[j].start }
+  }
+
+  claim parts.sum(part => range_list(part.start, part.end).sum(minute => amount(minute)))
+    == range_list(start, end).sum(minute => if test(minute) { amount(minute) } else { 0 })
+
+  last = parts.last() else return
+  parts_add_up(parts[..parts.size - 1], start, last.start, test, amount)
+  prove range_list(last.end, end).sum(minute => if test(minute) { amount(minute) } else { 0 }) == 0
+  prove range_list(last.start, last.end)
+      .sum(minute => if test(minute) { amount(minute) } else { 0 })
+    == range_list(last.start, last.end).sum(minute => amount(minute))
+}

@@ -49,7 +49,7 @@ pub PeriodView is Json { writes_null = true }
 // A wing is unchecked until it has both a rule and a bed count.
 pub type Status = covered | short | unchecked
 
-pub spec fn PeriodView.has(self, minute: Minute) -> Bool {
+spec fn PeriodView.has(self, minute: Minute) -> Bool {
   minute_of(@starts_at) <= minute < minute_of(@ends_at)
 }
 
@@ -64,16 +64,20 @@ spec fn PeriodView.shows(self, cover: Cover) -> Bool {
 }
 
 // The period is inside `span`, and shows the wing's cover in each of its minutes.
-pub spec fn PeriodView.is_true_of(self, wing: Wing, roster: [Shift], span: Span) -> Bool {
+spec fn PeriodView.is_true_of(self, wing: Wing, roster: [Shift], span: Span) -> Bool {
   (start, end) = (minute_of(@starts_at), minute_of(@ends_at))
   span.start <= start < end <= span.end
     and every minute in start..end { @shows(wing.cover_at(roster, minute)) }
 }
 
+pub spec fn PeriodView.shows_period(self, period: Period) -> Bool {
+  minute_of(@starts_at) == period.span.start
+    and minute_of(@ends_at) == period.span.end
+    and @shows(period.cover)
+}
+
 pub fn view(period: Period) -> PeriodView {
-  claim minute_of(result.starts_at) == period.span.start
-  claim minute_of(result.ends_at) == period.span.end
-  claim result.shows(period.cover)
+  claim result.shows_period(period)
 
   cover = period.cover
   PeriodView {

@@ -6,7 +6,8 @@ import server/db
 import server/http { SignedIn }
 import server/verbs { Verbs }
 import ./core/breaks
-import ./core/relief
+import ./core/relief { Gap, Offer }
+import ./core/shifts { Shift }
 import ./core/spans { Span }
 import ./core/timeline
 import ./reports { PeriodView }
@@ -26,6 +27,14 @@ data Question { span: Span, home: Snapshot, who: Size }
 
 // Without `from` and `to`, it's about what's left of the shift.
 fn load_question(shift_id: Int, window: Window) -> Question {
+  claim if succeeds {
+    any snapshot.load(_, loaded) returned found { result.span == loaded and result.home == found }
+  }
+
+  claim if succeeds { result.home.roster.get(result.who)?.id == shift_id }
+  claim if succeeds and window.from is some(first) { minute_of(first) <= result.span.start }
+  claim if succeeds and window.to is some(last) { result.span.end <= minute_of(last) }
+
   from = window.from.map(minute_of) else Clock.now().seconds() / 60
   db.snapshot(tx => {
     shift = schedule.find(edit tx, shift_id).span()
@@ -57,8 +66,30 @@ fn suggest_breaks(
   window: Window,
   length: BreakLength,
 ) -> BreakTimes {
-  Question { span, home, who } = load_question(id, window)
-  found = request.compute(() => breaks.propose(home.wings, home.roster, who, span, length.minutes))
+  claim before find_breaks(given, minutes) {
+    minutes == length.minutes and any load_question(shift_id, asked) returned found {
+      shift_id == id and asked == window and given == found
+    }
+  }
+
+  claim if succeeds {
+    any find_breaks(_, _) returned reply { result == reply }
+  }
+
+  question = load_question(id, window)
+  request.compute(() => find_breaks(question, length.minutes))
+}
+
+fn find_breaks(question: Question, minutes: Minutes) -> BreakTimes {
+  spec proposal =
+    breaks.propose(question.home.wings, question.home.roster, question.who, question.span, minutes)
+  claim (result.best is none) == (proposal.best is none)
+  claim if result.best is some(shown) and proposal.best is some(best) { shown.shows(best) }
+  claim result.openings.size == proposal.openings.size
+  claim every i, opening in proposal.openings { result.openings[i].shows(opening) }
+
+  Question { span, home, who } = question
+  found = breaks.propose(home.wings, home.roster, who, span, minutes)
   BreakTimes { best: found.best.map(times.view), openings: found.openings.map(times.view) }
 }
 
@@ -85,12 +116,59 @@ fn suggest_cover(
   id: Int,
   window: Window,
 ) -> CoverOptions {
+  claim before find_cover(given) {
+    any load_question(shift_id, asked) returned found {
+      shift_id == id and asked == window and given.supposes_absence(found)
+    }
+  }
+
+  claim if succeeds {
+    any find_cover(_) returned reply { result == reply }
+  }
+
   var question = load_question(id, window)
   question.home.roster[question.who].away.push(question.span)
   request.compute(() => find_cover(question))
 }
 
+// It's the question that was asked, except that the person is away for all of its span.
+spec fn Question.supposes_absence(self, asked: Question) -> Bool {
+  before = asked.home.roster.get(asked.who) else return false
+  after = @home.roster.get(asked.who) else return false
+  @span == asked.span
+    and @who == asked.who
+    and @home.wings == asked.home.wings
+    and @home.roster == asked.home.roster.with_item_at(@who, after)
+    and after.away == before.away + [@span]
+    and after == Shift { ..before, away: after.away }
+}
+
+spec fn GapView.shows(self, gap: Gap) -> Bool {
+  @wing_id == Int(gap.wing) and @period.value.shows_period(gap.period)
+}
+
+spec fn OfferView.shows(self, offer: Offer, roster: [Shift]) -> Bool {
+  roster.get(offer.who) is some(shift)
+    and @person_id == shift.person_id
+    and @shift_id == shift.id
+    and @wing_id == Int(offer.move.wing)
+    and minute_of(@starts_at) == offer.move.span.start
+    and minute_of(@ends_at) == offer.move.span.end
+    and @staff_minutes_saved == offer.staff_minutes_saved
+}
+
 fn find_cover(question: Question) -> CoverOptions {
+  spec wings = question.home.wings
+  spec roster = question.home.roster
+  spec all_gaps = relief.gaps(wings, roster, question.who, question.span)
+  spec all_offers = relief.offers(wings, roster, question.who, question.span)
+  claim result.staff_minutes_short == wings.sum(
+    wing => relief.shortage_while_due(wing, roster, roster[question.who], question.span)
+  )
+  claim result.gaps.size == all_gaps.size and result.offers.size == all_offers.size
+  claim every i, gap in all_gaps { result.gaps[i].shows(gap) }
+  claim every i, offer in all_offers { result.offers[i].shows(offer, roster) }
+
   Question { span, home, who } = question
   gaps = relief.gaps(home.wings, home.roster, who, span)
   offers = relief.offers(home.wings, home.roster, who, span)

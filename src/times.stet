@@ -29,7 +29,13 @@ pub fn time_of(minute: Minute) -> Time {
 
 pub data SpanView is Json { starts_at: Time, ends_at: Time }
 
+pub spec fn SpanView.shows(self, span: Span) -> Bool {
+  minute_of(@starts_at) == span.start and minute_of(@ends_at) == span.end
+}
+
 pub fn view(span: Span) -> SpanView {
+  claim result.shows(span)
+
   SpanView { starts_at: time_of(span.start), ends_at: time_of(span.end) }
 }
 

@@ -30,6 +30,11 @@ pub fn unsafe_parts(
 ) -> List<Span> {
   require who < roster.size
   claim result.is_empty() == is_safe(wings, roster, who, destination, span)
+  claim every part in result { span.start <= part.start and part.end <= span.end }
+  claim every minute in span.start..span.end {
+    result.any(part => part.has(minute))
+      != is_safe(wings, roster, who, destination, Span { start: minute, end: minute + 1 })
+  }
 
   span.parts_where(minute => {
     roster[who].wing_at(minute) != destination and not can_leave(wings, roster, who, minute)

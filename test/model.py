@@ -71,11 +71,21 @@ class Night:
         part = self.some_part(shift["minutes"])
         wing = self.rng.choice(list(self.wings)) if kind == "moves" else None
         body = times(part.start, part.stop) | ({"wing_id": wing} if wing else {})
-        reply = call("POST", f"/shifts/{shift['id']}/{kind}", body)
+        path = f"/shifts/{shift['id']}/{kind}"
 
         was = {minute: self.wing_of(shift, minute) for minute in part}
+        unsafe = self.supposing(shift, (part, wing), lambda: [
+            m for m in part if was[m] not in (None, wing) and self.missing(was[m], m) != 0])
+
+        # Everyone asks first, and goes anyway if they're refused.
+        if kind != "absences":
+            if unsafe:
+                assert call("POST", path, body | {"only_if_safe": True}, 409)["code"] == "unsafe"
+            body["only_if_safe"] = not unsafe
+            seen["refused" if unsafe else "allowed"] += 1
+
+        reply = call("POST", path, body)
         shift["departures"].append((part, wing))
-        unsafe = [m for m in part if was[m] not in (None, wing) and self.missing(was[m], m) != 0]
         assert [minutes_in(each) for each in reply["unsafe_times"]] == runs(unsafe)
 
     # The model
@@ -115,21 +125,42 @@ class Night:
 
     # Comparing
 
-    def check_report(self):
-        window = self.some_part(self.minutes) if self.rng.random() < 0.5 else self.minutes
-        report = call("GET", f"/shortages?from={stamp(window.start)}&to={stamp(window.stop)}")
+    def check_everything(self):
+        for window in (self.minutes, self.some_part(self.minutes)):
+            self.check_report(window)
+            for wing in self.wings:
+                self.check_timeline(wing, window)
+        for shift in self.shifts:
+            part = self.some_part(self.minutes)
+            for asked, minutes in [(f"from={stamp(0)}", shift["minutes"]),
+                                   (query(part), [m for m in shift["minutes"] if m in part])]:
+                if minutes:
+                    self.check_breaks(shift, asked, minutes)
+                    self.check_cover(shift, asked, minutes)
+                else:
+                    call("GET", f"/shifts/{shift['id']}/cover?{asked}", status=409)
+
+    def check_report(self, window):
+        report = call("GET", f"/shortages?{query(window)}")
         expected = [(wing, m, self.missing(wing, m)) for wing in self.wings for m in window
                     if self.missing(wing, m) != 0]
-        assert expected == [(wing["wing_id"], m, None if each["status"] == "unchecked" else each["missing"])
-                            for wing in report["wings"] for each in wing["periods"] for m in minutes_in(each)]
+        assert expected == [(wing["wing_id"], m, missing)
+                            for wing in report["wings"] for m, missing in by_minute(wing["periods"])]
         assert report["staff_minutes_short"] == sum(missing or 0 for _, _, missing in expected)
         assert report["minutes_unchecked"] == sum(missing is None for _, _, missing in expected)
-        seen.update(short=report["staff_minutes_short"], unchecked=report["minutes_unchecked"])
+        assert report["is_covered"] == (not expected)
+        seen.update(short=report["staff_minutes_short"], unchecked=report["minutes_unchecked"],
+                    covered=report["is_covered"])
 
-    def check_breaks(self, shift):
+    def check_timeline(self, wing, window):
+        reply = call("GET", f"/wings/{wing}/timeline?{query(window)}")
+        assert by_minute(reply["periods"]) == [(m, self.missing(wing, m)) for m in window]
+        assert reply["staff_minutes_short"] == sum(self.missing(wing, m) or 0 for m in window)
+
+    def check_breaks(self, shift, asked, minutes):
         length = self.rng.randint(1, 5)
-        reply = call("GET", f"/shifts/{shift['id']}/break-times?from={stamp(0)}&minutes={length}")
-        safe = [m for m in shift["minutes"] if (wing := self.wing_of(shift, m))
+        reply = call("GET", f"/shifts/{shift['id']}/break-times?{asked}&minutes={length}")
+        safe = [m for m in minutes if (wing := self.wing_of(shift, m))
                 and self.supposing(shift, ([m], None), lambda: self.missing(wing, m)) == 0]
         openings = [run for run in runs(safe) if len(run) >= length]
         assert [minutes_in(each) for each in reply["openings"]] == openings
@@ -140,10 +171,12 @@ class Night:
         assert reply["best"] == (best and times(best, best + length))
         seen.update(openings=len(openings))
 
-    def check_cover(self, absent):
-        reply = call("GET", f"/shifts/{absent['id']}/cover?from={stamp(0)}")
-        absent["departures"].append((absent["minutes"], None))
-        due = {m: self.posting_of(absent, m) for m in absent["minutes"]}
+    def check_cover(self, absent, asked, minutes):
+        reply = call("GET", f"/shifts/{absent['id']}/cover?{asked}")
+        absent["departures"].append((minutes, None))
+        due = {m: self.posting_of(absent, m) for m in minutes}
+        assert [(gap["wing_id"], m, missing) for gap in reply["gaps"] for m, missing in by_minute([gap])] == [
+            (due[m], m, self.missing(due[m], m)) for m in due if self.missing(due[m], m) != 0]
         assert reply["staff_minutes_short"] == sum(self.missing(due[m], m) or 0 for m in due)
 
         expected = []
@@ -158,9 +191,14 @@ class Night:
 
         offers = reply["offers"]
         assert len(offers) == len(expected) and all(offer in offers for offer in expected)
-        assert offers == sorted(offers, key=lambda offer: -offer["staff_minutes_saved"])
+        assert offers == sorted(offers, key=lambda offer: (-offer["staff_minutes_saved"], -len(minutes_in(offer))))
+
+        # An offer is safe whether or not the absence is recorded, and saves what it says once it is.
         for offer in offers[:2]:
             self.check_taking(offer)
+            absence = call("POST", f"/shifts/{absent['id']}/absences", times(minutes[0], minutes[-1] + 1))
+            assert self.check_taking(offer) == offer["staff_minutes_saved"]
+            call("DELETE", f"/departures/{absence['id']}")
         seen.update(offers=len(offers))
 
     def saved_by(self, shift, wing, minute):
@@ -173,7 +211,7 @@ class Night:
         return max(before) - max(after) if left == 0 and after != before else None
 
     def check_taking(self, offer):
-        """The server accepts its own offer, and by its own report no wing is then shorter."""
+        """Returns what the offer saves by the server's own report, in which no wing may get shorter."""
         def reported():
             report = call("GET", f"/shortages?from={offer['starts_at']}&to={offer['ends_at']}")
             return Counter({(wing["wing_id"], m): each["missing"] for wing in report["wings"]
@@ -182,8 +220,21 @@ class Night:
         before = reported()
         body = {name: offer[name] for name in ("wing_id", "starts_at", "ends_at")}
         move = call("POST", f"/shifts/{offer['shift_id']}/moves", {**body, "only_if_safe": True})
-        assert not reported() - before
+        after = reported()
+        assert not after - before
         call("DELETE", f"/departures/{move['id']}")
+        return sum((before - after).values())
+
+
+def query(window):
+    return f"from={stamp(window.start)}&to={stamp(window.stop)}"
+
+
+def by_minute(periods):
+    """Returns each minute of the periods, with the staff who are missing, or None if it's unchecked."""
+    assert all((each["status"] == "short") == (each["missing"] > 0) for each in periods)
+    return [(m, None if each["status"] == "unchecked" else each["missing"])
+            for each in periods for m in minutes_in(each)]
 
 
 def latest(entries, minute):
@@ -202,10 +253,8 @@ with running(ZONE):
         print("night", seed)
         night = Night(random.Random(seed), wings, date(2027, 3, 1) + timedelta(seed))
         night.enter()
-        night.check_report()
-        for shift in night.shifts:
-            night.check_breaks(shift)
-            night.check_cover(shift)
+        night.check_everything()
 
 print(dict(seen))
-assert seen["unchecked"] > 0 and all(seen[kind] > 50 for kind in ("short", "openings", "offers"))
+assert seen["unchecked"] > 0 and seen["covered"] > 0
+assert all(seen[kind] > 50 for kind in ("short", "openings", "offers", "allowed", "refused"))

@@ -27,14 +27,15 @@ def minutes_in(item):
     return range(minute_of(item["starts_at"]), minute_of(item["ends_at"]))
 
 
-def call(method, path, body=None):
-    """Returns the reply's JSON, and fails unless its status is 2xx."""
+def call(method, path, body=None, status=None):
+    """Returns the reply's JSON, and fails unless it has this status, or by default a 2xx."""
     headers = {"authorization": f"Bearer {ADMIN_TOKEN}", "content-type": "application/json"}
     with contextlib.closing(http.client.HTTPConnection("127.0.0.1", PORT, timeout=60)) as link:
         link.request(method, path, None if body is None else json.dumps(body), headers)
         reply = link.getresponse()
         text = reply.read()
-    assert 200 <= reply.status < 300, (method, path, body, reply.status, text)
+    is_expected = reply.status == status if status else 200 <= reply.status < 300
+    assert is_expected, (method, path, body, reply.status, text)
     return json.loads(text) if text else None
 
 

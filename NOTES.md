@@ -34,7 +34,8 @@
   so it can lapse during a shift. The highest one held counts. A person's `role` only says what they
   may change.
 - Departures may overlap. A break or an absence beats a move, and among moves the last one recorded
-  wins, so someone on loan can be called on to a third wing, or back to their own.
+  wins, so someone on loan can be called on to a third wing, or back to their own. Correcting a
+  move's times doesn't make it the last one.
 - A shift can't be shortened past one of its departures, or given to someone else. Deleting it
   deletes them.
 - Leaving is safe only if the wing is fully covered afterward. So nobody is suggested away from a

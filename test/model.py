@@ -3,6 +3,7 @@
 
 The model is written from SPEC.md and NOTES.md. The nights are short and crowded, so that times
 often meet or tie, and each crosses the home's midnight, when qualifications begin and lapse.
+Each is compared as it was entered, and again as its records are corrected and deleted.
 """
 import random
 import sys
@@ -15,7 +16,7 @@ from service import call, minutes_in, running, stamp, times
 
 ZONE = "Europe/Berlin"
 GRADES = ["trainee", "aide", "supervisor"]
-seen = Counter()
+seen, corrections = Counter(), Counter()
 
 
 class Night:
@@ -31,29 +32,33 @@ class Night:
         return range(*sorted(self.rng.sample(range(minutes.start, minutes.stop + 1), 2)))
 
     def enter(self):
-        rng = self.rng
-        for wing, history in self.wings.items():
-            for start in rng.sample(self.minutes, 2):
-                rule = {"residents_per_staff": rng.randint(3, 9), "min_staff": rng.randint(0, 2),
-                        "min_supervisors": rng.choice([0, 0, 1])}
-                call("POST", f"/wings/{wing}/rules", {"starts_at": stamp(start), **rule})
-                history["rules"][start] = rule
-            for start in rng.sample(self.minutes, 2):
-                beds = rng.randint(0, 10)
-                call("POST", f"/wings/{wing}/bed-counts", {"starts_at": stamp(start), "occupied": beds})
-                history["beds"][start] = beds
-        for _ in range(rng.randint(4, 10)):
+        for wing in self.wings:
+            for kind in ("rules", "bed-counts"):
+                for start in self.rng.sample(self.minutes, 2):
+                    self.add_entry(wing, kind, start)
+        for _ in range(self.rng.randint(4, 10)):
             self.add_person()
+
+    def add_entry(self, wing, kind, start):
+        rng = self.rng
+        fields = {"occupied": rng.randint(0, 10)} if kind == "bed-counts" else {
+            "residents_per_staff": rng.randint(3, 9), "min_staff": rng.randint(0, 2),
+            "min_supervisors": rng.choice([0, 0, 1])}
+        reply = call("POST", f"/wings/{wing}/{kind}", {"starts_at": stamp(start), **fields})
+        self.wings[wing][kind][start] = {"id": reply["id"], **fields}
+
+    def some_terms(self, grade):
+        first, last = self.rng.choice([(-1, -1), (0, 0), (-1, 0), (-9, 9), (0, None)])
+        return {"grade": grade, "valid_from": str(self.day + timedelta(first)),
+                "valid_through": None if last is None else str(self.day + timedelta(last))}
 
     def add_person(self):
         rng = self.rng
         person = call("POST", "/people", {"name": "Someone", "role": "aide"})["id"]
-        held = []
+        held = {}
         for grade in rng.sample(GRADES, rng.randint(1, 2)):
-            first, last = (self.day + timedelta(n) for n in rng.choice([(-1, -1), (0, 0), (-1, 0), (-9, 9)]))
-            terms = {"grade": grade, "valid_from": str(first), "valid_through": str(last)}
-            call("POST", f"/people/{person}/qualifications", terms)
-            held.append((grade, first, last))
+            terms = self.some_terms(grade)
+            held[call("POST", f"/people/{person}/qualifications", terms)["id"]] = terms
 
         start, end, handover = self.minutes.start, self.minutes.stop, rng.choice(self.minutes[1:])
         for minutes in rng.choice([[self.minutes], [range(start, handover), range(handover, end)],
@@ -61,7 +66,7 @@ class Night:
             wing = rng.choice(list(self.wings))
             body = {"person_id": person, "wing_id": wing, **times(minutes.start, minutes.stop)}
             shift = {"id": call("POST", "/shifts", body)["id"], "person": person, "wing": wing,
-                     "minutes": minutes, "held": held, "departures": []}
+                     "minutes": minutes, "held": held, "departures": {}}
             self.shifts.append(shift)
             for _ in range(rng.randint(0, 2)):
                 self.add_departure(shift)
@@ -85,32 +90,107 @@ class Night:
             seen["refused" if unsafe else "allowed"] += 1
 
         reply = call("POST", path, body)
-        shift["departures"].append((part, wing))
+        shift["departures"][reply["id"]] = (part, wing)
         assert [minutes_in(each) for each in reply["unsafe_times"]] == runs(unsafe)
+
+    # Correcting a night
+
+    def correct_something(self):
+        shift = self.rng.choice(self.shifts)
+        self.rng.choice([self.correct_shift, self.correct_departure, self.correct_qualification,
+                         self.correct_entry])(shift)
+
+    def should_delete(self):
+        return self.rng.random() < 0.25
+
+    def patch_times(self, path, minutes, is_allowed, other_changes):
+        """Changes either end of the minutes, or both. Returns the new ones, or None if that's refused."""
+        wanted = self.some_part(self.minutes)
+        fields = self.rng.choice([["starts_at"], ["ends_at"], ["starts_at", "ends_at"]])
+        after = range((wanted if "starts_at" in fields else minutes).start,
+                      (wanted if "ends_at" in fields else minutes).stop)
+        status = 400 if not after else 200 if is_allowed(after) else 409
+        changes = {field: times(after.start, after.stop)[field] for field in fields}
+        correct("PATCH", path, changes | other_changes, status)
+        return after if status == 200 else None
+
+    def correct_shift(self, shift):
+        path = f"/shifts/{shift['id']}"
+        others = [other for other in self.shifts if other is not shift]
+        if others and self.should_delete():
+            correct("DELETE", path, None, 204)
+            self.shifts = others
+            return
+
+        def is_allowed(minutes):
+            busy = {m for other in others if other["person"] == shift["person"] for m in other["minutes"]}
+            return busy.isdisjoint(minutes) and all(
+                m in minutes for part, _ in shift["departures"].values() for m in part)
+
+        changes = self.rng.choice([{}, {"wing_id": self.rng.choice(list(self.wings))}])
+        if minutes := self.patch_times(path, shift["minutes"], is_allowed, changes):
+            shift.update(minutes=minutes, wing=changes.get("wing_id", shift["wing"]))
+
+    def correct_departure(self, shift):
+        departures = shift["departures"]
+        if not departures:
+            return self.add_departure(shift)
+        key, (part, wing) = self.rng.choice(list(departures.items()))
+        path = f"/departures/{key}"
+        if self.should_delete():
+            correct("DELETE", path, None, 204)
+            del departures[key]
+        elif part := self.patch_times(path, part, set(shift["minutes"]).issuperset, {}):
+            departures[key] = (part, wing)
+
+    def correct_qualification(self, shift):
+        held = shift["held"]
+        if not held:
+            return
+        key = self.rng.choice(list(held))
+        if self.should_delete():
+            correct("DELETE", f"/qualifications/{key}", None, 204)
+            del held[key]
+        else:
+            held[key] = self.some_terms(self.rng.choice(GRADES))
+            correct("PUT", f"/qualifications/{key}", held[key], 200)
+
+    def correct_entry(self, shift):
+        kind = self.rng.choice(["rules", "bed-counts"])
+        entries = self.wings[shift["wing"]][kind]
+        starts = [start for start in entries if start in self.minutes]
+        if not starts:
+            return
+        start = self.rng.choice(starts)
+        if self.should_delete():
+            correct("DELETE", f"/{kind}/{entries.pop(start)['id']}", None, 204)
+        else:
+            self.add_entry(shift["wing"], kind, start)
 
     # The model
 
     def posting_of(self, shift, minute):
-        moves = [wing for part, wing in shift["departures"] if wing and minute in part]
+        moves = [wing for part, wing in shift["departures"].values() if wing and minute in part]
         return ([shift["wing"]] + moves)[-1] if minute in shift["minutes"] else None
 
     def wing_of(self, shift, minute):
-        is_away = any(minute in part and not wing for part, wing in shift["departures"])
+        is_away = any(minute in part and not wing for part, wing in shift["departures"].values())
         return None if is_away else self.posting_of(shift, minute)
 
     def shortfalls(self, wing, minute):
         """Returns how many staff and supervisors are lacking, or None if that isn't known."""
-        rule, beds = (latest(self.wings[wing][kind], minute) for kind in ("rules", "beds"))
+        rule, beds = (latest(self.wings[wing][kind], minute) for kind in ("rules", "bed-counts"))
         if rule is None or beds is None:
             return None
-        if beds == 0:
+        if beds["occupied"] == 0:
             return (0, 0)
-        today = self.day - timedelta(minute < self.midnight)
-        people = [{grade for grade, first, last in shift["held"] if first <= today <= last}
+        today = str(self.day - timedelta(minute < self.midnight))
+        people = [{terms["grade"] for terms in shift["held"].values()
+                   if terms["valid_from"] <= today <= (terms["valid_through"] or today)}
                   for shift in self.shifts if self.wing_of(shift, minute) == wing]
         supervisors = sum("supervisor" in grades for grades in people)
         staff = sum(bool(grades - {"trainee"} or (grades and supervisors)) for grades in people)
-        need = max(-(-beds // rule["residents_per_staff"]), rule["min_staff"], rule["min_supervisors"])
+        need = max(-(-beds["occupied"] // rule["residents_per_staff"]), rule["min_staff"], rule["min_supervisors"])
         return (max(0, need - staff), max(0, rule["min_supervisors"] - supervisors))
 
     def missing(self, wing, minute):
@@ -118,9 +198,9 @@ class Night:
         return shortfalls and max(shortfalls)
 
     def supposing(self, shift, departure, question):
-        shift["departures"].append(departure)
+        shift["departures"]["supposed"] = departure
         answer = question()
-        shift["departures"].pop()
+        del shift["departures"]["supposed"]
         return answer
 
     # Comparing
@@ -173,7 +253,7 @@ class Night:
 
     def check_cover(self, absent, asked, minutes):
         reply = call("GET", f"/shifts/{absent['id']}/cover?{asked}")
-        absent["departures"].append((minutes, None))
+        absent["departures"]["absence"] = (minutes, None)
         due = {m: self.posting_of(absent, m) for m in minutes}
         assert [(gap["wing_id"], m, missing) for gap in reply["gaps"] for m, missing in by_minute([gap])] == [
             (due[m], m, self.missing(due[m], m)) for m in due if self.missing(due[m], m) != 0]
@@ -187,7 +267,7 @@ class Night:
                     expected.append({"person_id": shift["person"], "shift_id": shift["id"], "wing_id": wing,
                                      **times(run.start, run.stop),
                                      "staff_minutes_saved": sum(saved[m] for m in run)})
-        absent["departures"].pop()
+        del absent["departures"]["absence"]
 
         offers = reply["offers"]
         assert len(offers) == len(expected) and all(offer in offers for offer in expected)
@@ -226,6 +306,11 @@ class Night:
         return sum((before - after).values())
 
 
+def correct(method, path, body, status):
+    call(method, path, body, status)
+    corrections[method, path.split("/")[1], status] += 1
+
+
 def query(window):
     return f"from={stamp(window.start)}&to={stamp(window.stop)}"
 
@@ -248,13 +333,20 @@ def runs(minutes):
 
 
 with running(ZONE):
-    wings = {call("POST", "/wings", {"name": name})["id"]: {"rules": {}, "beds": {}} for name in "ABC"}
+    wings = {call("POST", "/wings", {"name": name})["id"]: {"rules": {}, "bed-counts": {}} for name in "ABC"}
     for seed in range(40):
         print("night", seed)
         night = Night(random.Random(seed), wings, date(2027, 3, 1) + timedelta(seed))
         night.enter()
         night.check_everything()
+        for _ in range(20):
+            night.correct_something()
+            night.check_report(night.minutes)
+        night.check_everything()
 
-print(dict(seen))
+print(dict(seen), dict(corrections))
 assert seen["unchecked"] > 0 and seen["covered"] > 0
 assert all(seen[kind] > 50 for kind in ("short", "openings", "offers", "allowed", "refused"))
+
+# Five kinds of record were deleted and one replaced, and two were patched with each of three statuses.
+assert len(corrections) == 5 + 1 + 2 * 3 and min(corrections.values()) >= 5

@@ -2,6 +2,7 @@
 import error
 import json
 import keys { FakeKeys }
+import sql { Sql }
 import tasks
 import server/access_test { Customer }
 import server/db { Schema }
@@ -558,6 +559,19 @@ test "the roster outlasts a restart" {
   })
 }
 
+// These queries return every record but the aide's own breaks and moves.
+fn out_of_reach(aide: Worker) -> List<Sql> {
+  [
+    "select person::text from person",
+    "select * from qualification",
+    "select * from wing",
+    "select * from staffing_rule",
+    "select * from bed_count",
+    "select * from shift",
+    "select * from departure where (shift_id <> {aide.shift} or kind = 'absence')",
+  ]
+}
+
 fn set_up_wing(name: Str) -> Customer {
   wing = add_wing(name, 10)
   (aide, other) = (add_worker("{name} one", wing), add_worker("{name} two", wing))
@@ -567,6 +581,11 @@ fn set_up_wing(name: Str) -> Customer {
   }
 
   coordinator = add_member("{name} three", "coordinator").client
+
+  // The test copies these requests for the token routes, so it doesn't sign the aide out.
+  leaver = add_member("{name} four", "coordinator")
+  expect admin().delete("/people/{leaver.id}/token").status() == 204
+
   _ = coordinator.get("/shortages?{night()}")
   _ = coordinator.get("/wings/{wing}/timeline?{night()}")
   Customer {
@@ -576,25 +595,34 @@ fn set_up_wing(name: Str) -> Customer {
         aide.client,
         "POST PUT PATCH DELETE /* except /shifts/:id/breaks /shifts/:id/moves /departures/:id",
       ),
+      (leaver.client, "/* except /healthz"),
     ],
-    never_changes: [
-      (
-        [aide.client],
-        "select * from departure where (shift_id <> {aide.shift} or kind = 'absence')",
-      ),
-    ],
+    never_changes: out_of_reach(aide).map(query => ([aide.client], query)),
   }
 }
 
 // This finds each route by itself, including any that's added later. There's one home, so everyone
-// shares its records, and only the roles are kept apart. The token routes have scenes of their own,
-// because trying them here as the coordinator would sign the aide out.
+// shares its records, and only the roles are kept apart.
 test "an aide can change nothing but their own breaks and moves" {
   set_time_limit(5m)
-  access_test.run(
-    with_server,
-    set_up_wing,
-    [:shared("/*"), :untested("/people/:id/token")],
-    read_rows: test_db.rows,
-  )
+  access_test.run(with_server, set_up_wing, [:shared("/*")], read_rows: test_db.rows)
+}
+
+// The test above only compares the data around a request that can be repeated, and a second shift
+// would overlap the first.
+test "an aide's request for a shift changes no record, and works when a coordinator sends it" {
+  with_server(() => {
+    east = add_wing("East", 10)
+    (ann, bo) = (add_worker("Ann", east), add_worker("Bo", east))
+    expect bo.take_break("01:00", "01:30").status() == 201
+    cat = add_member("Cat", "coordinator")
+    for person in [ann.id, bo.id] {
+      body = times_body("14:00", "22:00").put("person_id", person).put("wing_id", east).finish()
+      before = out_of_reach(ann).map(query => test_db.rows(query))
+      expect ann.client.post("/shifts", body).status() == 403
+      expect out_of_reach(ann).map(query => test_db.rows(query)) == before
+      expect cat.client.post("/shifts", body).status() == 201
+      expect out_of_reach(ann).map(query => test_db.rows(query)) != before
+    }
+  })
 }

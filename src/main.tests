@@ -6,6 +6,7 @@ import sql { Sql }
 import tasks
 import server/access_test { Customer }
 import server/db { Schema }
+import server/request_search
 import server/scenarios { Reply, TestClient, anonymous, as_user, kill, start, wait }
 import server/test_db
 
@@ -329,6 +330,21 @@ test "a departure stays inside its shift, whichever of them changes" {
   })
 }
 
+test "when a shift is cut short just as a late break is recorded, one of them is refused" {
+  with_server(() => {
+    ann = add_worker("Ann", add_bare_wing("East"))
+    (path, shorter) = ("/shifts/{ann.shift}", times_body("22:00", "06:00").finish())
+    statuses = simulate(only: [], () => tasks.map_index(2, i => {
+      reply = if i == 0 { admin().patch(path, shorter) } else { ann.take_break("06:30", "07:00") }
+      reply.status()
+    }))
+
+    is_cut_short = admin().get(path).text_at("ends_at") == at("06:00")
+    expect (statuses[0], statuses[1]) == if is_cut_short { (200, 409) } else { (409, 201) }
+    expect test_db.rows("select id from departure").is_empty() == is_cut_short
+  })
+}
+
 test "a shift has at most 100 departures" {
   with_server(() => {
     ann = add_worker("Ann", add_bare_wing("East"))
@@ -625,4 +641,9 @@ test "an aide's request for a shift changes no record, and works when a coordina
       expect out_of_reach(ann).map(query => test_db.rows(query)) != before
     }
   })
+}
+
+test "no generated request makes the server panic or fail" (seed: request_search.Seed) {
+  set_time_limit(5m)
+  request_search.run(with_server, seed, set_up_wing, requests: 150)
 }

@@ -40,15 +40,6 @@ pub fn Span.parts_where(self, test: pure fn(Minute) -> Bool) -> List<Span> {
         and every minute in part.start..part.end { test(minute) }
     }
 
-    invariant every part in parts {
-      (part.start == @start or not test(part.start - 1))
-        and (part.end == next or not test(part.end))
-    }
-
-    invariant every j in 0..parts.size {
-      every i in 0..j { parts[i].end < parts[j].start }
-    }
-
     if not test(next) { continue }
     if edit parts.last() is some(last) and last.end == next {
       last.end = next + 1

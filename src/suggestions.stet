@@ -35,6 +35,18 @@ fn load_question(shift_id: Int, window: Window) -> Question {
   claim if succeeds and window.from is some(first) { minute_of(first) <= result.span.start }
   claim if succeeds and window.to is some(last) { result.span.end <= minute_of(last) }
 
+  // No minute that was asked about is left out, if it's in the shift.
+  claim if succeeds {
+    any schedule.find(_, wanted) returned theirs {
+      wanted == shift_id
+        and (window.from is none
+          or result.span.start == minute_of(theirs.starts_at)
+          or result.span.start == window.from.map(minute_of))
+        and (result.span.end == minute_of(theirs.ends_at)
+          or result.span.end == window.to.map(minute_of))
+    }
+  }
+
   from = window.from.map(minute_of) else Clock.now().seconds() / 60
   db.snapshot(tx => {
     shift = schedule.find(edit tx, shift_id).span()

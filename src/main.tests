@@ -487,6 +487,18 @@ test "an unsafe break or move is refused to someone who asks, but recorded if it
   })
 }
 
+test "an unattended wing isn't called safe because the person is already down as away" {
+  with_server(() => {
+    (east, west) = (add_wing("East", 10), add_wing("West", 0))
+    (ann, bo) = (add_worker("Ann", east), add_worker("Bo", east))
+    expect ann.ask("02:00", "02:30").status() == 201
+    expect mark_absent(bo, "01:00").status() == 201
+
+    expect ann.ask("02:10", "02:30", each(none, some(west))).status() == 409
+    expect listed(mark_absent(ann, "01:30"), "unsafe_times") == ["01:30-07:00"]
+  })
+}
+
 test "when three people ask to step away at once, one of them has to stay" {
   with_server(() => {
     (east, west) = (add_wing("East", 10), add_wing("West", 0))

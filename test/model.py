@@ -78,9 +78,9 @@ class Night:
         body = times(part.start, part.stop) | ({"wing_id": wing} if wing else {})
         path = f"/shifts/{shift['id']}/{kind}"
 
-        was = {minute: self.wing_of(shift, minute) for minute in part}
+        due = {minute: self.posting_of(shift, minute) for minute in part}
         unsafe = self.supposing(shift, (part, wing), lambda: [
-            m for m in part if was[m] not in (None, wing) and self.missing(was[m], m) != 0])
+            m for m in part if due[m] != wing and self.missing(due[m], m) != 0])
 
         # Everyone asks first, and goes anyway if they're refused.
         if kind != "absences":

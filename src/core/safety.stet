@@ -95,3 +95,42 @@ pub proof fn a_safe_move_does_no_harm(
 
   claim does_no_harm(wing, roster, who, after, minute)
 }
+
+// The wing where the person was due is covered in this minute, unless that's where they're going.
+spec fn leaves_cover(
+  wings: [Wing],
+  roster: [Shift],
+  who: Int,
+  after: Shift,
+  destination: WingId?,
+  minute: Minute,
+) -> Bool {
+  every wing in wings {
+    roster[who].posting_at(minute) != wing.id
+      or destination == wing.id
+      or wing.cover_at(roster.with_item_at(who, after), minute).is_covered()
+  }
+}
+
+// A minute of a break, a move or an absence is called safe exactly when the reports will show the
+// wing as covered, whatever else the person has recorded.
+pub proof fn it_is_safe_just_when_the_wing_is_left_covered(
+  wings: [Wing],
+  roster: [Shift],
+  who: Size,
+  destination: WingId?,
+  span: Span,
+  after: Shift,
+  minute: Minute,
+) {
+  require who < roster.size, span.has(minute)
+  require after == Shift { ..roster[who], away: after.away, moves: after.moves }
+  require match destination {
+    some(wing) =>
+      after.away == roster[who].away and after.moves == roster[who].moves + [Move { wing, span }]
+    none => after.away == roster[who].away + [span] and after.moves == roster[who].moves
+  }
+
+  claim is_safe(wings, roster, who, destination, Span { start: minute, end: minute + 1 })
+    == leaves_cover(wings, roster, who, after, destination, minute)
+}

@@ -38,8 +38,8 @@
   move's times doesn't make it the last one.
 - A shift can't be shortened past one of its departures, or given to someone else. Deleting it
   deletes them.
-- Leaving is safe only if the wing is fully covered afterward. So nobody is suggested away from a
-  wing that's already short, even if they don't count there.
+- Leaving is safe only if the wing where the person is due is fully covered afterward. So nobody is
+  let go from a wing that's already short, even if they don't count there or are already on a break.
 - Correcting or deleting a record is never refused for being unsafe, and changes past reports too.
 - The best break is the one nearest the middle of the shift, or the earlier of two. Nothing checks
   how many breaks someone has had.

@@ -71,7 +71,7 @@ data NewAbsence is Json { starts_at: Time, ends_at: Time? = none }
 
 data Draft { kind: Kind, wing_id: Int? = none, span: Span, only_if_safe: Bool = false }
 
-// `unsafe_times` are those in which the wing that the person leaves isn't covered.
+// `unsafe_times` are those in which the wing where the person was due isn't covered.
 data Recorded is Json { departure: format.Flat<Departure>, unsafe_times: List<SpanView> }
 
 fn add_break(user: MaybeStaff<Text>, edit tx: Tx, id: Int, new: NewBreak) -> Created<Recorded> {

@@ -4,12 +4,13 @@ import ./needs { Cover, Wing }
 import ./shifts { Grade, Move, Shift, WingId }
 import ./spans { Minute, Span }
 
-// Returns true if the person's wing can spare them, or if they aren't on a wing.
+// Returns true if the wing where the person is due is covered without them, even if they're already
+// away from it. Outside their shift they aren't due anywhere.
 pub fn can_leave(wings: [Wing], roster: [Shift], who: Size, minute: Minute) -> Bool {
   require who < roster.size
 
-  here = roster[who].wing_at(minute) else return true
-  grade = roster[who].grade_at(minute)
+  here = roster[who].posting_at(minute) else return true
+  grade = roster[who].grade_on(here, minute)
   wings.all(wing => wing.id != here or can_spare(wing.cover_at(roster, minute), grade))
 }
 
@@ -37,7 +38,7 @@ pub fn unsafe_parts(
   }
 
   span.parts_where(minute => {
-    roster[who].wing_at(minute) != destination and not can_leave(wings, roster, who, minute)
+    roster[who].posting_at(minute) != destination and not can_leave(wings, roster, who, minute)
   })
 }
 
@@ -49,7 +50,7 @@ pub spec fn is_safe(
   span: Span,
 ) -> Bool {
   0 <= who < roster.size and every minute in span.start..span.end {
-    roster[who].wing_at(minute) == destination or can_leave(wings, roster, who, minute)
+    roster[who].posting_at(minute) == destination or can_leave(wings, roster, who, minute)
   }
 }
 

@@ -43,6 +43,19 @@ insert into departure (shift_id, kind, wing_id, starts_at, ends_at)
     starts_at + minutes * interval '1 minute', starts_at + (minutes + 2) * interval '1 minute'
   from shift, generate_series(0, 98) n, lateral (select n * 29 + (person_id - 2) % 5 * 4 as minutes) m
   where starts_at = '2030-03-01Z';
+"""
+
+# Five weeks of shifts that have the most departures. A wing's five people take turns to leave it.
+BUSIEST_WEEKS = """
+insert into shift (person_id, wing_id, starts_at, ends_at)
+  select id, (id - 2) / 5 + 1, timestamptz '2030-04-01Z' + n * interval '24 hours',
+    timestamptz '2030-04-02Z' + n * interval '24 hours'
+  from person, generate_series(0, 34) n where id > 1;
+insert into departure (shift_id, kind, wing_id, starts_at, ends_at)
+  select id, case when n % 2 = 0 then 'break' else 'move' end, case when n % 2 = 1 then n / 2 % 20 + 1 end,
+    starts_at + minutes * interval '1 minute', starts_at + (minutes + 1) * interval '1 minute'
+  from shift, generate_series(0, 99) n, lateral (select n * 14 + (person_id - 2) % 5 * 2 as minutes) m
+  where starts_at >= '2030-04-01Z';
 analyze shift, departure, bed_count;
 """
 
@@ -56,12 +69,15 @@ def timed(method, path, body=None):
 
 with running("UTC"):
     subprocess.run(["psql", os.environ["DATABASE_URL"], "-q", "-v", "ON_ERROR_STOP=1"],
-                   input=HOME + FIVE_WEEKS + LONGEST_SHIFTS, text=True, check=True)
+                   input=HOME + FIVE_WEEKS + LONGEST_SHIFTS + BUSIEST_WEEKS, text=True, check=True)
 
     start = minute_of("2030-01-01T00:00:00Z")
     window = f"from={stamp(start)}&to={stamp(start + 35 * DAY)}"
     assert timed("GET", f"/shortages?{window}")["staff_minutes_short"] == 20 * 35 * 3 * 40
     assert timed("GET", f"/wings/1/timeline?{window}")["staff_minutes_short"] == 35 * 3 * 40
+
+    start = minute_of("2030-04-01T00:00:00Z")
+    assert timed("GET", f"/shortages?from={stamp(start)}&to={stamp(start + 35 * DAY)}")["is_covered"]
 
     start = minute_of("2030-03-01T00:00:00Z")
     window = f"from={stamp(start)}&to={stamp(start + 2 * DAY)}"

@@ -1,12 +1,10 @@
 #!/usr/bin/env python3
 """Sends the largest requests that the limits allow, for a home with 20 wings and 100 people on duty."""
-import os
-import subprocess
 import sys
 import time
 
 sys.dont_write_bytecode = True
-from service import call, minute_of, running, stamp, times
+from service import call, minute_of, run_sql, running, stamp, times
 
 DAY = 24 * 60
 
@@ -68,8 +66,7 @@ def timed(method, path, body=None):
 
 
 with running("UTC"):
-    subprocess.run(["psql", os.environ["DATABASE_URL"], "-q", "-v", "ON_ERROR_STOP=1"],
-                   input=HOME + FIVE_WEEKS + LONGEST_SHIFTS + BUSIEST_WEEKS, text=True, check=True)
+    run_sql(HOME + FIVE_WEEKS + LONGEST_SHIFTS + BUSIEST_WEEKS)
 
     start = minute_of("2030-01-01T00:00:00Z")
     window = f"from={stamp(start)}&to={stamp(start + 35 * DAY)}"

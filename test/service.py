@@ -39,6 +39,11 @@ def call(method, path, body=None, status=None):
     return json.loads(text) if text else None
 
 
+def run_sql(statements):
+    subprocess.run(["psql", os.environ["DATABASE_URL"], "-q", "-v", "ON_ERROR_STOP=1"],
+                   input=statements, text=True, check=True)
+
+
 @contextlib.contextmanager
 def running(time_zone):
     settings = dict(os.environ, ADMIN_TOKEN=ADMIN_TOKEN, TIME_ZONE=time_zone)

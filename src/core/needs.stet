@@ -1,6 +1,6 @@
 // What a wing needs in a given minute, and how far the people on it fall short of that.
 import ./shifts { Headcount, Shift, WingId }
-import ./spans { Minute }
+import ./spans { Minute, Span }
 
 // A number of beds or of people. The limit is far above any wing's.
 pub type Count = Int where 0 <= it <= 10_000
@@ -75,6 +75,27 @@ pub fn Wing.need_at(self, minute: Minute) -> Need? {
   rule = try in_force(@rules, minute)
   beds = try in_force(@occupied_beds, minute)
   rule.value.need(beds.value)
+}
+
+// Returns the wing with just the rules and bed counts that are in force at some time in `span`.
+pub fn Wing.during(self, span: Span) -> Wing {
+  claim result.id == @id
+  claim every minute in span.start..span.end { result.need_at(minute) == @need_at(minute) }
+
+  Wing {
+    id: @id,
+    rules: in_force_during(@rules, span),
+    occupied_beds: in_force_during(@occupied_beds, span),
+  }
+}
+
+fn in_force_during<T: Plain + Copy + Equal>(entries: [Dated<T>], span: Span) -> List<Dated<T>> {
+  claim every minute in span.start..span.end {
+    in_force(result, minute) == in_force(entries, minute)
+  }
+
+  first = in_force(entries, span.start)?.start else span.start
+  entries.filter(entry => first <= entry.start < span.end)
 }
 
 // A wing in one minute. It's covered, it's short, or its need isn't known.

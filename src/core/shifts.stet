@@ -109,6 +109,46 @@ pub fn Headcount.plus(self, grade: Grade?, change: Int) -> Headcount {
   }
 }
 
+// ## Narrowing a roster
+
+// Returns the shifts that may put someone on the wing in `span`, with just their records for then.
+pub fn visitors(shifts: [Shift], wing: WingId, span: Span) -> List<Shift> {
+  claim every minute in span.start..span.end {
+    headcount(result, wing, minute) == headcount(shifts, wing, minute)
+  }
+
+  var found = List<Shift>()
+  for at, shift in shifts {
+    invariant every minute in span.start..span.end {
+      headcount(found, wing, minute) == headcount(shifts[..at], wing, minute)
+    }
+
+    if shift.may_visit(wing, span) { found.push(shift.during(span)) }
+  }
+
+  found
+}
+
+fn Shift.may_visit(self, wing: WingId, span: Span) -> Bool {
+  claim every minute in span.start..span.end { result or @wing_at(minute) != wing }
+
+  @span.overlaps(span)
+    and (@wing == wing or @moves.any(move => move.wing == wing and move.span.overlaps(span)))
+}
+
+fn Shift.during(self, span: Span) -> Shift {
+  claim every minute in span.start..span.end {
+    result.wing_at(minute) == @wing_at(minute) and result.grade_at(minute) == @grade_at(minute)
+  }
+
+  Shift {
+    ..self,
+    qualifications: @qualifications.filter(held => held.span.overlaps(span)),
+    moves: @moves.filter(move => move.span.overlaps(span)),
+    away: @away.filter(gap => gap.overlaps(span)),
+  }
+}
+
 // ## Who counts, in the words of the rules
 
 pub spec fn is_supervised(shifts: [Shift], wing: WingId, minute: Minute) -> Bool {

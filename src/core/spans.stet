@@ -8,6 +8,8 @@ pub data Span { start: Minute, end: Minute } where start < end
 
 pub fn Span.has(self, minute: Minute) -> Bool { @start <= minute < @end }
 
+pub fn Span.overlaps(self, other: Span) -> Bool { @start < other.end and other.start < @end }
+
 pub fn Span.minutes(self) -> Int { @end - @start }
 
 // Returns the longest spans in which every minute passes the test, in order.

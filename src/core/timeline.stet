@@ -1,7 +1,7 @@
 // A wing's cover over a span of time. The people present are compared with the need at every
 // change, and the claims show that this gives the same answer as looking at every minute.
 import ./needs { Cover, Dated, Wing }
-import ./shifts { Shift, WingId }
+import ./shifts { Shift }
 import ./spans { Minute, Span }
 
 pub data Period { span: Span, cover: Cover }
@@ -23,30 +23,69 @@ pub fn periods(wing: Wing, roster: [Shift], window: Span) -> List<Period> {
   claim total_short(result) == shortage(wing, roster, window)
   claim total_unchecked(result) == time_unchecked(wing, window)
 
-  // This is only for speed, since most of a home's shifts are on other wings.
-  visitors = roster.filter(shift => visits(shift, wing.id))
-  var found = List<Period>(), start = window.start
-  while start < window.end {
-    invariant window.start <= start <= window.end and tiles(found, window.start, start)
-    invariant every period in found {
-      every minute in period.span.start..period.span.end {
-        period.cover == wing.cover_at(visitors, minute)
-      }
-    }
+  // Nothing is split that hasn't changed.
+  claim every i in 1..result.size { result[i - 1].cover != result[i].cover }
 
-    end = next_change(wing, visitors, Span { start, end: window.end })
-    cover = wing.cover_at(visitors, start)
-    if edit found.last() is some(last) and last.cover == cover {
-      last.span.end = end
+  var found = List<Period>()
+  all_pieces = pieces(wing, roster, window)
+  for at, piece in all_pieces {
+    invariant tiles(found, window.start, all_pieces[..at].last()?.span.end else window.start)
+    invariant are_true(found, wing, roster)
+
+    if edit found.last() is some(last) and last.cover == piece.cover {
+      last.span.end = piece.span.end
     } else {
-      found.push(Period { span: Span { start, end }, cover })
+      found.push(piece)
     }
-
-    start = end
   }
 
   proof periods_add_up(wing, roster, found, window.start, window.end)
   found
+}
+
+// This only affects speed.
+const longest_unhalved_minutes = 60
+
+// Splits `span` wherever the wing's cover may change. Finding a change means looking at every
+// record, so a long span is halved first, and each half keeps only the records that bear on it.
+fn pieces(wing: Wing, roster: [Shift], span: Span) -> List<Period> {
+  claim tiles(result, span.start, span.end)
+  claim are_true(result, wing, roster)
+  decreases span.end - span.start
+
+  (near_wing, visitors) = (wing.during(span), shifts.visitors(roster, wing.id, span))
+  prove every minute in span.start..span.end {
+    near_wing.cover_at(visitors, minute) == wing.cover_at(roster, minute)
+  }
+
+  if span.minutes() > longest_unhalved_minutes {
+    middle = span.start + span.minutes() / 2
+
+    // allow(deep-input): halving a span of Ints takes at most 64 levels
+    return pieces(near_wing, visitors, Span { start: span.start, end: middle })
+      + pieces(near_wing, visitors, Span { start: middle, end: span.end })
+  }
+
+  var found = List<Period>(), start = span.start
+  while start < span.end {
+    invariant span.start <= start <= span.end and tiles(found, span.start, start)
+    invariant are_true(found, wing, roster)
+
+    end = next_change(near_wing, visitors, Span { start, end: span.end })
+    found.push(Period { span: Span { start, end }, cover: near_wing.cover_at(visitors, start) })
+    start = end
+  }
+
+  found
+}
+
+// Each period has the wing's cover in every one of its minutes.
+spec fn are_true(list: [Period], wing: Wing, roster: [Shift]) -> Bool {
+  every period in list {
+    every minute in period.span.start..period.span.end {
+      period.cover == wing.cover_at(roster, minute)
+    }
+  }
 }
 
 // Returns just the periods in which the wing is short, or its need isn't known.
@@ -146,12 +185,6 @@ proof fn periods_add_up(wing: Wing, roster: [Shift], list: [Period], start: Minu
     unknown,
     unknown,
   )
-}
-
-fn visits(shift: Shift, wing: WingId) -> Bool {
-  claim every minute: Minute { result or shift.wing_at(minute) != wing }
-
-  shift.wing == wing or shift.moves.any(move => move.wing == wing)
 }
 
 // ## Finding the next change

@@ -78,6 +78,13 @@ test "a token stops working when it's replaced or revoked" {
   })
 }
 
+test "revoking the admin's token doesn't claim to have worked" {
+  with_server(() => {
+    expect add_member("Cat", "coordinator").client.delete("/people/1/token").status() == 409
+    expect admin().get("/people").status() == 200
+  })
+}
+
 // ## Wings
 
 fn add_bare_wing(name: Str) -> Int {

@@ -85,6 +85,36 @@ test "revoking the admin's token doesn't claim to have worked" {
   })
 }
 
+// Each person is tried with every two requests in a row.
+test "a person's old tokens stop working just when the reply says that they have" {
+  with_server(() => {
+    cat = add_member("Cat", "coordinator").client
+    everyone = [
+      Member { id: 1, client: admin() },
+      add_member("Ann"),
+      add_member("Di", "coordinator"),
+    ]
+    person = everyone[each(0..everyone.size)]
+    path = "/people/{person.id}/token"
+    var tokens: List<TestClient> = [person.client], valid: Int? = 0
+    for is_replaced in [each(true, false), each(true, false)] {
+      reply = if is_replaced { cat.post(path, "") } else { cat.delete(path) }
+      if reply.status() == 201 {
+        valid = tokens.size
+        tokens.push(with_token("token {tokens.size}", reply.text_at("token")))
+      } else if reply.status() == 204 {
+        valid = none
+      } else {
+        expect reply.status() == 409 and person.id == 1
+      }
+
+      for i, token in tokens {
+        expect token.get("/people").status() == if valid == i { 200 } else { 401 }
+      }
+    }
+  })
+}
+
 // ## Wings
 
 fn add_bare_wing(name: Str) -> Int {

@@ -47,6 +47,6 @@
   staff minutes and still put someone on an unattended wing. Those that save the most come first,
   then the longest. Only single moves are offered, and walking between wings takes no time.
 - People and wings are never deleted or changed. Revoke a leaver's token, and give a closed wing 0
-  occupied beds. `ADMIN_TOKEN` is only changed by its setting.
+  occupied beds. The admin's only token is `ADMIN_TOKEN`, so replacing or revoking it gets 409.
 - A shift lasts at most 48 hours and has at most 100 departures. A report covers at most 35 days. A
   name has at most 100 characters, and a number of beds or staff is at most 10,000.

@@ -2,6 +2,7 @@
 // functions, so a handler can't forget a rule. Everyone who's signed in may read the whole roster.
 // A `Staff` caller is a coordinator.
 
+import error
 import json { Json }
 import keys
 import sql { Row }
@@ -18,7 +19,7 @@ pub Role is Json
 pub Role is Row
 
 // The first migration adds this person, who is a coordinator.
-const admin_id: Str = "1"
+const admin_id = 1
 
 data TokenOwner is Row { id: Int, role: Role }
 
@@ -29,11 +30,14 @@ pub fn sign_in(request: http.SignInRequest, admin_token: keys.Key) -> auth.SignI
   }
 
   if proof is not none {
-    return auth.by_proof_lookup(proof, _ => :found(copy admin_id, Int(Role.coordinator)))
+    return auth.by_proof_lookup(proof, _ => :found("{admin_id}", Int(Role.coordinator)))
   }
 
   auth.by_hash(request.bearer(), hash => {
     owner = People.whole().find_by_token<TokenOwner>("token_hash", hash) else return :unknown
+
+    // A stored token would let someone stay the admin after the setting is changed.
+    if owner.id == admin_id { return :unknown }
     :found("{owner.id}", Int(owner.role))
   })
 }
@@ -51,6 +55,15 @@ pub People is row_ids.Table {
 pub fn people() -> sql.Rows<People> { People.rows().read_only() }
 
 pub fn editable_people(_: Staff<Text>) -> sql.Writable<People, sql.Everyone> { People.rows() }
+
+// Returns the row in which this person's token is kept. Fails with 409 for the admin, whose isn't.
+pub fn token_holder(coordinator: Staff<Text>, id: Int) -> sql.Writable<People, sql.Everyone> {
+  if id == admin_id {
+    fail error.conflict("Change the ADMIN_TOKEN setting instead.", code: "admin_token")
+  }
+
+  editable_people(coordinator).where("id = {id}")
+}
 
 pub type Qualifications {}
 Qualifications is tables.Shared { name = "qualification" }

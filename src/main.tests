@@ -85,6 +85,20 @@ test "revoking the admin's token doesn't claim to have worked" {
   })
 }
 
+test "a token that's stored for the admin signs nobody in" {
+  with_server(() => {
+    ann = add_member("Ann")
+    with db.Pool = db.new_pool(), db.Db = test_db.of_scene() {
+      db.transaction(tx => {
+        tx.execute("delete from person where id = 1")
+        tx.execute("update person set id = 1 where id = {ann.id}")
+      })
+    }
+
+    expect ann.client.get("/people").status() == 401
+  })
+}
+
 // Each person is tried with every two requests in a row.
 test "a person's old tokens stop working just when the reply says that they have" {
   with_server(() => {

@@ -42,13 +42,11 @@ fn add_person(coordinator: Staff<Text>, edit tx: Tx, new: NewPerson) -> Created<
 // The person's last token stops working.
 fn replace_token(coordinator: Staff<Text>, edit tx: Tx, id: Int) -> http.Response {
   token = auth.new_token()
-  people = access.editable_people(coordinator)
-  tx.must_change("update {people} set token_hash = {token.hash} where id = {id}")
+  tx.must_change("update {access.token_holder(coordinator, id)} set token_hash = {token.hash}")
   http.json_with_token(201, "token", token)
 }
 
 // Someone who leaves loses their token, but stays in the record of past nights.
 fn revoke_token(coordinator: Staff<Text>, edit tx: Tx, id: Int) {
-  people = access.editable_people(coordinator)
-  tx.must_change("update {people} set token_hash = null where id = {id}")
+  tx.must_change("update {access.token_holder(coordinator, id)} set token_hash = null")
 }

@@ -659,6 +659,7 @@ fn set_up_wing(name: Str) -> Customer {
     _ = mark_absent(worker, "06:00")
   }
 
+  expect aide.ask("03:00", "03:30").status() == 201
   coordinator = add_member("{name} three", "coordinator").client
 
   // The test copies these requests for the token routes, so it doesn't sign the aide out.

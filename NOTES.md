@@ -1,6 +1,22 @@
 # Notes
 
 ## Open questions
+- **May a wing that's short lend someone whom it wouldn't miss?** Here it may not. If West has four
+  spare aides but lacks its supervisor, none is offered to an East that has nobody, or gets a safe
+  break. The alternative is to allow whatever makes West no shorter and leaves someone who counts.
+- **Should an offer be refused if its helper has since booked a break or gone home?** Here it's
+  accepted, since it makes nothing worse. The reply doesn't say that the wing is still short for
+  that time. The alternative is a 409, or a warning.
+- **Should aides be able to change past breaks, or moves that a coordinator gave them?** Here they
+  can, and the old record isn't kept, so deleting a break erases its shortage from the reports. The
+  alternative is to leave those changes to coordinators.
+- **Should moving or lengthening a break be checked?** Here it isn't, so a safe break can be
+  stretched over the whole night with no warning. The alternative is `only_if_safe` and
+  `unsafe_times` on `PATCH` too.
+- **Should trainees count as missing when only their supervisor is?** Here they do. A wing that needs
+  three and has two trainees is three short, though one supervisor would cover it.
+- **Should a bed count go stale?** Here it never does, so a wing that was last counted as empty is
+  covered for good. The alternative is to call it unchecked after a day or so.
 - **Does a rule apply by day too?** Here a wing's rule holds around the clock, until its next rule
   begins. A home that only enters night shifts has to ask for one night at a time, or the days count
   as shortages.
@@ -27,12 +43,12 @@
 - A wing needs the largest of: its residents over `residents_per_staff`, rounded up; `min_staff`; and
   `min_supervisors`. Supervisors count among the staff.
 - The staff who are missing are the larger of the shortfall in staff and that in supervisors, not
-  their sum. An unsupervised trainee is missing too, though one supervisor would mend both.
+  their sum.
 - A wing is unchecked until it has both a rule and a bed count. Those minutes are totaled apart from
   shortages, and nobody is suggested away from it.
 - A qualification runs from the start of `valid_from` to the end of `valid_through` in `TIME_ZONE`,
   so it can lapse during a shift. The highest one held counts. A person's `role` only says what they
-  may change.
+  may change. Zones are built into the program, so a change in the law on clocks needs a new build.
 - Departures may overlap. A break or an absence beats a move, and among moves the last one recorded
   wins, so someone on loan can be called on to a third wing, or back to their own. Correcting a
   move's times doesn't make it the last one.
@@ -46,7 +62,10 @@
 - Cover is offered where it lessens the shortfall in staff or in supervisors, so an offer can save 0
   staff minutes and still put someone on an unattended wing. Those that save the most come first,
   then the longest. Only single moves are offered, and walking between wings takes no time.
-- People and wings are never deleted or changed. Revoke a leaver's token, and give a closed wing 0
-  occupied beds. The admin's only token is `ADMIN_TOKEN`, so replacing or revoking it gets 409.
-- A shift lasts at most 48 hours and has at most 100 departures. A report covers at most 35 days. A
-  name has at most 100 characters, and a number of beds or staff is at most 10,000.
+- People and wings are never deleted or changed. Give a closed wing 0 occupied beds. Revoke a
+  leaver's token and delete their future shifts, or they still count and are offered as cover.
+- The admin's only token is `ADMIN_TOKEN`, so replacing or revoking it gets 409.
+- A shift lasts at most 48 hours and has at most 100 departures. At that limit, one has to be deleted
+  before an absence can be recorded. A report covers at most 35 days. A name has at most 100
+  characters, and a number of beds or staff is at most 10,000.
+- `/healthz` doesn't check the database.

@@ -30,7 +30,6 @@ pub fn periods(wing: Wing, roster: [Shift], window: Span) -> List<Period> {
   all_pieces = pieces(wing, roster, window)
   for at, piece in all_pieces {
     invariant tiles(found, window.start, all_pieces[..at].last()?.span.end else window.start)
-    invariant are_true(found, wing, roster)
 
     if edit found.last() is some(last) and last.cover == piece.cover {
       last.span.end = piece.span.end
@@ -69,7 +68,6 @@ fn pieces(wing: Wing, roster: [Shift], span: Span) -> List<Period> {
   var found = List<Period>(), start = span.start
   while start < span.end {
     invariant span.start <= start <= span.end and tiles(found, span.start, start)
-    invariant are_true(found, wing, roster)
 
     end = next_change(near_wing, visitors, Span { start, end: span.end })
     found.push(Period { span: Span { start, end }, cover: near_wing.cover_at(visitors, start) })

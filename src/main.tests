@@ -417,9 +417,9 @@ test "a retry doesn't record a break twice, even if a reply is lost" {
 // ## Reports
 
 // A wing that needs one of its staff for every ten residents.
-fn add_wing(name: Str, residents: Int) -> Int {
+fn add_wing(name: Str, residents: Int, min_supervisors: Int = 0) -> Int {
   id = add_bare_wing(name)
-  expect set_rule(id, at("12:00"), 10).status() == 201
+  expect set_rule(id, at("12:00"), 10, min_supervisors).status() == 201
   expect set_beds(id, at("12:00"), residents).status() == 201
   id
 }
@@ -623,6 +623,39 @@ test "a sudden absence is covered from the wing that can spare someone" {
     expect admin().get(path).int_at("offers.size") == 0
     expect admin().get(path).int_at("staff_minutes_short") == 60
     expect report().int_at("staff_minutes_short") == 60
+  })
+}
+
+// ## Lending staff
+
+// East needs one aide, and has Ann. West needs two staff, one of them a supervisor. It has Sue, who
+// is one, and three aides.
+data Home { east: Int, west: Int, ann: Worker, sue: Worker, bob: Worker, cy: Worker, di: Worker }
+
+fn add_home() -> Home {
+  (east, west) = (add_wing("East", 10), add_wing("West", 20, min_supervisors: 1))
+  Home {
+    east,
+    west,
+    ann: add_worker("Ann", east),
+    sue: add_worker("Sue", west, "supervisor"),
+    bob: add_worker("Bob", west),
+    cy: add_worker("Cy", west),
+    di: add_worker("Di", west),
+  }
+}
+
+test "a move isn't safe while the helper is on a break or absent" {
+  with_server(() => {
+    Home { east, ann, bob, .. } = add_home()
+    _ = (mark_absent(ann, "22:00"), bob.take_break("02:00", "02:30"), mark_absent(bob, "05:00"))
+    refused = bob.ask("22:00", "07:00", east)
+    expect refused.status() == 409 and refused.text_at("code") == "unsafe"
+
+    moved = bob.move_to(east, "22:00", "07:00")
+    expect moved.status() == 201
+    expect listed(moved, "unsafe_times") == ["02:00-02:30", "05:00-07:00"]
+    expect report().int_at("staff_minutes_short") == 150
   })
 }
 

@@ -80,7 +80,7 @@ class Night:
 
         due = {minute: self.posting_of(shift, minute) for minute in part}
         unsafe = self.supposing(shift, (part, wing), lambda: [
-            m for m in part if due[m] != wing and self.missing(due[m], m) != 0])
+            m for m in part if self.wing_of(shift, m) != wing or (due[m] != wing and self.missing(due[m], m) != 0)])
 
         # Everyone asks first, and goes anyway if they're refused.
         if kind != "absences":

@@ -97,6 +97,22 @@ pub proof fn a_safe_move_does_no_harm(
   claim does_no_harm(wing, roster, who, after, minute)
 }
 
+// Whoever relies on a safe move finds the person there, whatever else they've recorded.
+pub proof fn a_safe_move_puts_the_person_on_its_wing(
+  wings: [Wing],
+  roster: [Shift],
+  who: Size,
+  move: Move,
+  after: Shift,
+) {
+  require is_safe(wings, roster, who, move.wing, move.span)
+  require roster[who].span.start <= move.span.start, move.span.end <= roster[who].span.end
+  require after.moves == roster[who].moves + [move]
+  require after == Shift { ..roster[who], moves: after.moves }
+
+  claim every minute in move.span.start..move.span.end { after.wing_at(minute) == move.wing }
+}
+
 // The wing where the person was due is covered in this minute, unless that's where they're going.
 spec fn leaves_cover(
   wings: [Wing],

@@ -4,9 +4,6 @@
 - **May a wing that's short lend someone whom it wouldn't miss?** Here it may not. If West has four
   spare aides but lacks its supervisor, none is offered to an East that has nobody, or gets a safe
   break. The alternative is to allow whatever makes West no shorter and leaves someone who counts.
-- **Should an offer be refused if its helper has since booked a break or gone home?** Here it's
-  accepted, since it makes nothing worse. The reply doesn't say that the wing is still short for
-  that time. The alternative is a 409, or a warning.
 - **Should aides be able to change past breaks, or moves that a coordinator gave them?** Here they
   can, and the old record isn't kept, so deleting a break erases its shortage from the reports. The
   alternative is to leave those changes to coordinators.
@@ -36,6 +33,8 @@
    they can't both get it when the wing can spare only one.
 6. A wing whose need isn't known is never shown as covered.
 7. An aide changes only their own breaks and moves.
+8. When a new move is accepted with `only_if_safe`, the person is then on that wing in every minute
+   of it.
 
 ## Other rules
 - One database is one home.
@@ -56,6 +55,8 @@
   deletes them.
 - Leaving is safe only if the wing where the person is due is fully covered afterward. So nobody is
   let go from a wing that's already short, even if they don't count there or are already on a break.
+- A minute of a move is unsafe if the person is down for a break or an absence in it, whichever wing
+  the move is to.
 - Correcting or deleting a record is never refused for being unsafe, and changes past reports too.
 - The best break is the one nearest the middle of the shift, or the earlier of two. Nothing checks
   how many breaks someone has had.

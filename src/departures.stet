@@ -71,7 +71,7 @@ data NewAbsence is Json { starts_at: Time, ends_at: Time? = none }
 
 data Draft { kind: Kind, wing_id: Int? = none, span: Span, only_if_safe: Bool = false }
 
-// `unsafe_times` are those in which the wing where the person was due isn't covered.
+// `unsafe_times` are those for which `only_if_safe` would have refused it.
 data Recorded is Json { departure: format.Flat<Departure>, unsafe_times: List<SpanView> }
 
 fn add_break(user: MaybeStaff<Text>, edit tx: Tx, id: Int, new: NewBreak) -> Created<Recorded> {
@@ -135,7 +135,10 @@ fn record(
     returning *
     """))
   if draft.only_if_safe and not unsafe_times.is_empty() {
-    fail error.conflict("The wing wouldn't be covered without this person.", code: "unsafe")
+    fail error.conflict(
+      "This person can't be spared then, or is away during the move.",
+      code: "unsafe",
+    )
   }
 
   Created(Recorded {

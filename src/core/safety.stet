@@ -20,8 +20,16 @@ pub fn can_spare(cover: Cover, grade: Grade?) -> Bool {
   Cover { need: cover.need, present: cover.present.plus(grade, -1) }.is_covered()
 }
 
-// Returns the parts of `span` in which it isn't safe for the person to go to `destination`, or to
-// leave the floor if that's none.
+// Returns true if it's safe for the person to go to `destination`, or to leave the floor if that's
+// none. A break or an absence beats a move, so someone who's away wouldn't arrive.
+fn can_go(wings: [Wing], roster: [Shift], who: Size, destination: WingId?, minute: Minute) -> Bool {
+  require who < roster.size
+
+  if destination is not none and roster[who].wing_at(minute) is none { return false }
+  roster[who].posting_at(minute) == destination or can_leave(wings, roster, who, minute)
+}
+
+// Returns the parts of `span` in which a new break, move or absence isn't safe.
 pub fn unsafe_parts(
   wings: [Wing],
   roster: [Shift],
@@ -37,9 +45,7 @@ pub fn unsafe_parts(
       != is_safe(wings, roster, who, destination, Span { start: minute, end: minute + 1 })
   }
 
-  span.parts_where(minute => {
-    roster[who].posting_at(minute) != destination and not can_leave(wings, roster, who, minute)
-  })
+  span.parts_where(minute => not can_go(wings, roster, who, destination, minute))
 }
 
 pub spec fn is_safe(
@@ -50,7 +56,8 @@ pub spec fn is_safe(
   span: Span,
 ) -> Bool {
   0 <= who < roster.size and every minute in span.start..span.end {
-    roster[who].posting_at(minute) == destination or can_leave(wings, roster, who, minute)
+    (destination is none or roster[who].wing_at(minute) is not none)
+      and (roster[who].posting_at(minute) == destination or can_leave(wings, roster, who, minute))
   }
 }
 
@@ -106,7 +113,6 @@ pub proof fn a_safe_move_puts_the_person_on_its_wing(
   after: Shift,
 ) {
   require is_safe(wings, roster, who, move.wing, move.span)
-  require roster[who].span.start <= move.span.start, move.span.end <= roster[who].span.end
   require after.moves == roster[who].moves + [move]
   require after == Shift { ..roster[who], moves: after.moves }
 
@@ -130,7 +136,7 @@ spec fn leaves_cover(
 }
 
 // A minute of a break, a move or an absence is called safe exactly when the reports will show the
-// wing as covered, whatever else the person has recorded.
+// wing as covered and the person ends up where they're going, whatever else they've recorded.
 pub proof fn it_is_safe_just_when_the_wing_is_left_covered(
   wings: [Wing],
   roster: [Shift],
@@ -148,6 +154,7 @@ pub proof fn it_is_safe_just_when_the_wing_is_left_covered(
     none => after.away == roster[who].away + [span] and after.moves == roster[who].moves
   }
 
+  spec arrives = after.wing_at(minute) == destination
   claim is_safe(wings, roster, who, destination, Span { start: minute, end: minute + 1 })
-    == leaves_cover(wings, roster, who, after, destination, minute)
+    == (arrives and leaves_cover(wings, roster, who, after, destination, minute))
 }

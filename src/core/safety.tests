@@ -10,6 +10,12 @@ test "it's unsafe to leave while the only other aide is away" {
   expect unsafe_parts([wing_with(east, 10)], roster, 1, none, night).is_empty()
 }
 
+test "a move to any wing is unsafe while the person is away, but another break isn't" {
+  (wings, ann) = ([wing_with(east, 0)], Shift { ..on_duty(1, east, :aide), away: [span(100, 130)] })
+  expect unsafe_parts(wings, [ann], 0, each(east, west), night) == [span(100, 130)]
+  expect unsafe_parts(wings, [ann], 0, none, night).is_empty()
+}
+
 test "a supervisor can't leave a wing that relies on their trainees" {
   roster = [on_duty(1, east, :supervisor), on_duty(2, east, :trainee), on_duty(3, east, :trainee)]
   expect not can_leave([wing_with(east, 10)], roster, 0, 0)

@@ -43,16 +43,16 @@ insert into departure (shift_id, kind, wing_id, starts_at, ends_at)
   where starts_at = '2030-03-01Z';
 """
 
-# Five weeks of shifts that have the most departures. A wing's five people take turns to leave it.
+# Five weeks of 12-hour shifts that have the most departures. A wing's five people take turns to leave it.
 BUSIEST_WEEKS = """
 insert into shift (person_id, wing_id, starts_at, ends_at)
-  select id, (id - 2) / 5 + 1, timestamptz '2030-04-01Z' + n * interval '24 hours',
-    timestamptz '2030-04-02Z' + n * interval '24 hours'
-  from person, generate_series(0, 34) n where id > 1;
+  select id, (id - 2) / 5 + 1, timestamptz '2030-04-01Z' + n * interval '12 hours',
+    timestamptz '2030-04-01Z' + (n + 1) * interval '12 hours'
+  from person, generate_series(0, 69) n where id > 1;
 insert into departure (shift_id, kind, wing_id, starts_at, ends_at)
   select id, case when n % 2 = 0 then 'break' else 'move' end, case when n % 2 = 1 then n / 2 % 20 + 1 end,
     starts_at + minutes * interval '1 minute', starts_at + (minutes + 1) * interval '1 minute'
-  from shift, generate_series(0, 99) n, lateral (select n * 14 + (person_id - 2) % 5 * 2 as minutes) m
+  from shift, generate_series(0, 99) n, lateral (select n * 7 + (person_id - 2) % 5 as minutes) m
   where starts_at >= '2030-04-01Z';
 analyze shift, departure, bed_count;
 """

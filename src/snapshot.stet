@@ -68,6 +68,10 @@ data ShiftRow is Row { id: Int, person_id: Int, wing_id: Int, times: Times }
 // A departure with a wing is a move, and one without is time away.
 data DepartureRow is Row { shift_id: Int, wing_id: Int?, times: Times }
 
+// A request is stopped if it computes for 250 ms without waiting, as it could if it converted all
+// of a long report's departures at once.
+const shifts_per_statement = 250
+
 fn load_roster(edit tx: Tx, from: Time, to: Time) -> List<Shift> {
   in_window = access.shifts().where("ends_at > {from} and starts_at < {to}")
   rows = tx.all<ShiftRow>("select * from {in_window} order by id")
@@ -86,15 +90,18 @@ fn load_roster(edit tx: Tx, from: Time, to: Time) -> List<Shift> {
     ),
   )
 
-  // The order matters, since the last move that was recorded wins.
-  departures = tx.all<DepartureRow>(
-    "select * from {access.departures()} where shift_id = any({roster.keys()}) order by id"
-  )
-  for row in departures {
-    edit shift = roster.get(row.shift_id) else panic("only these shifts' departures were read")
-    match row.wing_id {
-      some(id) => shift.moves.push(Move { wing: WingId(id), span: row.times.span() })
-      none => shift.away.push(row.times.span())
+  shift_ids = roster.keys()
+  for batch in shift_ids.chunks(shifts_per_statement) {
+    // The order matters, since the last move that was recorded wins.
+    departures = tx.all<DepartureRow>(
+      "select * from {access.departures()} where shift_id = any({batch}) order by id"
+    )
+    for row in departures {
+      edit shift = roster.get(row.shift_id) else panic("only these shifts' departures were read")
+      match row.wing_id {
+        some(id) => shift.moves.push(Move { wing: WingId(id), span: row.times.span() })
+        none => shift.away.push(row.times.span())
+      }
     }
   }
 

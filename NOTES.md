@@ -1,48 +1,35 @@
 # Notes
 
 ## Open questions
-- **May a wing that's short lend someone whom it wouldn't miss?** Here it may not. If West has four
-  spare aides but lacks its supervisor, none is offered to an East that has nobody, or gets a safe
-  break. The alternative is to allow whatever makes West no shorter and leaves someone who counts.
-- **Should aides be able to change past breaks, or moves that a coordinator gave them?** Here they
-  can, and the old record isn't kept, so deleting a break erases its shortage from the reports. The
-  alternative is to leave those changes to coordinators.
-- **Should moving or lengthening a break be checked?** Here it isn't, so a safe break can be
-  stretched over the whole night with no warning. The alternative is `only_if_safe` and
-  `unsafe_times` on `PATCH` too.
-- **Should trainees count as missing when only their supervisor is?** Here they do. A wing that needs
-  three and has two trainees is three short, though one supervisor would cover it.
-- **Should a bed count go stale?** Here it never does, so a wing that was last counted as empty is
-  covered for good. The alternative is to call it unchecked after a day or so.
-- **Does a rule apply by day too?** Here a wing's rule holds around the clock, until its next rule
-  begins. A home that only enters night shifts has to ask for one night at a time, or the days count
-  as shortages.
-- **Which qualifications are there?** Here there are three grades: trainee, aide and supervisor. A
-  trainee's supervisor has to be on the same wing.
-- **Does an empty wing need anyone?** Here it doesn't, whatever its rule's minimums are.
-- **Should people who are off duty be offered as cover?** Here they aren't, since nothing says who
-  is available.
+None.
 
 ## Rules that must always hold
 1. A person counts in only one wing at a time, and in none while on break or absent.
 2. A trainee counts only while a qualified supervisor is on the same wing, and nobody counts on a
    day for which they have no qualification.
 3. No shortage is missed, even if it lasts one minute, and totals are exact staff minutes.
-4. A suggested move never creates a new shortage, or deepens one.
-5. A suggested break never leaves a wing short. If two people ask for a safe break or move at once,
-   they can't both get it when the wing can spare only one.
+4. A suggestion, or anything accepted with `only_if_safe`, never makes any wing lack more staff or
+   more supervisors in any minute, even when requests come at once.
+5. A suggested break never leaves a wing with fewer staff than it needs. If two people ask for a safe
+   break, move or correction at once, they can't both get it when the wing can spare only one.
 6. A wing whose need isn't known is never shown as covered.
 7. An aide changes only their own breaks and moves.
 8. When a new move is accepted with `only_if_safe`, the person is then on that wing in every minute
    of it.
+9. Whoever could help in a minute, and can be spared, has an offer for it.
 
 ## Other rules
 - One database is one home.
 - A rule or a bed count holds until the wing's next one. A second for the same minute replaces it.
+  So a bed count never goes stale, and a rule holds around the clock: a home that only enters night
+  shifts has to ask for one night at a time, or the days count as shortages.
 - A wing needs the largest of: its residents over `residents_per_staff`, rounded up; `min_staff`; and
-  `min_supervisors`. Supervisors count among the staff.
+  `min_supervisors`. Supervisors count among the staff. An empty wing needs nobody, whatever its
+  rule's minimums are.
 - The staff who are missing are the larger of the shortfall in staff and that in supervisors, not
   their sum.
+- There are three grades: trainee, aide and supervisor. Unsupervised trainees count as missing, so a
+  wing that needs three and has two trainees is three short, though one supervisor would cover it.
 - A wing is unchecked until it has both a rule and a bed count. Those minutes are totaled apart from
   shortages, and nobody is suggested away from it.
 - A qualification runs from the start of `valid_from` to the end of `valid_through` in `TIME_ZONE`,
@@ -53,16 +40,30 @@
   move's times doesn't make it the last one.
 - A shift can't be shortened past one of its departures, or given to someone else. Deleting it
   deletes them.
-- Leaving is safe only if the wing where the person is due is fully covered afterward. So nobody is
-  let go from a wing that's already short, even if they don't count there or are already on a break.
+- The wing where someone is due can spare them in a minute exactly when its need is known; without
+  them, the people who count are at least the staff that it needs; and they aren't a supervisor in
+  that minute, or it has all the supervisors that it needs without them. That's the test even if they
+  don't count there or are already down as away. It decides break times, offers, `only_if_safe` and
+  `unsafe_times`. So a wing that's reported as short of a supervisor can still spare an aide.
 - A minute of a move is unsafe if the person is down for a break or an absence in it, whichever wing
   the move is to.
-- Correcting or deleting a record is never refused for being unsafe, and changes past reports too.
+- Correcting a departure is judged only by the minutes that it adds or cuts:
+  - An added minute is judged as it would be in a new break, move or absence.
+  - A minute cut from a break or an absence is safe.
+  - A minute cut from a move is unsafe if the person is then due on another wing, and the move's wing
+    can't spare them.
+  - As an exception, a minute in which a later recorded move overrides the corrected move is safe.
+- A correction gets 409 `unsafe` only if nothing else refuses it, so someone who may not change the
+  record gets 404, safe or not.
+- Aides may correct or delete any of their own breaks and moves, even past ones or those that a
+  coordinator gave them. Deleting is never checked for safety, and nor is correcting anything but a
+  departure.
 - The best break is the one nearest the middle of the shift, or the earlier of two. Nothing checks
   how many breaks someone has had.
 - Cover is offered where it lessens the shortfall in staff or in supervisors, so an offer can save 0
   staff minutes and still put someone on an unattended wing. Those that save the most come first,
   then the longest. Only single moves are offered, and walking between wings takes no time.
+  People who are off duty aren't offered.
 - People and wings are never deleted or changed. Give a closed wing 0 occupied beds. Revoke a
   leaver's token and delete their future shifts, or they still count and are offered as cover.
 - The admin's only token is `ADMIN_TOKEN`, so replacing or revoking it gets 409.

@@ -630,19 +630,52 @@ test "a sudden absence is covered from the wing that can spare someone" {
 
 // East needs one aide, and has Ann. West needs two staff, one of them a supervisor. It has Sue, who
 // is one, and three aides.
-data Home { east: Int, west: Int, ann: Worker, sue: Worker, bob: Worker, cy: Worker, di: Worker }
+data Home { east: Int, ann: Worker, sue: Worker, bob: Worker, cy: Worker, di: Worker }
 
 fn add_home() -> Home {
   (east, west) = (add_wing("East", 10), add_wing("West", 20, min_supervisors: 1))
   Home {
     east,
-    west,
     ann: add_worker("Ann", east),
     sue: add_worker("Sue", west, "supervisor"),
     bob: add_worker("Bob", west),
     cy: add_worker("Cy", west),
     di: add_worker("Di", west),
   }
+}
+
+test "a wing that lacks only its supervisor lends its spare aide" {
+  with_server(() => {
+    Home { east, ann, sue, bob, cy, di } = add_home()
+    _ = (mark_absent(sue, "22:00"), mark_absent(ann, "22:00"))
+    expect report().int_at("staff_minutes_short") == 1080
+
+    cover = admin().get("/shifts/{ann.shift}/cover")
+    expect listed(cover, "offers", ["person_id", "staff_minutes_saved"])
+      == [bob.id, cy.id, di.id].map(id => "22:00-07:00 {id} 540")
+    expect bob.ask("22:00", "07:00", east).status() == 201
+    expect report().int_at("staff_minutes_short") == 540
+    expect cy.ask("22:00", "07:00", east).status() == 409
+  })
+}
+
+test "a wing that lacks only its supervisor lets its spare aide have a break" {
+  with_server(() => {
+    Home { sue, bob, cy, .. } = add_home()
+    _ = mark_absent(sue, "22:00")
+    expect bob.client.get("/shifts/{bob.shift}/break-times?minutes=30").json_at("best")
+      == times_body("02:15", "02:45").finish()
+    expect bob.ask("02:15", "02:45").status() == 201
+    expect listed(cy.take_break("02:30", "03:00"), "unsafe_times") == ["02:30-02:45"]
+  })
+}
+
+test "a wing can't spare its only supervisor, even while she's on a break" {
+  with_server(() => {
+    sue = add_home().sue
+    expect listed(sue.take_break("02:00", "02:30"), "unsafe_times") == ["02:00-02:30"]
+    expect sue.ask("02:10", "02:30").status() == 409
+  })
 }
 
 test "a move isn't safe while the helper is on a break or absent" {

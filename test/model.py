@@ -78,9 +78,7 @@ class Night:
         body = times(part.start, part.stop) | ({"wing_id": wing} if wing else {})
         path = f"/shifts/{shift['id']}/{kind}"
 
-        due = {minute: self.posting_of(shift, minute) for minute in part}
-        unsafe = self.supposing(shift, (part, wing), lambda: [
-            m for m in part if self.wing_of(shift, m) != wing or (due[m] != wing and self.missing(due[m], m) != 0)])
+        unsafe = [m for m in part if not self.can_go(shift, wing, m)]
 
         # Everyone asks first, and goes anyway if they're refused.
         if kind != "absences":
@@ -177,6 +175,11 @@ class Night:
         is_away = any(minute in part and not wing for part, wing in shift["departures"].values())
         return None if is_away else self.posting_of(shift, minute)
 
+    def grades_of(self, shift, minute):
+        today = str(self.day - timedelta(minute < self.midnight))
+        return {terms["grade"] for terms in shift["held"].values()
+                if terms["valid_from"] <= today <= (terms["valid_through"] or today)}
+
     def shortfalls(self, wing, minute):
         """Returns how many staff and supervisors are lacking, or None if that isn't known."""
         rule, beds = (latest(self.wings[wing][kind], minute) for kind in ("rules", "bed-counts"))
@@ -184,10 +187,7 @@ class Night:
             return None
         if beds["occupied"] == 0:
             return (0, 0)
-        today = str(self.day - timedelta(minute < self.midnight))
-        people = [{terms["grade"] for terms in shift["held"].values()
-                   if terms["valid_from"] <= today <= (terms["valid_through"] or today)}
-                  for shift in self.shifts if self.wing_of(shift, minute) == wing]
+        people = [self.grades_of(shift, minute) for shift in self.shifts if self.wing_of(shift, minute) == wing]
         supervisors = sum("supervisor" in grades for grades in people)
         staff = sum(bool(grades - {"trainee"} or (grades and supervisors)) for grades in people)
         need = max(-(-beds["occupied"] // rule["residents_per_staff"]), rule["min_staff"], rule["min_supervisors"])
@@ -196,6 +196,19 @@ class Night:
     def missing(self, wing, minute):
         shortfalls = self.shortfalls(wing, minute)
         return shortfalls and max(shortfalls)
+
+    def can_spare(self, shift, minute):
+        due = self.posting_of(shift, minute)
+        lacking = self.supposing(shift, ([minute], None), lambda: self.shortfalls(due, minute))
+        if lacking is None:
+            return False
+        staff, supervisors = lacking
+        return staff == 0 and (supervisors == 0 or "supervisor" not in self.grades_of(shift, minute))
+
+    def can_go(self, shift, wing, minute):
+        """Judges a minute of a new move, or of a break or an absence if there's no wing."""
+        arrives = self.supposing(shift, ([minute], wing), lambda: self.wing_of(shift, minute) == wing)
+        return arrives and (self.posting_of(shift, minute) == wing or self.can_spare(shift, minute))
 
     def supposing(self, shift, departure, question):
         shift["departures"]["supposed"] = departure
@@ -240,8 +253,7 @@ class Night:
     def check_breaks(self, shift, asked, minutes):
         length = self.rng.randint(1, 5)
         reply = call("GET", f"/shifts/{shift['id']}/break-times?{asked}&minutes={length}")
-        safe = [m for m in minutes if (wing := self.wing_of(shift, m))
-                and self.supposing(shift, ([m], None), lambda: self.missing(wing, m)) == 0]
+        safe = [m for m in minutes if self.wing_of(shift, m) and self.can_spare(shift, m)]
         openings = [run for run in runs(safe) if len(run) >= length]
         assert [minutes_in(each) for each in reply["openings"]] == openings
 
@@ -286,9 +298,8 @@ class Night:
         source, before = self.wing_of(shift, minute), self.shortfalls(wing, minute)
         if source in (None, wing) or before is None:
             return None
-        left, after = self.supposing(shift, ([minute], wing), lambda: (
-            self.missing(source, minute), self.shortfalls(wing, minute)))
-        return max(before) - max(after) if left == 0 and after != before else None
+        after = self.supposing(shift, ([minute], wing), lambda: self.shortfalls(wing, minute))
+        return max(before) - max(after) if after != before and self.can_spare(shift, minute) else None
 
     def check_taking(self, offer):
         """Returns what the offer saves by the server's own report, in which no wing may get shorter."""

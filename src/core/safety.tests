@@ -22,6 +22,15 @@ test "a supervisor can't leave a wing that relies on their trainees" {
   expect can_leave([wing_with(east, 10)], roster, 1, 0)
 }
 
+test "a wing that lacks only a supervisor can spare anyone else, whether or not they're away" {
+  wings = [wing_with(east, 20, min_supervisors: 2)]
+  grade = each(Grade.all)
+  var roster = [on_duty(1, east, grade), on_duty(2, east, :aide), on_duty(3, east, :aide)]
+  if each(false, true) { roster[0].away.push(night) }
+  expect can_leave(wings, roster, 0, 0) == (grade != :supervisor)
+  expect not can_leave(wings, roster[..2], 0, 0)
+}
+
 test "someone who doesn't count still isn't taken from a wing that's short" {
   expect not can_leave([wing_with(east, 10)], [on_duty(1, east, :trainee)], 0, 0)
 }

@@ -12,6 +12,11 @@ pub fn Span.overlaps(self, other: Span) -> Bool { @start < other.end and other.s
 
 pub fn Span.minutes(self) -> Int { @end - @start }
 
+// Returns the shortest span that has both.
+pub fn Span.stretched_over(self, other: Span) -> Span {
+  Span { start: min(@start, other.start), end: max(@end, other.end) }
+}
+
 // Returns the longest spans in which every minute passes the test, in order.
 pub fn Span.parts_where(self, test: pure fn(Minute) -> Bool) -> List<Span> {
   claim every part in result {

@@ -1,0 +1,101 @@
+// Whether it's safe to change the times of a break, a move or an absence. The roster is as it was
+// before the change.
+import ./needs { Wing }
+import ./safety
+import ./shifts { Move, Shift }
+import ./spans { Minute, Span }
+
+// One of a shift's departures, by its index in `away` or in `moves`.
+pub type Entry = away(Size) | move(Size)
+
+// `span` is the departure's new time.
+pub data Correction { entry: Entry, span: Span }
+
+pub fn Entry.is_in(self, shift: Shift) -> Bool {
+  match self {
+    :away(at) => at < shift.away.size
+    :move(at) => at < shift.moves.size
+  }
+}
+
+fn Entry.span_in(self, shift: Shift) -> Span {
+  require @is_in(shift)
+
+  match self {
+    :away(at) => shift.away[at]
+    :move(at) => shift.moves[at].span
+  }
+}
+
+// Only the minutes that are added or cut are judged.
+pub fn is_safe_at(
+  wings: [Wing],
+  roster: [Shift],
+  who: Size,
+  correction: Correction,
+  minute: Minute,
+) -> Bool {
+  require who < roster.size, correction.entry.is_in(roster[who])
+
+  shift = roster[who]
+  is_added = correction.span.has(minute)
+  if is_added == correction.entry.span_in(shift).has(minute) { return true }
+  match correction.entry {
+    :away(_) => not is_added or safety.can_go(wings, roster, who, none, minute)
+    :move(at) => {
+      if shift.moves[at + 1..].any(later => later.span.has(minute)) { return true }
+      wing = shift.moves[at].wing
+      if is_added { return safety.can_go(wings, roster, who, wing, minute) }
+      earlier = shift.moves[..at].last_where(move => move.span.has(minute))
+      then_due = earlier?.wing else shift.wing
+      then_due == wing or safety.can_leave(wings, roster, who, minute)
+    }
+  }
+}
+
+pub fn unsafe_parts(
+  wings: [Wing],
+  roster: [Shift],
+  who: Size,
+  correction: Correction,
+) -> List<Span> {
+  require who < roster.size, correction.entry.is_in(roster[who])
+  claim every minute: Minute {
+    result.any(part => part.has(minute)) != is_safe_at(wings, roster, who, correction, minute)
+  }
+
+  affected = correction.span.stretched_over(correction.entry.span_in(roster[who]))
+  affected.parts_where(minute => not is_safe_at(wings, roster, who, correction, minute))
+}
+
+// ## What being safe means
+
+// `after` is the shift once it's been corrected.
+spec fn Correction.turns(self, before: Shift, after: Shift) -> Bool {
+  @entry.is_in(before) and match @entry {
+    :away(at) => after.away == before.away.with_item_at(at, @span)
+      and after == Shift { ..before, away: after.away }
+    :move(at) => after.moves
+        == before.moves.with_item_at(at, Move { ..before.moves[at], span: @span })
+      and after == Shift { ..before, moves: after.moves }
+  }
+}
+
+pub proof fn a_safe_correction_does_no_harm(
+  wings: [Wing],
+  roster: [Shift],
+  who: Size,
+  correction: Correction,
+  after: Shift,
+  minute: Minute,
+) {
+  require who < roster.size, correction.turns(roster[who], after)
+
+  spec is_harmless = every wing in wings { safety.does_no_harm(wing, roster, who, after, minute) }
+  claim if is_safe_at(wings, roster, who, correction, minute) { is_harmless }
+
+  // Nothing harmless is refused, except where the person is already away.
+  claim if is_harmless and roster[who].wing_at(minute) is not none {
+    is_safe_at(wings, roster, who, correction, minute)
+  }
+}

@@ -11,12 +11,13 @@ import server/row
 import server/row_ids { Id }
 import server/verbs { Verbs }
 import ./access { Departures }
+import ./core/corrections { Correction }
 import ./core/safety
 import ./core/shifts { WingId }
 import ./core/spans { Span }
 import ./schedule
 import ./snapshot
-import ./times { SpanView, Time, time_of }
+import ./times { SpanView, Time, minute_of, time_of }
 import ./wings
 
 pub fn add_routes(edit router: http.Router<Text>) {
@@ -49,6 +50,10 @@ data Departure is Json, Row {
   wing_id: Int?,  // Only a move has one.
   starts_at: Time,
   ends_at: Time,
+}
+
+fn Departure.span(self) -> Span {
+  Span { start: minute_of(@starts_at), end: minute_of(@ends_at) }
 }
 
 fn list_departures(
@@ -117,12 +122,8 @@ fn record(
     }
   }
 
-  // The database checks this too, but only after every minute of the span has been looked at.
   span = draft.span
-  if span.start < shift.span().start or span.end > shift.span().end {
-    fail error.conflict("A shift's breaks, moves and absences have to be inside it.")
-  }
-
+  check_inside(shift, span)
   home = snapshot.load(edit tx, span)
   who = home.index_of(shift.id.value)
   destination = draft.wing_id.map(id => WingId(id))
@@ -134,24 +135,42 @@ fn record(
     values ({shift.id}, {draft.kind}, {draft.wing_id}, {time_of(span.start)}, {time_of(span.end)})
     returning *
     """))
-  if draft.only_if_safe and not unsafe_times.is_empty() {
+  Created(accept_or_refuse(departure, unsafe_times, draft.only_if_safe))
+}
+
+// The database checks this too, but only after every minute of the span has been looked at.
+fn check_inside(shift: schedule.Shift, span: Span) {
+  if span.start < shift.span().start or span.end > shift.span().end {
+    fail error.conflict("A shift's breaks, moves and absences have to be inside it.")
+  }
+}
+
+// A refusal undoes whatever the request has saved.
+fn accept_or_refuse(departure: Departure, unsafe_times: [Span], only_if_safe: Bool) -> Recorded {
+  if only_if_safe and not unsafe_times.is_empty() {
     fail error.conflict(
       "This person can't be spared then, or is away during the move.",
       code: "unsafe",
     )
   }
 
-  Created(Recorded {
-    departure: format.Flat(departure),
-    unsafe_times: unsafe_times.map(times.view),
-  })
+  Recorded { departure: format.Flat(departure), unsafe_times: unsafe_times.map(times.view) }
 }
 
-data Changes { starts_at: Time?, ends_at: Time? }
+data Changes { starts_at: Time?, ends_at: Time?, only_if_safe: Bool = false }
 Changes is Json { null_is_none = false }
 
 // This puts the record right, as when a break runs long.
-fn change_departure(user: MaybeStaff<Text>, edit tx: Tx, id: Int, changes: Changes) -> Departure {
+fn change_departure(user: MaybeStaff<Text>, edit tx: Tx, id: Int, changes: Changes) -> Recorded {
+  // Someone who asks first is only accepted if the times in the reply were judged to be safe.
+  claim if succeeds and changes.only_if_safe {
+    any judge_correction(_, judged, span) returned unsafe_times {
+      judged.id == result.departure.value.id
+        and span == result.departure.value.span()
+        and unsafe_times.is_empty()
+    }
+  }
+
   editable = access.editable_departures(user)
   before = error.found(tx.find<Departure>(editable, id))
   after = Departure {
@@ -160,9 +179,38 @@ fn change_departure(user: MaybeStaff<Text>, edit tx: Tx, id: Int, changes: Chang
     ends_at: changes.ends_at else before.ends_at,
   }
 
-  _ = times.span_between(after.starts_at, after.ends_at, "ends_at")
+  span = times.span_between(after.starts_at, after.ends_at, "ends_at")
+  check_inside(schedule.find(edit tx, before.shift_id), span)
+  unsafe_times = judge_correction(edit tx, before, span)
   tx.save(editable, before, after)
-  after
+  accept_or_refuse(after, unsafe_times, changes.only_if_safe)
+}
+
+// Returns the times that are unsafe if the departure gets this span. Call it before saving that.
+fn judge_correction(edit tx: Tx, departure: Departure, span: Span) -> List<Span> {
+  // The roster is read for the old time as well as the new, since cut minutes are judged too.
+  claim if succeeds {
+    any snapshot.load(_, loaded) returned found {
+      loaded.start <= min(span.start, minute_of(departure.starts_at))
+        and loaded.end >= max(span.end, minute_of(departure.ends_at))
+        and any snapshot.entry_of(_, _, departure_id, _) returned entry {
+          departure_id == departure.id.value and any at, theirs in found.roster {
+            theirs.id == departure.shift_id
+              and entry.is_in(theirs)
+              and result == corrections.unsafe_parts(found.wings, found.roster, at, Correction {
+                entry,
+                span,
+              })
+          }
+        }
+    }
+  }
+
+  home = snapshot.load(edit tx, span.stretched_over(departure.span()))
+  who = home.index_of(departure.shift_id)
+  is_move = departure.kind == :moved
+  entry = snapshot.entry_of(edit tx, departure.shift_id, departure.id.value, is_move)
+  corrections.unsafe_parts(home.wings, home.roster, who, Correction { entry, span })
 }
 
 fn delete_departure(user: MaybeStaff<Text>, edit tx: Tx, id: Int) {

@@ -568,6 +568,9 @@ test "a break of thousands of years is refused without being checked minute by m
     ann = add_worker("Ann", add_wing("East", 10))
     body = `{"starts_at":"1970-01-01T00:00:00Z","ends_at":"9999-12-31T23:59:00Z"}`
     expect ann.client.post("/shifts/{ann.shift}/breaks", body).status() == 409
+
+    id = ann.take_break("02:00", "02:30").int_at("id")
+    expect ann.client.patch("/departures/{id}", body).status() == 409
   })
 }
 
@@ -692,6 +695,95 @@ test "a move isn't safe while the helper is on a break or absent" {
   })
 }
 
+// ## Corrections
+
+// `recorded` is the reply that the departure first got.
+fn Worker.change_end(self, recorded: Reply, end: Str) -> Reply {
+  body = json.object().put("ends_at", at(end))
+  @client.patch("/departures/{recorded.int_at("id")}", body.finish())
+}
+
+fn Worker.ask_to_end(self, recorded: Reply, end: Str) -> Reply {
+  body = json.object().put("ends_at", at(end)).put("only_if_safe", true)
+  @client.patch("/departures/{recorded.int_at("id")}", body.finish())
+}
+
+test "stretching a break over others is unsafe, and cutting it back is safe" {
+  with_server(() => {
+    Home { bob, cy, di, .. } = add_home()
+    rest = bob.take_break("02:00", "02:30")
+    _ = (cy.take_break("02:30", "03:00"), di.take_break("02:30", "03:00"))
+    refused = bob.ask_to_end(rest, "02:40")
+    expect refused.status() == 409 and refused.text_at("code") == "unsafe"
+    expect report().int_at("staff_minutes_short") == 0
+
+    stretched = bob.change_end(rest, "02:40")
+    expect stretched.status() == 200 and listed(stretched, "unsafe_times") == ["02:30-02:40"]
+    expect report().int_at("staff_minutes_short") == 10
+
+    cut = bob.ask_to_end(rest, "02:35")
+    expect cut.status() == 200 and cut.json_at("unsafe_times") == "[]"
+    expect report().int_at("staff_minutes_short") == 5
+  })
+}
+
+test "a move can safely end only once its wing can spare the helper" {
+  with_server(() => {
+    Home { east, ann, bob, .. } = add_home()
+    _ = admin().post("/shifts/{ann.shift}/absences", times_body("01:00", "04:00").finish())
+    move = bob.move_to(east, "01:00", "05:00")
+    expect bob.ask_to_end(move, "03:00").status() == 409
+
+    cut = bob.ask_to_end(move, "04:00")
+    expect cut.status() == 200 and cut.json_at("unsafe_times") == "[]"
+    expect listed(bob.change_end(move, "03:00"), "unsafe_times") == ["03:00-04:00"]
+    expect report().int_at("staff_minutes_short") == 60
+  })
+}
+
+test "a correction that's refused for another reason isn't called unsafe" {
+  with_server(() => {
+    Home { ann, bob, .. } = add_home()
+    (rest, absence) = (ann.take_break("02:00", "02:30"), mark_absent(ann, "06:00"))
+    for end in ["02:20", "02:40"] { expect bob.ask_to_end(rest, end).status() == 404 }
+    expect ann.ask_to_end(absence, "06:30").status() == 404
+    expect ann.ask_to_end(rest, "01:00").status() == 400
+    expect ann.ask_to_end(rest, "07:01").body
+      == `{"error":"A shift's breaks, moves and absences have to be inside it."}`
+  })
+}
+
+test "when a break is stretched just as another is asked for, only one is accepted" {
+  with_server(() => {
+    Home { bob, cy, di, .. } = add_home()
+    (_, rest) = (mark_absent(di, "22:00"), bob.take_break("02:00", "02:30"))
+    statuses = simulate(only: [], () => tasks.map_index(2, i => {
+      reply = if i == 0 { bob.ask_to_end(rest, "03:00") } else { cy.ask("02:30", "03:00") }
+      reply.status()
+    }))
+
+    is_stretched =
+      admin().get("/shifts/{bob.shift}/departures").text_at("items.0.ends_at") == at("03:00")
+    expect (statuses[0], statuses[1]) == if is_stretched { (200, 409) } else { (409, 201) }
+    expect report().int_at("staff_minutes_short") == 0
+  })
+}
+
+test "when two helpers cut their moves short at once, one of them has to stay" {
+  with_server(() => {
+    Home { east, ann, bob, cy, .. } = add_home()
+    _ = mark_absent(ann, "22:00")
+    helpers = [bob, cy]
+    moves = helpers.map(helper => helper.move_to(east, "22:00", "07:00"))
+    statuses = simulate(only: [], () => tasks.map_index(2, i => {
+      helpers[i].ask_to_end(moves[i], "03:00").status()
+    }))
+
+    expect statuses.sorted() == [200, 409]
+    expect report().int_at("staff_minutes_short") == 0
+  })
+}
+
 // ## The whole server
 
 test "the roster outlasts a restart" {
@@ -725,7 +817,8 @@ fn set_up_wing(name: Str) -> Customer {
     _ = mark_absent(worker, "06:00")
   }
 
-  expect aide.ask("03:00", "03:30").status() == 201
+  rest = aide.ask("03:00", "03:30")
+  expect rest.status() == 201 and aide.ask_to_end(rest, "03:40").status() == 200
   coordinator = add_member("{name} three", "coordinator").client
 
   // The test copies these requests for the token routes, so it doesn't sign the aide out.

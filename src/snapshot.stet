@@ -5,6 +5,7 @@ import time { Date }
 import zone { Zone }
 import server/db { Tx }
 import ./access
+import ./core/corrections { Entry }
 import ./core/needs { Count, Dated, Rule, Wing }
 import ./core/shifts { Grade, Move, Qualification, Shift, WingId }
 import ./core/spans { Span }
@@ -106,6 +107,15 @@ fn load_roster(edit tx: Tx, from: Time, to: Time) -> List<Shift> {
   }
 
   roster.values()
+}
+
+// Returns the place that `load` gives a departure in its shift.
+pub fn entry_of(edit tx: Tx, shift_id: Int, departure_id: Int, is_move: Bool) -> Entry {
+  earlier = tx.all<Int>("""
+    select id from {access.departures()}
+    where shift_id = {shift_id} and id < {departure_id} and (wing_id is not null) = {is_move}
+    """)
+  if is_move { :move(earlier.size) } else { :away(earlier.size) }
 }
 
 data QualificationRow is Row {

@@ -88,3 +88,11 @@ with running("UTC"):
          {"starts_at": stamp(start), "residents_per_staff": 1, "min_staff": 1, "min_supervisors": 0})
     assert timed("GET", f"/shifts/{shift}/cover?{window}")["offers"]
     assert timed("POST", f"/shifts/{shift}/absences", times(start, start + 2 * DAY))["unsafe_times"]
+
+    # A colleague's first break and first move are each stretched over the whole shift, and cut back.
+    colleague = call("GET", f"/shifts?{window}&wing_id=1")["items"][-1]["id"]
+    departures = call("GET", f"/shifts/{colleague}/departures?limit=100")["items"]
+    for kind in ("break", "move"):
+        path = next(f"/departures/{each['id']}" for each in departures if each["kind"] == kind)
+        assert timed("PATCH", path, times(start, start + 2 * DAY))["unsafe_times"]
+        timed("PATCH", path, times(start, start + 1))

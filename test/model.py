@@ -16,7 +16,7 @@ from service import call, minutes_in, running, stamp, times
 
 ZONE = "Europe/Berlin"
 GRADES = ["trainee", "aide", "supervisor"]
-seen, corrections = Counter(), Counter()
+seen, corrections, judged = Counter(), Counter(), Counter()
 
 
 class Night:
@@ -101,16 +101,13 @@ class Night:
     def should_delete(self):
         return self.rng.random() < 0.25
 
-    def patch_times(self, path, minutes, is_allowed, other_changes):
-        """Changes either end of the minutes, or both. Returns the new ones, or None if that's refused."""
+    def some_change(self, minutes):
+        """Changes either end of the minutes, or both. Returns the new ones, and the fields to send."""
         wanted = self.some_part(self.minutes)
         fields = self.rng.choice([["starts_at"], ["ends_at"], ["starts_at", "ends_at"]])
         after = range((wanted if "starts_at" in fields else minutes).start,
                       (wanted if "ends_at" in fields else minutes).stop)
-        status = 400 if not after else 200 if is_allowed(after) else 409
-        changes = {field: times(after.start, after.stop)[field] for field in fields}
-        correct("PATCH", path, changes | other_changes, status)
-        return after if status == 200 else None
+        return after, {field: times(after.start, after.stop)[field] for field in fields}
 
     def correct_shift(self, shift):
         path = f"/shifts/{shift['id']}"
@@ -125,9 +122,12 @@ class Night:
             return busy.isdisjoint(minutes) and all(
                 m in minutes for part, _ in shift["departures"].values() for m in part)
 
-        changes = self.rng.choice([{}, {"wing_id": self.rng.choice(list(self.wings))}])
-        if minutes := self.patch_times(path, shift["minutes"], is_allowed, changes):
-            shift.update(minutes=minutes, wing=changes.get("wing_id", shift["wing"]))
+        move = self.rng.choice([{}, {"wing_id": self.rng.choice(list(self.wings))}])
+        after, changes = self.some_change(shift["minutes"])
+        status = 400 if not after else 200 if is_allowed(after) else 409
+        correct("PATCH", path, changes | move, status)
+        if status == 200:
+            shift.update(minutes=after, wing=move.get("wing_id", shift["wing"]))
 
     def correct_departure(self, shift):
         departures = shift["departures"]
@@ -138,8 +138,24 @@ class Night:
         if self.should_delete():
             correct("DELETE", path, None, 204)
             del departures[key]
-        elif part := self.patch_times(path, part, set(shift["minutes"]).issuperset, {}):
-            departures[key] = (part, wing)
+            return
+
+        after, changes = self.some_change(part)
+        if not after or not set(shift["minutes"]).issuperset(after):
+            correct("PATCH", path, changes, 409 if after else 400)
+            return
+
+        unsafe = [m for m in sorted(set(part) ^ set(after)) if not self.can_correct(shift, key, after, m)]
+        if unsafe:
+            assert call("PATCH", path, changes | {"only_if_safe": True}, 409)["code"] == "unsafe"
+        reply = correct("PATCH", path, changes | {"only_if_safe": not unsafe}, 200)
+        assert [minutes_in(each) for each in reply["unsafe_times"]] == runs(unsafe)
+
+        before = self.all_shortfalls()
+        departures[key] = (after, wing)
+        assert unsafe or not self.all_shortfalls() - before
+        judged.update(("move" if wing else "away", "added" if m in after else "cut", m not in unsafe)
+                      for m in set(part) ^ set(after))
 
     def correct_qualification(self, shift):
         held = shift["held"]
@@ -197,6 +213,10 @@ class Night:
         shortfalls = self.shortfalls(wing, minute)
         return shortfalls and max(shortfalls)
 
+    def all_shortfalls(self):
+        return Counter({(wing, m, part): lacking for wing in self.wings for m in self.minutes
+                        for part, lacking in enumerate(self.shortfalls(wing, m) or ())})
+
     def can_spare(self, shift, minute):
         due = self.posting_of(shift, minute)
         lacking = self.supposing(shift, ([minute], None), lambda: self.shortfalls(due, minute))
@@ -209,6 +229,17 @@ class Night:
         """Judges a minute of a new move, or of a break or an absence if there's no wing."""
         arrives = self.supposing(shift, ([minute], wing), lambda: self.wing_of(shift, minute) == wing)
         return arrives and (self.posting_of(shift, minute) == wing or self.can_spare(shift, minute))
+
+    def can_correct(self, shift, key, after, minute):
+        """Judges a minute that's added to a departure or cut from it."""
+        departures = shift["departures"]
+        _, wing = departures[key]
+        if wing and any(other > key and to and minute in part for other, (part, to) in departures.items()):
+            return True
+        if minute in after:
+            return self.can_go(shift, wing, minute)
+        corrected = shift | {"departures": departures | {key: (after, wing)}}
+        return not wing or self.posting_of(corrected, minute) == wing or self.can_spare(shift, minute)
 
     def supposing(self, shift, departure, question):
         shift["departures"]["supposed"] = departure
@@ -318,8 +349,8 @@ class Night:
 
 
 def correct(method, path, body, status):
-    call(method, path, body, status)
     corrections[method, path.split("/")[1], status] += 1
+    return call(method, path, body, status)
 
 
 def query(window):
@@ -354,10 +385,16 @@ with running(ZONE):
             night.correct_something()
             night.check_report(night.minutes)
         night.check_everything()
+        for _ in range(30):
+            night.correct_departure(night.rng.choice(night.shifts))
+        night.check_report(night.minutes)
 
-print(dict(seen), dict(corrections))
+print(dict(seen), dict(corrections), dict(judged))
 assert seen["unchecked"] > 0 and seen["covered"] > 0
 assert all(seen[kind] > 50 for kind in ("short", "openings", "offers", "allowed", "refused"))
 
 # Five kinds of record were deleted and one replaced, and two were patched with each of three statuses.
 assert len(corrections) == 5 + 1 + 2 * 3 and min(corrections.values()) >= 5
+
+# Each kind of corrected minute was both safe and unsafe, except that cutting time away is always safe.
+assert len(judged) == 2 * 2 * 2 - 1 and min(judged.values()) > 50

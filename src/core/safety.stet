@@ -25,7 +25,13 @@ pub fn can_spare(cover: Cover, grade: Grade?, is_away: Bool = false) -> Bool {
 
 // Returns true if it's safe for the person to go to `destination`, or to leave the floor if that's
 // none. A break or an absence beats a move, so someone who's away wouldn't arrive.
-pub fn can_go(wings: [Wing], roster: [Shift], who: Size, destination: WingId?, minute: Minute) -> Bool {
+pub fn can_go(
+  wings: [Wing],
+  roster: [Shift],
+  who: Size,
+  destination: WingId?,
+  minute: Minute,
+) -> Bool {
   require who < roster.size
 
   if destination is not none and roster[who].wing_at(minute) is none { return false }
@@ -69,7 +75,13 @@ pub spec fn is_safe(
 
 // The wing lacks no more staff or supervisors than it did. If it has lost the person, it has all
 // the staff that it needs, and if they're a supervisor, it's covered.
-pub spec fn does_no_harm(wing: Wing, roster: [Shift], who: Int, after: Shift, minute: Minute) -> Bool {
+pub spec fn does_no_harm(
+  wing: Wing,
+  roster: [Shift],
+  who: Int,
+  after: Shift,
+  minute: Minute,
+) -> Bool {
   before = wing.cover_at(roster, minute)
   cover = wing.cover_at(roster.with_item_at(who, after), minute)
   has_left = roster[who].wing_at(minute) == wing.id and after.wing_at(minute) != wing.id

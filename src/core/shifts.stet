@@ -56,8 +56,9 @@ pub fn Shift.wing_at(self, minute: Minute) -> WingId? {
       and every gap in @away { minute < gap.start or gap.end <= minute })
   claim result is none or result == @posting_at(minute)
 
+  wing = try @posting_at(minute)
   if @away.any(gap => gap.has(minute)) { return none }
-  @posting_at(minute)
+  wing
 }
 
 pub fn Shift.holds(self, grade: Grade, minute: Minute) -> Bool {

@@ -695,6 +695,20 @@ test "a move isn't safe while the helper is on a break or absent" {
   })
 }
 
+test "when a helper's move and break are asked for at once, only one is accepted" {
+  with_server(() => {
+    Home { east, ann, bob, .. } = add_home()
+    _ = mark_absent(ann, "22:00")
+    statuses = simulate(only: [], () => tasks.map_index(2, i => {
+      reply = if i == 0 { bob.ask("22:00", "07:00", east) } else { bob.ask("02:00", "02:30") }
+      reply.status()
+    }))
+
+    expect statuses.sorted() == [201, 409]
+    expect report().int_at("staff_minutes_short") == if statuses[0] == 201 { 0 } else { 540 }
+  })
+}
+
 // ## Corrections
 
 // `recorded` is the reply that the departure first got.

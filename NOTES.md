@@ -17,6 +17,12 @@ None.
 8. When a new move is accepted with `only_if_safe`, the person is then on that wing in every minute
    of it.
 9. Whoever could help in a minute, and can be spared, has an offer for it.
+10. A break plan is recorded whole or not at all, and never makes any wing lack more staff or more
+    supervisors in any minute, even when requests come at once.
+11. If nothing has changed, a proposed plan is accepted, and then every helper is on the wing that
+    they relieve throughout that break.
+12. Every shift that's owed a break is in exactly one of a plan's lists, and is unplaced only if no
+    time and helper fit at its turn.
 
 ## Other rules
 - One database is one home.
@@ -58,8 +64,30 @@ None.
 - Aides may correct or delete any of their own breaks and moves, even past ones or those that a
   coordinator gave them. Deleting is never checked for safety, and nor is correcting anything but a
   departure.
-- The best break is the one nearest the middle of the shift, or the earlier of two. Nothing checks
-  how many breaks someone has had.
+- The best break is the one nearest the middle of the shift, or the earlier of two. Only a break plan
+  looks at the breaks that someone already has.
+- A plan owes a shift a break if its person is on a wing at some time in the window, it lasts at least
+  `min_shift_minutes`, and it has no single break of at least `minutes`, in the window or outside it.
+  An absence isn't a break, and nor are two shorter breaks that meet.
+- Owed shifts are planned by earliest end and then lowest id, each as if the plan so far were recorded:
+  - A break lasts `minutes`, inside the window and outside the shift's first and last hour, while the
+    person is on a wing throughout. If there's no such time, the reason is `no_time`. Any other
+    unplaced shift is `no_cover`, even if it's only full, or its person is busy relieving others.
+  - It takes the earliest time that's safe without relief, or else the earliest that's safe with it.
+  - Relief is one other person, moved for exactly the break, to the wing where the resting person is
+    due at its start. The move, and then the break, must each pass `only_if_safe`. The lowest shift id
+    wins, and a helper may be in their own first or last hour.
+  - Nobody has two things at once in a plan. A shift that has reached 100 departures, counting the
+    plan's, gets neither a break nor a move.
+- A plan that's taken may have any times, lengths and wings. It gets 400 if it gives one person two
+  things at once, even under two of their shifts. Otherwise the first item that fails decides, by the
+  first of these:
+  - Its shift is unknown (404), or it doesn't end after it starts (400).
+  - Its shift has a break at least that long, counting earlier items (409 `has_break`).
+  - Its move, and then its break, would be refused by itself with `only_if_safe`. The message for
+    `unsafe` has the resting person's shift id, even if it's the move that's unsafe.
+- A proposal can be sent back as it came, since its `unplaced` is ignored, as names are. That body may
+  have 4 MiB, where other routes allow 64 KiB.
 - Cover is offered where it lessens the shortfall in staff or in supervisors, so an offer can save 0
   staff minutes and still put someone on an unattended wing. Those that save the most come first,
   then the longest. Only single moves are offered, and walking between wings takes no time.

@@ -22,6 +22,7 @@ pub data Shift {
   qualifications: List<Qualification>,
   moves: List<Move> = [],  // In the order that they were recorded.
   away: List<Span> = [],   // Breaks and absences.
+  longest_break: Int = 0,  // In minutes. An absence isn't a break.
 }
 
 // Returns the wing that the person is meant to be on, even if they're away from it. Where moves

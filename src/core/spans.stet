@@ -10,6 +10,8 @@ pub fn Span.has(self, minute: Minute) -> Bool { @start <= minute < @end }
 
 pub fn Span.overlaps(self, other: Span) -> Bool { @start < other.end and other.start < @end }
 
+pub fn Span.contains(self, other: Span) -> Bool { @start <= other.start and other.end <= @end }
+
 pub fn Span.minutes(self) -> Int { @end - @start }
 
 // Returns the shortest span that has both.

@@ -151,6 +151,10 @@ pub Departures is row_ids.Table {
 
 pub fn departures() -> sql.Rows<Departures> { Departures.rows().read_only() }
 
+pub fn all_editable_departures(_: Staff<Text>) -> sql.Writable<Departures, sql.Everyone> {
+  Departures.rows()
+}
+
 // A coordinator may record anything for anyone, and an aide only their own breaks and moves.
 pub fn editable_departures(user: MaybeStaff<Text>) -> sql.Writable<Departures, sql.Everyone> {
   if user.staff is not none { return Departures.rows() }

@@ -29,7 +29,7 @@ pub fn add_routes(edit router: http.Router<Text>) {
   router.change("DELETE /departures/:id", delete_departure)
 }
 
-type Kind = on_break | moved | absent
+pub type Kind = on_break | moved | absent
 
 Kind is Json {
   on_break as "break"
@@ -43,7 +43,7 @@ Kind is Row {
   absent as "absence"
 }
 
-data Departure is Json, Row {
+pub data Departure is Json, Row {
   id: Id<Departures>,
   shift_id: Int,
   kind: Kind,
@@ -130,19 +130,33 @@ fn record(
   unsafe_times = safety.unsafe_parts(home.wings, home.roster, who, destination, span)
 
   // This comes before the refusal, which undoes it, so that the wrong person always gets 403.
-  departure = row.required(tx.execute_one<Departure>("""
-    insert into {access.editable_departures(user)} (shift_id, kind, wing_id, starts_at, ends_at)
-    values ({shift.id}, {draft.kind}, {draft.wing_id}, {time_of(span.start)}, {time_of(span.end)})
+  editable = access.editable_departures(user)
+  departure = insert(edit tx, editable, shift.id.value, draft.kind, draft.wing_id, span)
+  Created(accept_or_refuse(departure, unsafe_times, draft.only_if_safe))
+}
+
+pub fn insert(
+  edit tx: Tx,
+  editable: sql.Writable<Departures, sql.Everyone>,
+  shift_id: Int,
+  kind: Kind,
+  wing_id: Int?,
+  span: Span,
+) -> Departure {
+  row.required(tx.execute_one<Departure>("""
+    insert into {editable} (shift_id, kind, wing_id, starts_at, ends_at)
+    values ({shift_id}, {kind}, {wing_id}, {time_of(span.start)}, {time_of(span.end)})
     returning *
     """))
-  Created(accept_or_refuse(departure, unsafe_times, draft.only_if_safe))
 }
 
 // The database checks this too, but only after every minute of the span has been looked at.
 fn check_inside(shift: schedule.Shift, span: Span) {
-  if span.start < shift.span().start or span.end > shift.span().end {
-    fail error.conflict("A shift's breaks, moves and absences have to be inside it.")
-  }
+  if not shift.span().contains(span) { fail outside_shift() }
+}
+
+pub fn outside_shift() -> error.Error {
+  error.conflict("A shift's breaks, moves and absences have to be inside it.")
 }
 
 // A refusal undoes whatever the request has saved.

@@ -10,6 +10,7 @@ import server/config
 import server/db { Db }
 import server/http
 import ./access { Role }
+import ./break_plans
 import ./database
 import ./departures
 import ./people
@@ -27,6 +28,7 @@ fn add_routes(edit router: http.Router<Text>) {
   departures.add_routes(edit router)
   reports.add_routes(edit router)
   suggestions.add_routes(edit router)
+  break_plans.add_routes(edit router)
   router.health("/healthz", () => true)
 }
 

@@ -798,6 +798,184 @@ test "when two helpers cut their moves short at once, one of them has to stay" {
   })
 }
 
+// ## Taking a break plan
+
+// Oak needs two staff and has three. Elm needs both of its own, and Ash its one.
+data Night {
+  oak: Int,
+  elm: Int,
+  ash: Int,
+  ann: Worker,
+  bob: Worker,
+  sue: Worker,
+  sam: Worker,
+  tia: Worker,
+  cy: Worker,
+}
+
+fn add_night(sues_grade: Str = "supervisor") -> Night {
+  (oak, elm) = (add_wing("Oak", 20), add_wing("Elm", 18, min_supervisors: 1))
+  ash = add_wing("Ash", 9)
+  Night {
+    oak,
+    elm,
+    ash,
+    ann: add_worker("Ann", oak),
+    bob: add_worker("Bob", oak),
+    sue: add_worker("Sue", oak, sues_grade),
+    sam: add_worker("Sam", elm, "supervisor"),
+    tia: add_worker("Tia", elm, "trainee"),
+    cy: add_worker("Cy", ash),
+  }
+}
+
+// `relief` is the helper's shift and a wing.
+fn item(shift: Int, start: Str, end: Str, relief: (Int, Int)? = none) -> Text {
+  body = times_body(start, end).put("shift_id", shift)
+  (helper, wing) = relief else return body.finish()
+  body.object("relief", json.object().put("shift_id", helper).put("wing_id", wing)).finish()
+}
+
+fn plan_of(items: [Text]) -> Text { `{"breaks":[` + items.join(",") + "]}" }
+
+fn take_plan(items: [Text]) -> Reply { admin().post("/break-plan", plan_of(items)) }
+
+fn departure_count() -> Int { test_db.rows("select id from departure").size }
+
+fn is_refusal(reply: Reply, code: Str, shift: Int) -> Bool {
+  reply.status() == 409
+    and reply.text_at("code") == code
+    and reply.text_at("error").contains("Shift {shift} ")
+}
+
+test "a coordinator takes a plan of any times and lengths, and gets ordinary departures" {
+  with_server(() => {
+    Night { ash, ann, bob, cy, .. } = add_night()
+    items = [item(cy.shift, "06:15", "07:00", (ann.shift, ash)), item(bob.shift, "22:00", "22:05")]
+    expect ann.client.post("/break-plan", plan_of(items)).status() == 403
+    expect take_plan([]).status() == 201 and take_plan([]).body == `{"departures":[]}`
+    expect departure_count() == 0
+
+    taken = take_plan(items)
+    expect taken.status() == 201
+      and listed(taken, "departures", ["kind", "shift_id"]) == [
+        "06:15-07:00 move {ann.shift}",
+        "06:15-07:00 break {cy.shift}",
+        "22:00-22:05 break {bob.shift}",
+      ]
+    expect taken.int_at("departures.0.wing_id") == ash
+    expect admin().get("/shifts/{ann.shift}/departures").json_at("items.0")
+      == taken.json_at("departures.0")
+    expect ann.client.delete("/departures/{taken.int_at("departures.0.id")}").status() == 204
+    expect report().int_at("staff_minutes_short") == 45
+  })
+}
+
+test "a plan that gives someone two things at once gets 400, whatever else is wrong with it" {
+  with_server(() => {
+    Night { oak, elm, ash, ann, bob, tia, cy, .. } = add_night()
+    anns_next = add_shift(ann.id, oak, "07:00", "11:00").int_at("id")
+    relieved = item(cy.shift, "00:00", "00:30", (ann.shift, ash))
+    for second in [
+      item(ann.shift, "00:00", "00:30", (bob.shift, ash)),
+      item(tia.shift, "00:29", "01:00", (ann.shift, elm)),
+      item(cy.shift, "23:00", "00:01"),
+      item(bob.shift, "02:00", "02:30", (bob.shift, oak)),
+      item(ann.shift, "02:00", "02:30", (anns_next, oak)),
+    ] {
+      expect take_plan([item(99, "03:00", "03:30"), copy relieved, copy second]).status() == 400
+    }
+
+    expect departure_count() == 0
+    expect take_plan([relieved, item(ann.shift, "00:30", "01:00")]).status() == 201
+  })
+}
+
+test "the first item that fails decides, and nothing is recorded" {
+  with_server(() => {
+    Night { elm, ash, ann, bob, sam, cy, .. } = add_night()
+    rest = item(ann.shift, "00:00", "00:30")
+    failing = [
+      (item(ann.shift, "01:00", "01:30", (cy.shift, elm)), "has_break", ann.shift),
+      (item(bob.shift, "00:29", "01:00"), "unsafe", bob.shift),
+      (item(bob.shift, "02:00", "02:30", (cy.shift, elm)), "unsafe", bob.shift),
+      (item(sam.shift, "03:00", "03:30", (bob.shift, elm)), "unsafe", sam.shift),
+    ]
+    for (bad, code, shift) in failing {
+      expect is_refusal(take_plan([copy rest, copy bad, item(99, "05:00", "05:30")]), code, shift)
+      expect take_plan([copy rest, item(99, "05:00", "05:30"), copy bad]).status() == 404
+    }
+
+    expect departure_count() == 0
+    expect take_plan([rest, item(ann.shift, "01:00", "01:31")]).status() == 201
+    expect is_refusal(take_plan([item(ann.shift, "04:00", "04:31")]), "has_break", ann.shift)
+
+    // Neither an absence nor a move is a break.
+    _ = (mark_absent(bob, "06:00"), bob.move_to(ash, "05:00", "06:00"))
+    expect take_plan([item(bob.shift, "04:00", "04:30")]).status() == 201
+  })
+}
+
+test "anything else in a plan is refused as a single move or break is" {
+  with_server(() => {
+    Night { oak, ash, ann, bob, sue, cy, .. } = add_night()
+    nobody = Worker { ..copy ann, shift: 99 }
+    _ = admin().patch("/shifts/{bob.shift}", times_body("22:00", "06:00").finish())
+    for _ in 0..99 { _ = sue.move_to(oak, "22:00", "22:01") }
+    last_with_room = item(sue.shift, "23:00", "23:10")
+    unsafe = item(cy.shift, "04:00", "05:00")
+    refused = [
+      item(99, "01:00", "01:30"),
+      item(cy.shift, "01:00", "01:30", (99, ash)),
+      item(cy.shift, "01:00", "01:30", (ann.shift, 99)),
+      item(ann.shift, "01:30", "01:00"),
+      item(ann.shift, "06:45", "07:15"),
+      item(cy.shift, "05:45", "06:15", (bob.shift, ash)),
+      item(sue.shift, "01:00", "01:30"),
+      item(cy.shift, "01:00", "01:30", (sue.shift, ash)),
+    ].map(bad => take_plan([copy last_with_room, copy bad, copy unsafe]))
+    expect departure_count() == 99
+
+    expect take_plan([last_with_room]).status() == 201
+    singles = [
+      nobody.ask("01:00", "01:30"),
+      nobody.ask("01:00", "01:30", ash),
+      ann.ask("01:00", "01:30", 99),
+      ann.ask("01:30", "01:00"),
+      ann.ask("06:45", "07:15"),
+      bob.ask("05:45", "06:15", ash),
+      sue.ask("01:00", "01:30"),
+      sue.ask("01:00", "01:30", ash),
+    ]
+    expect singles.map(reply => reply.status()) == [404, 404, 404, 400, 409, 409, 409, 409]
+    for i, single in singles {
+      expect refused[i].status() == single.status() and refused[i].body == single.body
+    }
+  })
+}
+
+test "when two plans and a single break all need the one spare person, only one is accepted" {
+  with_server(() => {
+    Night { elm, ash, ann, bob, sue, sam, tia, cy, .. } = add_night()
+    plans = [
+      [item(ann.shift, "23:00", "23:30"), item(cy.shift, "02:00", "02:30", (ann.shift, ash))],
+      [
+        item(tia.shift, "01:00", "01:30", (bob.shift, elm)),
+        item(sam.shift, "02:29", "03:00", (sue.shift, elm)),
+      ],
+    ]
+    statuses = simulate(only: [], () => tasks.map_index(3, i => {
+      reply = if i < 2 { take_plan(plans[i]) } else { bob.ask("02:15", "02:45") }
+      reply.status()
+    }))
+
+    expect statuses.sorted() == [201, 409, 409]
+    expect departure_count()
+      == if statuses[0] == 201 { 3 } else if statuses[1] == 201 { 4 } else { 1 }
+    expect report().json_at("is_covered") == "true"
+  })
+}
+
 // ## The whole server
 
 test "the roster outlasts a restart" {
@@ -834,6 +1012,8 @@ fn set_up_wing(name: Str) -> Customer {
   rest = aide.ask("03:00", "03:30")
   expect rest.status() == 201 and aide.ask_to_end(rest, "03:40").status() == 200
   coordinator = add_member("{name} three", "coordinator").client
+  planned = item(other.shift, "04:00", "04:45", (aide.shift, wing))
+  expect coordinator.post("/break-plan", plan_of([planned])).status() == 201
 
   // The test copies these requests for the token routes, so it doesn't sign the aide out.
   leaver = add_member("{name} four", "coordinator")

@@ -4,7 +4,7 @@ import sql { Row }
 import time { Date }
 import zone { Zone }
 import server/db { Tx }
-import ./access
+import ./access { Shifts }
 import ./core/corrections { Entry }
 import ./core/needs { Count, Dated, Rule, Wing }
 import ./core/shifts { Grade, Move, Qualification, Shift, WingId }
@@ -14,12 +14,29 @@ import ./times { Time, minute_of, time_of }
 // It's only complete for the span that it was loaded for.
 pub data Snapshot { wings: List<Wing>, roster: List<Shift> }
 
-pub fn load(edit tx: Tx, window: Span) -> Snapshot {
+pub fn load(edit tx: Tx, window: Span) -> Snapshot { load_among(edit tx, access.shifts(), window) }
+
+// It's complete for the time of each of these shifts that exists. They may be months apart, so the
+// shifts in between aren't read.
+pub fn load_around(edit tx: Tx, shift_ids: [Int]) -> Snapshot {
+  named = access.shifts().where("id = any({shift_ids})")
+  rows = tx.all<Times>("select starts_at, ends_at from {named}")
+  first = rows.first() else return Snapshot { wings: [], roster: [] }
+  var window = first.span()
+  for row in rows { window = window.stretched_over(row.span()) }
+  beside = access.shifts().where("""
+    exists (select 1 from {named} named
+      where named.starts_at < shift.ends_at and named.ends_at > shift.starts_at)
+    """)
+  load_among(edit tx, beside, window)
+}
+
+fn load_among(edit tx: Tx, shifts: sql.Rows<Shifts>, window: Span) -> Snapshot {
   (from, to) = (time_of(window.start), time_of(window.end))
   ids = tx.all<Int>("select id from {access.wings()} order by id")
   var wings = List<Wing>()
   for id in ids { wings.push(load_wing(edit tx, id, from, to)) }
-  Snapshot { wings, roster: load_roster(edit tx, from, to) }
+  Snapshot { wings, roster: load_roster(edit tx, shifts, from, to) }
 }
 
 // The shift has to overlap the span that was loaded.
@@ -67,14 +84,14 @@ fn Times.span(self) -> Span {
 data ShiftRow is Row { id: Int, person_id: Int, wing_id: Int, times: Times }
 
 // A departure with a wing is a move, and one without is time away.
-data DepartureRow is Row { shift_id: Int, wing_id: Int?, times: Times }
+data DepartureRow is Row { shift_id: Int, wing_id: Int?, is_break: Bool, times: Times }
 
 // A request is stopped if it computes for 250 ms without waiting, as it could if it converted all
 // of a long report's departures at once.
 const shifts_per_statement = 250
 
-fn load_roster(edit tx: Tx, from: Time, to: Time) -> List<Shift> {
-  in_window = access.shifts().where("ends_at > {from} and starts_at < {to}")
+fn load_roster(edit tx: Tx, shifts: sql.Rows<Shifts>, from: Time, to: Time) -> List<Shift> {
+  in_window = shifts.where("ends_at > {from} and starts_at < {to}")
   rows = tx.all<ShiftRow>("select * from {in_window} order by id")
   held = load_qualifications(edit tx, rows.map(row => row.person_id))
   var roster = Map.of(
@@ -94,14 +111,20 @@ fn load_roster(edit tx: Tx, from: Time, to: Time) -> List<Shift> {
   shift_ids = roster.keys()
   for batch in shift_ids.chunks(shifts_per_statement) {
     // The order matters, since the last move that was recorded wins.
-    departures = tx.all<DepartureRow>(
-      "select * from {access.departures()} where shift_id = any({batch}) order by id"
-    )
+    departures = tx.all<DepartureRow>("""
+      select shift_id, wing_id, kind = 'break' as is_break, starts_at, ends_at
+      from {access.departures()} where shift_id = any({batch}) order by id
+      """)
     for row in departures {
       edit shift = roster.get(row.shift_id) else panic("only these shifts' departures were read")
+      span = row.times.span()
       match row.wing_id {
-        some(id) => shift.moves.push(Move { wing: WingId(id), span: row.times.span() })
-        none => shift.away.push(row.times.span())
+        some(id) => shift.moves.push(Move { wing: WingId(id), span })
+        none => shift.away.push(span)
+      }
+
+      if row.is_break {
+        shift.longest_break = max(shift.longest_break, span.minutes())
       }
     }
   }

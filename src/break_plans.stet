@@ -1,0 +1,119 @@
+// The routes for a plan of the whole night's breaks.
+import error
+import json { Json, RawJson }
+import server/db { Tx }
+import server/http { Created, Staff }
+import server/verbs { Verbs }
+import ./access
+import ./core/drafts { Draft, Refusal, Step }
+import ./core/shifts { Shift, WingId }
+import ./core/spans { Span }
+import ./departures { Departure }
+import ./snapshot
+import ./times { Time, minute_of }
+
+// Any proposal for 100 people on duty fits, even with the shortest shifts and the longest names.
+const max_plan_bytes = 4 << 20
+
+pub fn add_routes(edit router: http.Router<Text>) {
+  router.with(http.Options { max_body: max_plan_bytes }, group => {
+    group.change("POST /break-plan", take_plan)
+  })
+}
+
+// ## Taking a plan
+
+// The names and `unplaced` are only here so that a proposal can be sent back as it came.
+data NewPlan is Json { breaks: List<Item>, unplaced: RawJson? }
+data Item { shift_id: Int, name: RawJson?, starts_at: Time, ends_at: Time, relief: ItemRelief? }
+data ItemRelief { shift_id: Int, name: RawJson?, wing_id: Int }
+
+fn Item.shift_ids(self) -> List<Int> {
+  if @relief is some(relief) { [relief.shift_id, @shift_id] } else { [@shift_id] }
+}
+
+data Taken is Json { departures: List<Departure> }
+
+// This is one serializable transaction, so a refusal undoes the earlier items, and the roster that
+// was read is still the real one when they're committed.
+fn take_plan(coordinator: Staff<Text>, edit tx: Tx, plan: NewPlan) -> Created<Taken> {
+  home = snapshot.load_around(edit tx, plan.breaks.flat_map(item => item.shift_ids()))
+  check_no_clash(plan.breaks, home.roster)
+
+  var draft = Draft(home.wings, home.roster), saved = List<Departure>()
+  for item in plan.breaks {
+    who = index_of(draft, item.shift_id)
+    span = times.span_between(item.starts_at, item.ends_at, "ends_at")
+    if draft.roster[who].longest_break >= span.minutes() {
+      fail error.conflict(
+        "Shift {item.shift_id} already has a break at least that long.",
+        code: "has_break",
+      )
+    }
+
+    if item.relief is some(relief) {
+      helper = index_of(draft, relief.shift_id)
+      wing = error.found(draft.wings.first_where(each => each.id == WingId(relief.wing_id)))
+      move = Step { who: helper, destination: wing.id, span }
+      saved.push(record(edit tx, coordinator, edit draft, move, item.shift_id))
+    }
+
+    rest = Step { who, destination: none, span }
+    saved.push(record(edit tx, coordinator, edit draft, rest, item.shift_id))
+  }
+
+  Created(Taken { departures: saved })
+}
+
+// An unknown shift and a time that runs backward are left to be refused in their item's turn.
+fn check_no_clash(items: [Item], roster: [Shift]) {
+  people = Map.of(roster, shift => (shift.id, shift.person_id))
+  var engagements = List<(Int, Span)>()
+  for item in items {
+    (start, end) = (minute_of(item.starts_at), minute_of(item.ends_at))
+    if end <= start { continue }
+    for shift_id in item.shift_ids() {
+      engagements.push((people.get(shift_id) else continue, Span { start, end }))
+    }
+  }
+
+  if drafts.has_clash(engagements) {
+    fail error.with_field(error.bad_request("The plan gives someone two things at once."), "breaks")
+  }
+}
+
+// Fails with 404 if there's no such shift.
+fn index_of(draft: Draft, shift_id: Int) -> Size {
+  error.found(draft.roster.find_where(shift => shift.id == shift_id))
+}
+
+// Adds the step to the draft and to the database, or refuses the item that it's part of.
+fn record(
+  edit tx: Tx,
+  coordinator: Staff<Text>,
+  edit draft: Draft,
+  step: Step,
+  item_shift_id: Int,
+) -> Departure {
+  if draft.refusal(step) is some(refusal) { fail error_for(refusal, item_shift_id) }
+  draft.add(step)
+  departures.insert(
+    edit tx,
+    access.all_editable_departures(coordinator),
+    draft.roster[step.who].id,
+    if step.destination is none { :on_break } else { :moved },
+    step.destination.map(wing => Int(wing)),
+    step.span,
+  )
+}
+
+fn error_for(refusal: Refusal, item_shift_id: Int) -> error.Error {
+  match refusal {
+    :outside_shift => departures.outside_shift()
+    :unsafe => error.conflict(
+      "Shift {item_shift_id} can't have that break, since it or its relief isn't safe.",
+      code: "unsafe",
+    )
+    :shift_is_full => error.conflict("A shift can have at most 100 breaks, moves and absences.")
+  }
+}

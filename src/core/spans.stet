@@ -19,6 +19,15 @@ pub fn Span.stretched_over(self, other: Span) -> Span {
   Span { start: min(@start, other.start), end: max(@end, other.end) }
 }
 
+// Returns the latest minute that passes the test.
+pub fn Span.last_where(self, test: pure fn(Minute) -> Bool) -> Minute? {
+  for minute in reverse @start..@end {
+    if test(minute) { return minute }
+  }
+
+  none
+}
+
 // Returns the longest spans in which every minute passes the test, in order.
 pub fn Span.parts_where(self, test: pure fn(Minute) -> Bool) -> List<Span> {
   claim every part in result {

@@ -2,23 +2,92 @@
 import error
 import json { Json, RawJson }
 import server/db { Tx }
-import server/http { Created, Staff }
+import server/http { Created, SignedIn, Staff }
 import server/verbs { Verbs }
 import ./access
 import ./core/drafts { Draft, Refusal, Step }
+import ./core/plans { Plan, Reason, Wanted }
 import ./core/shifts { Shift, WingId }
-import ./core/spans { Span }
+import ./core/spans { Minutes, Span }
 import ./departures { Departure }
+import ./people
 import ./snapshot
-import ./times { Time, minute_of }
+import ./times { Time, minute_of, time_of }
 
 // Any proposal for 100 people on duty fits, even with the shortest shifts and the longest names.
 const max_plan_bytes = 4 << 20
 
 pub fn add_routes(edit router: http.Router<Text>) {
+  router.read("GET /break-plan", propose_plan)
   router.with(http.Options { max_body: max_plan_bytes }, group => {
     group.change("POST /break-plan", take_plan)
   })
+}
+
+// ## Proposing a plan
+
+const longest_window_in_minutes = 24 * 60
+
+type ShiftMinutes = Int where it >= 0
+
+data Question is http.Query {
+  from: Time,
+  to: Time,
+  minutes: Minutes,
+  min_shift_minutes: ShiftMinutes = 0,
+}
+
+fn Question.wanted(self) -> Wanted {
+  window = times.span_between(@from, @to, "to")
+  if window.minutes() > longest_window_in_minutes {
+    fail error.with_field(error.bad_request("A plan can cover at most 24 hours."), "to")
+  }
+
+  Wanted { window, minutes: @minutes, min_shift_minutes: @min_shift_minutes }
+}
+
+data PlanView is Json { breaks: List<BreakView>, unplaced: List<UnplacedView> }
+
+data BreakView { shift_id: Int, name: Text, starts_at: Time, ends_at: Time, relief: ReliefView? }
+BreakView is Json { writes_null = true }
+
+data ReliefView { shift_id: Int, name: Text, wing_id: Int }
+data UnplacedView { shift_id: Int, name: Text, reason: Reason }
+
+fn propose_plan(_: SignedIn<Text>, request: http.Request, question: Question) -> PlanView {
+  wanted = question.wanted()
+  (home, names) = db.snapshot(tx => {
+    found = snapshot.load(edit tx, wanted.window)
+    ids = found.roster.map(shift => shift.person_id)
+    (found, people.names(edit tx, ids))
+  })
+
+  request.compute(() => view(plans.propose(home.wings, home.roster, wanted), home.roster, names))
+}
+
+fn view(plan: Plan, roster: [Shift], names: Map<Int, Text>) -> PlanView {
+  PlanView {
+    breaks: plan.breaks.map(rest => BreakView {
+      shift_id: roster[rest.who].id,
+      name: name_of(roster[rest.who], names),
+      starts_at: time_of(rest.span.start),
+      ends_at: time_of(rest.span.end),
+      relief: rest.relief.map(relief => ReliefView {
+        shift_id: roster[relief.who].id,
+        name: name_of(roster[relief.who], names),
+        wing_id: Int(relief.wing),
+      }),
+    }),
+    unplaced: plan.unplaced.map(left => UnplacedView {
+      shift_id: roster[left.who].id,
+      name: name_of(roster[left.who], names),
+      reason: left.reason,
+    }),
+  }
+}
+
+fn name_of(shift: Shift, names: Map<Int, Text>) -> Text {
+  names.get(shift.person_id) else panic("the names were read along with the roster")
 }
 
 // ## Taking a plan

@@ -976,6 +976,188 @@ test "when two plans and a single break all need the one spare person, only one 
   })
 }
 
+// ## Proposing a break plan
+
+fn plan_path(from: Str = "00:00", to: Str = "05:00") -> Text {
+  "/break-plan?from={at(from)}&to={at(to)}&minutes=30"
+}
+
+// Returns the breaks and then the unplaced shifts, as in "Cy 02:30 (Ann to Ash)" and "Sam
+// no_cover".
+fn lines_of(plan: Reply) -> List<Text> {
+  breaks = List.filled_by(plan.int_at("breaks.size"), i => {
+    path = "breaks.{i}"
+    line = "{plan.text_at("{path}.name")} {plan.text_at("{path}.starts_at")[11..16]}"
+    if plan.json_at("{path}.relief") == "null" { return line }
+    wing = ["Oak", "Elm", "Ash"][plan.int_at("{path}.relief.wing_id") - 1]
+    "{line} ({plan.text_at("{path}.relief.name")} to {wing})"
+  })
+
+  breaks + List.filled_by(plan.int_at("unplaced.size"), i => {
+    "{plan.text_at("unplaced.{i}.name")} {plan.text_at("unplaced.{i}.reason")}"
+  })
+}
+
+fn proposed(from: Str = "00:00", to: Str = "05:00") -> List<Text> {
+  lines_of(admin().get(plan_path(from, to)))
+}
+
+fn items_of(plan: Reply) -> List<Text> {
+  List.filled_by(plan.int_at("breaks.size"), i => plan.json_at("breaks.{i}"))
+}
+
+fn end_shift(worker: Worker, end: Str) {
+  body = json.object().put("ends_at", at(end)).finish()
+  expect admin().patch("/shifts/{worker.shift}", body).status() == 200
+}
+
+const first_five: List<Text> = [
+  "Ann 00:00",
+  "Bob 00:30",
+  "Sue 01:00",
+  "Sam 01:30 (Sue to Elm)",
+  "Tia 02:00 (Ann to Elm)",
+]
+
+test "everyone on a tight night gets a break, and the night is still covered" {
+  with_server(() => {
+    ann = add_night().ann
+    plan = ann.client.get(plan_path())
+    expect lines_of(plan) == first_five + ["Cy 02:30 (Ann to Ash)"]
+    expect plan.json_at("breaks.5")
+      == `{"shift_id":6,"name":"Cy","starts_at":"2027-03-02T02:30:00Z",`
+        + `"ends_at":"2027-03-02T03:00:00Z","relief":{"shift_id":1,"name":"Ann","wing_id":3}}`
+    expect ann.client.post("/break-plan", plan_of(items_of(plan))).status() == 403
+    expect departure_count() == 0
+
+    taken = admin().post("/break-plan", each(plan_of(items_of(plan)), copy plan.body))
+    expect taken.status() == 201 and taken.int_at("departures.size") == 9
+    expect report().json_at("is_covered") == "true"
+    expect ann.client.get(plan_path()).body == `{"breaks":[],"unplaced":[]}`
+  })
+}
+
+test "a short window leaves people with no cover, or with no time" {
+  with_server(() => {
+    _ = add_night()
+    expect proposed("00:00", "02:30") == first_five + ["Cy no_cover"]
+    expect admin().get(plan_path("00:00", "02:30")).json_at("unplaced")
+      == `[{"shift_id":6,"name":"Cy","reason":"no_cover"}]`
+    expect proposed("22:00", "00:00")
+      == ["Ann 23:00", "Bob 23:30", "Sue no_cover", "Sam no_cover", "Tia no_cover", "Cy no_cover"]
+    expect proposed("22:00", "23:29")
+      == ["Ann", "Bob", "Sue", "Sam", "Tia", "Cy"].map(name => "{name} no_time")
+  })
+}
+
+test "a break outside the window counts, but a shorter one or an absence doesn't" {
+  with_server(() => {
+    Night { ann, bob, sue, .. } = add_night()
+    _ = (ann.take_break("22:30", "23:00"), bob.take_break("00:00", "00:15"))
+    _ = admin().post("/shifts/{sue.shift}/absences", times_body("04:00", "05:00").finish())
+    expect proposed() == [
+      "Bob 00:15",
+      "Sue 00:45",
+      "Sam 01:15 (Sue to Elm)",
+      "Tia 01:45 (Ann to Elm)",
+      "Cy 02:15 (Ann to Ash)",
+    ]
+  })
+}
+
+test "a shift that ends early goes first unless it's too short, and no aide relieves a supervisor" {
+  with_server(() => {
+    end_shift(add_night(sues_grade: "aide").cy, "03:00")
+    expect proposed() == [
+      "Cy 00:00 (Ann to Ash)",
+      "Ann 00:30",
+      "Bob 01:00",
+      "Sue 01:30",
+      "Tia 02:00 (Ann to Elm)",
+      "Sam no_cover",
+    ]
+    expect lines_of(admin().get("{plan_path()}&min_shift_minutes=300")) == proposed()
+    expect lines_of(admin().get("{plan_path()}&min_shift_minutes=301"))
+      == ["Ann 00:00", "Bob 00:30", "Sue 01:00", "Tia 01:30 (Ann to Elm)", "Sam no_cover"]
+  })
+}
+
+test "a helper isn't given a break while they're relieving someone" {
+  with_server(() => {
+    Night { oak, ash, ann, bob, cy, .. } = add_night()
+    _ = add_worker("Di", oak)
+    end_shift(cy, "06:00")
+    expect proposed("00:00", "00:30")
+      == ["Cy 00:00 (Ann to Ash)", "Bob 00:00"]
+        + ["Ann", "Sue", "Sam", "Tia", "Di"].map(name => "{name} no_cover")
+    expect take_plan([
+      item(cy.shift, "00:00", "00:30", (ann.shift, ash)),
+      item(ann.shift, "00:00", "00:30", (bob.shift, ash)),
+    ]).status() == 400
+  })
+}
+
+test "someone waits for a colleague to arrive rather than be relieved" {
+  with_server(() => {
+    (ash, di) = (add_night().ash, add_member("Di").id)
+    _ = (admin().post("/people/{di}/qualifications", terms("aide")), add_shift(di, ash, "03:00"))
+    expect proposed() == first_five + ["Cy 03:00", "Di 04:00"]
+  })
+}
+
+test "a plan that has stopped being safe is refused whole, and accepted without that item" {
+  with_server(() => {
+    Night { bob, cy, .. } = add_night()
+    items = items_of(admin().get(plan_path()))
+    _ = mark_absent(bob, "02:30")
+    expect is_refusal(take_plan(items), "unsafe", cy.shift) and departure_count() == 1
+    expect take_plan(items[..5]).status() == 201
+  })
+}
+
+test "when a plan is taken twice at once, it's recorded once" {
+  with_server(() => {
+    ann = add_night().ann
+    items = items_of(admin().get(plan_path()))
+    replies = simulate(only: [], () => tasks.map_index(2, _ => take_plan(items)))
+      .sorted_by(reply => reply.status())
+    expect replies[0].status() == 201 and is_refusal(replies[1], "has_break", ann.shift)
+    expect departure_count() == 9
+  })
+}
+
+test "a plan is recorded whole and once, even if a reply is lost and it's sent again" {
+  with_server(() => {
+    _ = add_night()
+    body = admin().get(plan_path()).body
+    coordinator = admin().with_header("idempotency-key", "k")
+    _ = simulate(only: [:lost_reply], () => coordinator.post("/break-plan", body))
+    expect departure_count() is 0 | 9
+    expect coordinator.post("/break-plan", body).status() == 201 and departure_count() == 9
+  })
+}
+
+test "a plan needs a window of up to 24 hours, and a length" {
+  with_server(() => {
+    from = "from=2027-04-01T00:00:00Z"
+    day = "{from}&to=2027-04-02T00:00:00Z"
+    expect admin().get("/break-plan?{day}&minutes=1").status() == 200
+    expect anonymous().get("/break-plan?{day}&minutes=1").status() == 401
+    for (query, field) in [
+      ("{from}&minutes=30", "to"),
+      ("to=2027-04-02T00:00:00Z&minutes=30", "from"),
+      ("{from}&to=2027-04-02T00:01:00Z&minutes=30", "to"),
+      ("{from}&to=2027-04-01T00:00:00Z&minutes=30", "to"),
+      ("{day}", "minutes"),
+      ("{day}&minutes=0", "minutes"),
+      ("{day}&minutes=30&min_shift_minutes=-1", "min_shift_minutes"),
+    ] {
+      reply = admin().get("/break-plan?{query}")
+      expect reply.status() == 400 and reply.text_at("field") == field
+    }
+  })
+}
+
 // ## The whole server
 
 test "the roster outlasts a restart" {
@@ -1020,6 +1202,7 @@ fn set_up_wing(name: Str) -> Customer {
   expect admin().delete("/people/{leaver.id}/token").status() == 204
 
   _ = coordinator.get("/shortages?{night()}")
+  _ = coordinator.get("/break-plan?{night()}&minutes=50")
   _ = coordinator.get("/wings/{wing}/timeline?{night()}")
   Customer {
     people: [coordinator, aide.client],

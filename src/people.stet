@@ -28,6 +28,11 @@ pub data Person is Json, Row { id: Id<People>, name: Text, role: Role }
 // Fails with 404 if there's no such person.
 pub fn find(edit tx: Tx, id: Int) -> Person { error.found(tx.find<Person>(access.people(), id)) }
 
+pub fn names(edit tx: Tx, ids: [Int]) -> Map<Int, Text> {
+  found = tx.all<Person>("select id, name, role from {access.people()} where id = any({ids})")
+  Map.of(found, person => (person.id.value, copy person.name))
+}
+
 fn list_people(_: SignedIn<Text>, paging: owned.Wanted<200>) -> Page<Person> {
   db.page<Person>(access.people(), "id", paging.page())
 }

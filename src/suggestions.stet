@@ -8,7 +8,7 @@ import server/verbs { Verbs }
 import ./core/breaks
 import ./core/relief { Gap, Offer }
 import ./core/shifts { Shift }
-import ./core/spans { Span }
+import ./core/spans { Minutes, Span }
 import ./core/timeline
 import ./reports { PeriodView }
 import ./schedule
@@ -65,7 +65,6 @@ fn load_question(shift_id: Int, window: Window) -> Question {
 
 // ## Breaks
 
-type Minutes = Int where it >= 1
 data BreakLength is http.Query { minutes: Minutes }
 
 data BreakTimes { best: SpanView?, openings: List<SpanView> }

@@ -4,9 +4,7 @@ import ./drafts { Draft, Step }
 import ./needs { Cover, Wing }
 import ./safety
 import ./shifts { Grade, Shift, WingId }
-import ./spans { Minute, Span }
-
-pub type Minutes = Int where it >= 1
+import ./spans { Minute, Minutes, Span }
 
 pub data Wanted { window: Span, minutes: Minutes, min_shift_minutes: Int }
 

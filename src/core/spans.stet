@@ -3,6 +3,9 @@
 // The minutes since 1970 began in UTC, so a night on which the clocks change has its real length.
 pub type Minute = Int
 
+// The length of a break.
+pub type Minutes = Int where it >= 1
+
 // A span has its first minute but not its end, so shifts that meet don't overlap or leave a gap.
 pub data Span { start: Minute, end: Minute } where start < end
 

@@ -374,27 +374,32 @@ def runs(minutes):
     return [range(start, end) for start, end in zip(starts, ends)]
 
 
-with running(ZONE):
-    wings = {call("POST", "/wings", {"name": name})["id"]: {"rules": {}, "bed-counts": {}} for name in "ABC"}
-    for seed in range(40):
-        print("night", seed)
-        night = Night(random.Random(seed), wings, date(2027, 3, 1) + timedelta(seed))
-        night.enter()
-        night.check_everything()
-        for _ in range(20):
-            night.correct_something()
+def main():
+    with running(ZONE):
+        wings = {call("POST", "/wings", {"name": name})["id"]: {"rules": {}, "bed-counts": {}} for name in "ABC"}
+        for seed in range(40):
+            print("night", seed)
+            night = Night(random.Random(seed), wings, date(2027, 3, 1) + timedelta(seed))
+            night.enter()
+            night.check_everything()
+            for _ in range(20):
+                night.correct_something()
+                night.check_report(night.minutes)
+            night.check_everything()
+            for _ in range(30):
+                night.correct_departure(night.rng.choice(night.shifts))
             night.check_report(night.minutes)
-        night.check_everything()
-        for _ in range(30):
-            night.correct_departure(night.rng.choice(night.shifts))
-        night.check_report(night.minutes)
 
-print(dict(seen), dict(corrections), dict(judged))
-assert seen["unchecked"] > 0 and seen["covered"] > 0
-assert all(seen[kind] > 50 for kind in ("short", "openings", "offers", "allowed", "refused"))
+    print(dict(seen), dict(corrections), dict(judged))
+    assert seen["unchecked"] > 0 and seen["covered"] > 0
+    assert all(seen[kind] > 50 for kind in ("short", "openings", "offers", "allowed", "refused"))
 
-# Five kinds of record were deleted and one replaced, and two were patched with each of three statuses.
-assert len(corrections) == 5 + 1 + 2 * 3 and min(corrections.values()) >= 5
+    # Five kinds of record were deleted and one replaced, and two were patched with each of three statuses.
+    assert len(corrections) == 5 + 1 + 2 * 3 and min(corrections.values()) >= 5
 
-# Each kind of corrected minute was both safe and unsafe, except that cutting time away is always safe.
-assert len(judged) == 2 * 2 * 2 - 1 and min(judged.values()) > 50
+    # Each kind of corrected minute was both safe and unsafe, except that cutting time away is always safe.
+    assert len(judged) == 2 * 2 * 2 - 1 and min(judged.values()) > 50
+
+
+if __name__ == "__main__":
+    main()

@@ -164,6 +164,18 @@ fn record(
   step: Step,
   item_shift_id: Int,
 ) -> Departure {
+  // Just the step is saved, and only if it's safe after those before it.
+  claim before departures.insert(_, _, shift_id, _, wing_id, span) {
+    (old draft).accepts(step)
+      and shift_id == (old draft).roster[step.who].id
+      and wing_id.map(id => WingId(id)) == step.destination
+      and span == step.span
+  }
+
+  claim if succeeds {
+    step.turns((old draft).roster[step.who], draft.roster[step.who])
+  }
+
   if draft.refusal(step) is some(refusal) { fail error_for(refusal, item_shift_id) }
   draft.add(step)
   departures.insert(

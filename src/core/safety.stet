@@ -111,7 +111,7 @@ pub proof fn a_safe_break_does_no_harm(
 ) {
   require is_safe(wings, roster, who, none, rest), wings.has(wing)
   require after.away == roster[who].away + [rest]
-  require after == Shift { ..roster[who], away: after.away }
+  require after == Shift { ..roster[who], away: after.away, longest_break: after.longest_break }
 
   claim does_no_harm(wing, roster, who, after, minute)
 }

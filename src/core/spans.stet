@@ -24,6 +24,8 @@ pub fn Span.stretched_over(self, other: Span) -> Span {
 
 // Returns the latest minute that passes the test.
 pub fn Span.last_where(self, test: pure fn(Minute) -> Bool) -> Minute? {
+  claim (result is none) == every minute in @start..@end { not test(minute) }
+
   for minute in reverse @start..@end {
     if test(minute) { return minute }
   }

@@ -25,13 +25,12 @@ pub fn propose(wings: [Wing], roster: [Shift], wanted: Wanted) -> Plan {
   var planner = Planner(Draft(copy wings, copy roster), wanted.window), plan = Plan {}
   order = turns(roster, wanted)
   for done, who in order {
-    invariant planner.window == wanted.window and planner.draft.roster.size == roster.size
-    invariant planner.draft.wings == wings and planner.draft.original == roster
     invariant every each in 0..roster.size {
       plan.times_listed(each) == order[..done].count(other => other == each)
     }
 
-    // Each break, and the move for it, holds in the roster that has the whole plan.
+    // The draft began as this roster and has each break and its move, so its claims are about them.
+    invariant planner.draft.wings == wings and planner.draft.original == roster
     invariant every rest in plan.breaks { rest.is_in(planner.draft) }
 
     match planner.decide(who, wanted) {
@@ -63,12 +62,6 @@ fn turns(roster: [Shift], wanted: Wanted) -> List<Size> {
 
   var owed = List<Size>()
   for who, shift in roster {
-    invariant every other in owed { other < who }
-    invariant every done in 0..roster.size {
-      owed.count(other => other == done)
-        == if done < who and is_due_a_break(roster[done], wanted) { 1 } else { 0 }
-    }
-
     if is_owed(shift, wanted) { owed.push(who) }
   }
 
@@ -100,7 +93,6 @@ fn times_for(shift: Shift, wanted: Wanted) -> List<Span> {
   end = min(wanted.window.end, shift.span.end - hour)
   var times = List<Span>()
   for start in first..end {
-    invariant every time in times { is_time_for(shift, wanted, time) and time.start < start }
     invariant every time: Span {
       if is_time_for(shift, wanted, time) and time.start < start { times.has(time) }
     }

@@ -177,7 +177,7 @@ fn record(
   }
 
   if draft.refusal(step) is some(refusal) { fail error_for(refusal, item_shift_id) }
-  draft.add(step)
+  draft.add(step)  // allow(slow-guard): a shift has at most 100 steps
   departures.insert(
     edit tx,
     access.all_editable_departures(coordinator),

@@ -1,7 +1,9 @@
 # Notes
 
 ## Open questions
-None.
+- Should a relief follow its break when an aide corrects or deletes that break? The relief is someone
+  else's move, so rule 7 forbids it. For now only the aide's break changes, and the helper is still
+  sent at the old time until they or a coordinator put that right.
 
 ## Rules that must always hold
 1. A person counts in only one wing at a time, and in none while on break or absent.
@@ -23,6 +25,8 @@ None.
     they relieve throughout that break.
 12. Every shift that's owed a break is in exactly one of a plan's lists, and is unplaced only if no
     time and helper fit at its turn.
+13. A move only changes with a break if it was recorded as that break's relief.
+14. A request that's refused changes neither a break nor its relief.
 
 ## Other rules
 - One database is one home.
@@ -88,6 +92,17 @@ None.
     `unsafe` has the resting person's shift id, even if it's the move that's unsafe.
 - A proposal can be sent back as it came, since its `unplaced` is ignored, as names are. That body may
   have 4 MiB, where other routes allow 64 KiB.
+- A break that's taken from a plan with relief has that move's id as `relief_id`. Other departures
+  leave the field out, as do planned breaks from before it existed.
+  - When a coordinator deletes the break, or its shift, the relief is deleted too.
+  - When a coordinator corrects the break, the relief gets its start and end, even if the break's own
+    don't change. The move keeps its id, wing and place, and has to stay inside the helper's shift (409).
+  - Each of those two corrections is judged as if the other had been made. `unsafe_times` has the
+    minutes that are unsafe in either, in order, with those that meet joined.
+  - An aide's correction of their own break is made and judged alone, and the break keeps its
+    `relief_id`. If they delete it, the relief stays as an ordinary move.
+  - Correcting the move leaves the break alone, and it's still the relief. Once the move is deleted,
+    by anyone or with its shift, the break has no `relief_id`.
 - Cover is offered where it lessens the shortfall in staff or in supervisors, so an offer can save 0
   staff minutes and still put someone on an unattended wing. Those that save the most come first,
   then the longest. Only single moves are offered, and walking between wings takes no time.

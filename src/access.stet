@@ -141,7 +141,7 @@ pub type Departures {}
 
 Departures is tables.Shared {
   name = "departure"
-  fixed = ["shift_id", "kind"]
+  fixed = ["shift_id", "kind", "relief_id"]
 }
 
 pub Departures is row_ids.Table {

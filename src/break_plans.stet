@@ -120,15 +120,18 @@ fn take_plan(coordinator: Staff<Text>, edit tx: Tx, plan: NewPlan) -> Created<Ta
       )
     }
 
+    var relief_id: Int? = none
     if item.relief is some(relief) {
       helper = index_of(draft, relief.shift_id)
       wing = error.found(draft.wings.first_where(each => each.id == WingId(relief.wing_id)))
       move = Step { who: helper, destination: wing.id, span }
-      saved.push(record(edit tx, coordinator, edit draft, move, item.shift_id))
+      recorded = record(edit tx, coordinator, edit draft, move, item.shift_id)
+      relief_id = recorded.id.value
+      saved.push(recorded)
     }
 
     rest = Step { who, destination: none, span }
-    saved.push(record(edit tx, coordinator, edit draft, rest, item.shift_id))
+    saved.push(record(edit tx, coordinator, edit draft, rest, item.shift_id, relief_id))
   }
 
   Created(Taken { departures: saved })
@@ -163,9 +166,10 @@ fn record(
   edit draft: Draft,
   step: Step,
   item_shift_id: Int,
+  relief_id: Int? = none,
 ) -> Departure {
   // Just the step is saved, and only if it's safe after those before it.
-  claim before departures.insert(_, _, shift_id, _, wing_id, span) {
+  claim before departures.insert(_, _, shift_id, _, wing_id, span, _) {
     (old draft).accepts(step)
       and shift_id == (old draft).roster[step.who].id
       and wing_id.map(id => WingId(id)) == step.destination
@@ -185,6 +189,7 @@ fn record(
     if step.destination is none { :on_break } else { :moved },
     step.destination.map(wing => Int(wing)),
     step.span,
+    relief_id,
   )
 }
 

@@ -104,5 +104,21 @@ pub Migrations is db.Schema {
       "(select count(*) from departure where departure.shift_id = shift.id) <= 100",
       message: "A shift can have at most 100 breaks, moves and absences.",
     ),
+    db.step(
+      "add_departure_relief",
+      """
+        alter table departure add column relief_id bigint
+          references departure on delete set null
+          constraint only_a_break_has_relief check (relief_id is null or kind = 'break')
+        """,
+    ),
+    // Without this, deleting any departure would search them all for a break that it relieves.
+    db.step(
+      "index_departure_by_relief",
+      """
+        create unique index concurrently if not exists departure_by_relief
+          on departure (relief_id) where relief_id is not null
+        """,
+    ),
   ]
 }

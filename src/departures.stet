@@ -50,6 +50,7 @@ pub data Departure is Json, Row {
   wing_id: Int?,  // Only a move has one.
   starts_at: Time,
   ends_at: Time,
+  relief_id: Int?,  // The move that a plan recorded to cover this break.
 }
 
 fn Departure.span(self) -> Span {
@@ -142,10 +143,11 @@ pub fn insert(
   kind: Kind,
   wing_id: Int?,
   span: Span,
+  relief_id: Int? = none,
 ) -> Departure {
   row.required(tx.execute_one<Departure>("""
-    insert into {editable} (shift_id, kind, wing_id, starts_at, ends_at)
-    values ({shift_id}, {kind}, {wing_id}, {time_of(span.start)}, {time_of(span.end)})
+    insert into {editable} (shift_id, kind, wing_id, starts_at, ends_at, relief_id)
+    values ({shift_id}, {kind}, {wing_id}, {time_of(span.start)}, {time_of(span.end)}, {relief_id})
     returning *
     """))
 }

@@ -1158,6 +1158,78 @@ test "a plan needs a window of up to 24 hours, and a length" {
   })
 }
 
+// ## A break and its relief
+
+// The ids of a break and of the move that covers it.
+data Relieved { rest: Int, move: Int }
+
+data Planned { reply: Reply, sams: Relieved, tias: Relieved, cys: Relieved }
+
+// Takes the plan of `first_five`, and then "Cy 02:30 (Ann to Ash)".
+fn take_proposal() -> Planned {
+  reply = admin().post("/break-plan", admin().get(plan_path()).body)
+  pairs = [3, 5, 7].map(i => Relieved {
+    move: reply.int_at("departures.{i}.id"),
+    rest: reply.int_at("departures.{i + 1}.id"),
+  })
+
+  Planned { reply, sams: pairs[0], tias: pairs[1], cys: pairs[2] }
+}
+
+fn Worker.departures(self) -> Reply { @client.get("/shifts/{@shift}/departures") }
+
+test "a planned break has its relief's id, and no other departure has that field" {
+  with_server(() => {
+    Night { ann, bob, sue, sam, tia, cy, .. } = add_night()
+    Planned { reply, sams, tias, cys } = take_proposal()
+    for (i, worker, pair) in [(4, sam, sams), (6, tia, tias), (8, cy, cys)] {
+      expect reply.int_at("departures.{i}.relief_id") == pair.move
+      expect worker.departures().json_at("items.0") == reply.json_at("departures.{i}")
+    }
+
+    for i in [0, 1, 2, 3, 5, 7] {
+      expect not reply.json_at("departures.{i}").contains("relief_id")
+    }
+
+    for worker in [ann, bob, sue] { expect not worker.departures().contains("relief_id") }
+  })
+}
+
+test "a break outlasts its relief, and doesn't adopt another move at the same time" {
+  with_server(() => {
+    Night { ash, ann, bob, cy, .. } = add_night()
+    cys = take_proposal().cys
+    expect each(admin(), ann.client).delete("/departures/{cys.move}").status() == 204
+    expect listed(cy.departures(), "items") == ["02:30-03:00"]
+    expect not cy.departures().contains("relief_id")
+    expect report().int_at("wings.2.staff_minutes_short") == 30
+
+    expect bob.move_to(ash, "02:30", "03:00").status() == 201
+    expect admin().delete("/departures/{cys.rest}").status() == 204
+    expect listed(bob.departures(), "items", ["kind"]) == ["00:30-01:00 break", "02:30-03:00 move"]
+  })
+}
+
+const plan_from_before_reliefs: Sql = """
+  insert into wing (name) values ('Oak'), ('Ash');
+  insert into person (name, role) values ('Ann', 'aide'), ('Cy', 'aide');
+  insert into shift (person_id, wing_id, starts_at, ends_at)
+    select id + 1, id, '2027-03-01 22:00Z', '2027-03-02 07:00Z' from wing order by id;
+  insert into departure (shift_id, kind, wing_id, starts_at, ends_at) values
+    (1, 'move', 2, '2027-03-02 02:30Z', '2027-03-02 03:00Z'),
+    (2, 'break', null, '2027-03-02 02:30Z', '2027-03-02 03:00Z')
+  """
+
+test "a break that was planned before reliefs were remembered has none" {
+  (steps, inserts) = (database.Migrations.steps[..9], [plan_from_before_reliefs])
+  test_db.run(main, steps, settings: ["TIME_ZONE=UTC"], inserts: inserts, () => {
+    rests = admin().get("/shifts/2/departures")
+    expect listed(rests, "items") == ["02:30-03:00"] and not rests.contains("relief_id")
+    expect admin().delete("/departures/2").status() == 204
+    expect listed(admin().get("/shifts/1/departures"), "items") == ["02:30-03:00"]
+  })
+}
+
 // ## The whole server
 
 test "the roster outlasts a restart" {

@@ -230,5 +230,9 @@ fn judge_correction(edit tx: Tx, departure: Departure, span: Span) -> List<Span>
 }
 
 fn delete_departure(user: MaybeStaff<Text>, edit tx: Tx, id: Int) {
-  tx.must_change("delete from {access.editable_departures(user)} where id = {id}")
+  editable = access.editable_departures(user)
+
+  // A relief is someone else's move, so this leaves it in place if the caller is an aide.
+  tx.execute("delete from {editable} where id = (select relief_id from {editable} where id = {id})")
+  tx.must_change("delete from {editable} where id = {id}")
 }

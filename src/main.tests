@@ -1210,6 +1210,51 @@ test "a break outlasts its relief, and doesn't adopt another move at the same ti
   })
 }
 
+// Returns every departure as it's stored, but for those with these ids.
+fn departures_except(ids: [Int]) -> List<List<Text?>> {
+  test_db.rows("select * from departure order by id").filter(row => ids.all(id => row[0] != "{id}"))
+}
+
+fn all_departures() -> List<List<Text?>> { departures_except([]) }
+
+test "deleting a break deletes its relief, and nothing else" {
+  with_server(() => {
+    _ = add_night()
+    cys = take_proposal().cys
+    others = departures_except([cys.rest, cys.move])
+    expect admin().delete("/departures/{cys.rest}").status() == 204
+    expect all_departures() == others and others.size == 7
+    expect proposed() == ["Cy 02:30 (Ann to Ash)"]
+  })
+}
+
+test "deleting a shift deletes its breaks' reliefs, but not the breaks that it relieves" {
+  with_server(() => {
+    Night { ann, sam, tia, cy, .. } = add_night()
+    sams = take_proposal().sams
+    others = departures_except([sams.rest, sams.move])
+    expect admin().delete("/shifts/{sam.shift}").status() == 204
+    expect all_departures() == others
+
+    expect admin().delete("/shifts/{ann.shift}").status() == 204
+    for worker in [tia, cy] {
+      expect worker.departures().text_at("items.0.kind") == "break"
+      expect not worker.departures().contains("relief_id")
+    }
+  })
+}
+
+test "an aide who deletes their break doesn't delete the helper's move" {
+  with_server(() => {
+    Night { ann, cy, .. } = add_night()
+    cys = take_proposal().cys
+    others = departures_except([cys.rest])
+    expect ann.client.delete("/departures/{cys.rest}").status() == 404
+    expect cy.client.delete("/departures/{cys.rest}").status() == 204
+    expect all_departures() == others
+  })
+}
+
 const plan_from_before_reliefs: Sql = """
   insert into wing (name) values ('Oak'), ('Ash');
   insert into person (name, role) values ('Ann', 'aide'), ('Cy', 'aide');

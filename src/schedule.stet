@@ -103,5 +103,10 @@ fn check_free(edit tx: Tx, others: sql.Rows<Shifts>, person_id: Int, start: Time
 }
 
 fn delete_shift(coordinator: Staff<Text>, edit tx: Tx, id: Int) {
+  // The database deletes the shift's own departures, but its breaks' reliefs are in other shifts.
+  departures = access.all_editable_departures(coordinator)
+  tx.execute("""
+    delete from {departures} where id in (select relief_id from {departures} where shift_id = {id})
+    """)
   tx.must_change("delete from {access.editable_shifts(coordinator)} where id = {id}")
 }

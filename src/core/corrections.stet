@@ -27,6 +27,13 @@ fn Entry.span_in(self, shift: Shift) -> Span {
   }
 }
 
+// Returns a span that has both the departure's old time and its new one.
+fn Correction.affected_in(self, shift: Shift) -> Span {
+  require @entry.is_in(shift)
+
+  @span.stretched_over(@entry.span_in(shift))
+}
+
 // Only the minutes that are added or cut are judged.
 pub fn is_safe_at(
   wings: [Wing],
@@ -64,8 +71,42 @@ pub fn unsafe_parts(
     result.any(part => part.has(minute)) != is_safe_at(wings, roster, who, correction, minute)
   }
 
-  affected = correction.span.stretched_over(correction.entry.span_in(roster[who]))
+  affected = correction.affected_in(roster[who])
   affected.parts_where(minute => not is_safe_at(wings, roster, who, correction, minute))
+}
+
+// Judges corrections to two shifts, such as a break and its relief, each as if the other had
+// already been made. Returns the times that are unsafe in either.
+pub fn unsafe_parts_together(
+  wings: [Wing],
+  roster: [Shift],
+  who: Size,
+  rest: Correction,
+  helper: Size,
+  relief: Correction,
+) -> List<Span> {
+  require who < roster.size, rest.entry.is_in(roster[who])
+  require helper < roster.size, relief.entry.is_in(roster[helper]), helper != who
+
+  (with_rest, with_relief) = (corrected(roster, who, rest), corrected(roster, helper, relief))
+  affected = rest.affected_in(roster[who]).stretched_over(relief.affected_in(roster[helper]))
+  affected.parts_where(minute => {
+    not is_safe_at(wings, with_relief, who, rest, minute)
+      or not is_safe_at(wings, with_rest, helper, relief, minute)
+  })
+}
+
+// Returns the roster as it would be after the correction.
+fn corrected(roster: [Shift], who: Size, correction: Correction) -> List<Shift> {
+  require who < roster.size, correction.entry.is_in(roster[who])
+
+  var after = copy roster
+  match correction.entry {
+    :away(at) => after[who].away[at] = correction.span
+    :move(at) => after[who].moves[at].span = correction.span
+  }
+
+  after
 }
 
 // ## What being safe means

@@ -176,15 +176,21 @@ fn accept_or_refuse(departure: Departure, unsafe_times: [Span], only_if_safe: Bo
 data Changes { starts_at: Time?, ends_at: Time?, only_if_safe: Bool = false }
 Changes is Json { null_is_none = false }
 
+// The reply is this departure, with these times.
+spec fn Recorded.shows(self, departure: Departure, span: Span) -> Bool {
+  @departure.value.id == departure.id and @departure.value.span() == span
+}
+
 // This puts the record right, as when a break runs long.
 fn change_departure(user: MaybeStaff<Text>, edit tx: Tx, id: Int, changes: Changes) -> Recorded {
   // Someone who asks first is only accepted if the times in the reply were judged to be safe.
   claim if succeeds and changes.only_if_safe {
-    any judge_correction(_, judged, span) returned unsafe_times {
-      judged.id == result.departure.value.id
-        and span == result.departure.value.span()
-        and unsafe_times.is_empty()
-    }
+    (any judge_correction(_, judged, span) returned unsafe_times {
+      result.shows(judged, span) and unsafe_times.is_empty()
+    })
+      or any judge_with_relief(_, judged, _, span) returned unsafe_times {
+        result.shows(judged, span) and unsafe_times.is_empty()
+      }
   }
 
   editable = access.editable_departures(user)
@@ -197,7 +203,27 @@ fn change_departure(user: MaybeStaff<Text>, edit tx: Tx, id: Int, changes: Chang
 
   span = times.span_between(after.starts_at, after.ends_at, "ends_at")
   check_inside(schedule.find(edit tx, before.shift_id), span)
-  unsafe_times = judge_correction(edit tx, before, span)
+
+  // A relief is someone else's move, so it isn't found for an aide, whose break changes alone.
+  relief = if before.relief_id is some(move_id) {
+    tx.find<Departure>(editable, move_id)
+  } else {
+    none
+  }
+
+  unsafe_times = match relief {
+    some(move) => judge_with_relief(edit tx, before, move, span)
+    none => judge_correction(edit tx, before, span)
+  }
+
+  if relief is some(move) {
+    tx.save(editable, move, Departure {
+      ..move,
+      starts_at: after.starts_at,
+      ends_at: after.ends_at,
+    })
+  }
+
   tx.save(editable, before, after)
   accept_or_refuse(after, unsafe_times, changes.only_if_safe)
 }
@@ -227,6 +253,23 @@ fn judge_correction(edit tx: Tx, departure: Departure, span: Span) -> List<Span>
   is_move = departure.kind == :moved
   entry = snapshot.entry_of(edit tx, departure.shift_id, departure.id.value, is_move)
   corrections.unsafe_parts(home.wings, home.roster, who, Correction { entry, span })
+}
+
+// Like `judge_correction`, for a break and its relief, which both get this span. Fails with 409
+// unless that's inside the helper's shift.
+fn judge_with_relief(edit tx: Tx, rest: Departure, relief: Departure, span: Span) -> List<Span> {
+  check_inside(schedule.find(edit tx, relief.shift_id), span)
+  home = snapshot.load(edit tx, span.stretched_over(rest.span()).stretched_over(relief.span()))
+  rest_entry = snapshot.entry_of(edit tx, rest.shift_id, rest.id.value, is_move: false)
+  relief_entry = snapshot.entry_of(edit tx, relief.shift_id, relief.id.value, is_move: true)
+  corrections.unsafe_parts_together(
+    home.wings,
+    home.roster,
+    home.index_of(rest.shift_id),
+    Correction { entry: rest_entry, span },
+    home.index_of(relief.shift_id),
+    Correction { entry: relief_entry, span },
+  )
 }
 
 fn delete_departure(user: MaybeStaff<Text>, edit tx: Tx, id: Int) {

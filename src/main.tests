@@ -1255,6 +1255,130 @@ test "an aide who deletes their break doesn't delete the helper's move" {
   })
 }
 
+fn retime(client: TestClient, id: Int, start: Str, end: Str, only_if_safe: Bool = false) -> Reply {
+  client.patch(
+    "/departures/{id}",
+    times_body(start, end).put("only_if_safe", only_if_safe).finish(),
+  )
+}
+
+test "a relief slips with its break, and the night is still covered" {
+  with_server(() => {
+    Night { ash, ann, cy, .. } = add_night()
+    cys = take_proposal().cys
+    others = departures_except([cys.rest, cys.move])
+    slipped = retime(admin(), cys.rest, "02:50", "03:20", only_if_safe: true)
+    expect slipped.status() == 200 and slipped.json_at("unsafe_times") == "[]"
+    expect slipped.int_at("id") == cys.rest and slipped.int_at("relief_id") == cys.move
+    expect listed(cy.departures(), "items") == ["02:50-03:20"]
+    expect listed(ann.departures(), "items", ["id"])[2] == "02:50-03:20 {cys.move}"
+    expect ann.departures().int_at("items.2.wing_id") == ash
+    expect departures_except([cys.rest, cys.move]) == others
+    expect report().json_at("is_covered") == "true"
+  })
+}
+
+test "a break can't safely slip to when its helper can't be spared" {
+  with_server(() => {
+    bob = add_night().bob
+    cys = take_proposal().cys
+    _ = mark_absent(bob, "03:10")
+    before = all_departures()
+    refused = retime(admin(), cys.rest, "02:50", "03:20", only_if_safe: true)
+    expect refused.status() == 409 and refused.text_at("code") == "unsafe"
+    expect all_departures() == before
+
+    slipped = retime(admin(), cys.rest, "02:50", "03:20")
+    expect slipped.status() == 200 and listed(slipped, "unsafe_times") == ["03:10-03:20"]
+    expect [0, 1, 2].map(i => report().int_at("wings.{i}.staff_minutes_short")) == [10, 0, 0]
+  })
+}
+
+test "a break can't slip past the end of its helper's shift" {
+  with_server(() => {
+    ann = add_night().ann
+    cys = take_proposal().cys
+    end_shift(ann, "03:10")
+    before = all_departures()
+    refused = retime(admin(), cys.rest, "02:50", "03:20", only_if_safe: each(false, true))
+    expect refused.status() == 409
+    expect refused.body == retime(admin(), cys.move, "02:50", "03:20").body
+    expect all_departures() == before
+  })
+}
+
+test "a relief that's corrected by itself gets both times back from its break's next correction" {
+  with_server(() => {
+    Night { ann, cy, .. } = add_night()
+    cys = take_proposal().cys
+    expect retime(admin(), cys.move, "02:30", "03:15").status() == 200
+    expect listed(cy.departures(), "items", ["relief_id"]) == ["02:30-03:00 {cys.move}"]
+
+    start = each("02:35", "02:30")
+    body = json.object().put("starts_at", at(start)).put("only_if_safe", true)
+    expect admin().patch("/departures/{cys.rest}", body.finish()).status() == 200
+    expect listed(cy.departures(), "items") == ["{start}-03:00"]
+    expect listed(ann.departures(), "items")[2] == "{start}-03:00"
+  })
+}
+
+test "a relief that slips doesn't become the helper's last move" {
+  with_server(() => {
+    Night { oak, ann, .. } = add_night()
+    cys = take_proposal().cys
+    _ = ann.move_to(oak, "03:10", "03:30")
+    expect listed(retime(admin(), cys.rest, "02:50", "03:20"), "unsafe_times") == ["03:10-03:20"]
+    expect listed(report(), "wings.2.periods") == ["03:10-03:20"]
+  })
+}
+
+test "an aide's correction of their break leaves the helper's move, and is judged without it" {
+  with_server(() => {
+    Night { ann, cy, .. } = add_night()
+    cys = take_proposal().cys
+    end_shift(ann, "03:10")
+    others = departures_except([cys.rest])
+    expect retime(ann.client, cys.rest, "02:35", "03:00").status() == 404
+    expect retime(cy.client, cys.rest, "02:50", "03:20", only_if_safe: true).text_at("code")
+      == "unsafe"
+
+    slipped = retime(cy.client, cys.rest, "02:50", "03:20")
+    expect listed(slipped, "unsafe_times") == ["03:00-03:20"]
+    expect slipped.int_at("relief_id") == cys.move and departures_except([cys.rest]) == others
+  })
+}
+
+test "when a break slips just as its helper's colleague asks for one, only one is accepted" {
+  with_server(() => {
+    Night { ann, bob, cy, .. } = add_night()
+    cys = take_proposal().cys
+    statuses = simulate(only: [], () => tasks.map_index(2, i => {
+      if i == 1 { return bob.ask("03:00", "03:30").status() }
+      retime(admin(), cys.rest, "02:50", "03:20", only_if_safe: true).status()
+    }))
+
+    rest = listed(cy.departures(), "items")[0]
+    expect (statuses[0], statuses[1]) == if rest == "02:50-03:20" { (200, 409) } else { (409, 201) }
+    expect listed(ann.departures(), "items")[2] == rest
+    expect report().json_at("is_covered") == "true"
+  })
+}
+
+test "a break can slip just as its relief is deleted" {
+  with_server(() => {
+    cy = add_night().cy
+    cys = take_proposal().cys
+    statuses = simulate(only: [], () => tasks.map_index(2, i => {
+      if i == 1 { return admin().delete("/departures/{cys.move}").status() }
+      retime(admin(), cys.rest, "02:50", "03:20").status()
+    }))
+
+    expect statuses == [200, 204] and departure_count() == 8
+    expect listed(cy.departures(), "items") == ["02:50-03:20"]
+    expect not cy.departures().contains("relief_id")
+  })
+}
+
 const plan_from_before_reliefs: Sql = """
   insert into wing (name) values ('Oak'), ('Ash');
   insert into person (name, role) values ('Ann', 'aide'), ('Cy', 'aide');

@@ -2,7 +2,7 @@
 """Proposes, edits and takes break plans on random nights, and compares them with a plain model.
 
 The model is written from the rules in NOTES.md. It tries every time and helper in order, by recording
-each in a copy of the night.
+each in a copy of the night. A taken plan's breaks and reliefs are then corrected and deleted.
 """
 import copy
 import random
@@ -12,10 +12,10 @@ from collections import Counter
 from datetime import date, timedelta
 
 sys.dont_write_bytecode = True
-from model import GRADES, ZONE, Night, query
+from model import GRADES, ZONE, Night, query, runs
 from service import call, minutes_in, running, times
 
-planned = Counter()
+planned, followed = Counter(), Counter()
 
 
 class PlannedNight(Night):
@@ -139,7 +139,7 @@ class PlannedNight(Night):
         return rng.sample(edited, rng.randint(1, len(edited)))
 
     def check_taking_plan(self, items):
-        """Returns the night as it is afterward, and the ids of the new records."""
+        """Returns the night as it is afterward, and the new records."""
         body, after = {"breaks": self.shown(items)}, self.copied()
         refusals = ((item[0], why) for item in items if (why := after.record(item)))
         shift_id, why = (None, "clash") if self.has_clash(items) else next(refusals, (None, None))
@@ -159,14 +159,73 @@ class PlannedNight(Night):
         assert not after.all_shortfalls() - self.all_shortfalls()
         assert all(after.wing_of(after.shift(shift_id), m) == wing
                    for item in items for shift_id, wing in steps_of(item) for m in item[1])
-        return after, [each["id"] for each in records]
+        is_relieved = [bool(item[2]) and not wing for item in items for _, wing in steps_of(item)]
+        assert {i: each["relief_id"] for i, each in enumerate(records) if "relief_id" in each} == {
+            i: records[i - 1]["id"] for i in range(len(records)) if is_relieved[i]}
+        return after, records
+
+    def places_of(self, records):
+        """Returns the shift's id and the model's key for each of the latest records, by the record's id."""
+        return {each["id"]: (each["shift_id"], len(self.shift(each["shift_id"])["departures"])
+                             - sum(later["shift_id"] == each["shift_id"] for later in records[i:]))
+                for i, each in enumerate(records)}
+
+    def part_at(self, place):
+        shift_id, key = place
+        return self.shift(shift_id)["departures"][key][0]
+
+    def retimed(self, places, part):
+        other = self.copied()
+        for shift_id, key in places:
+            departures = other.shift(shift_id)["departures"]
+            departures[key] = (part, departures[key][1])
+        return other
+
+    def unsafe_minutes(self, place, part):
+        shift_id, key = place
+        return {m for m in set(self.part_at(place)) ^ set(part)
+                if not self.can_correct(self.shift(shift_id), key, part, m)}
+
+    def check_correcting(self, record_id, places):
+        """Corrects the record, which is at the first place. One at a second place should follow it."""
+        path = f"/departures/{record_id}"
+        part, changes = self.some_change(self.part_at(places[0]))
+        if not part or any(m not in self.shift(shift_id)["minutes"] for shift_id, _ in places for m in part):
+            call("PATCH", path, changes, 409 if part else 400)
+            return
+
+        each_unsafe = [self.retimed(set(places) - {place}, part).unsafe_minutes(place, part) for place in places]
+        unsafe = sorted(set().union(*each_unsafe))
+        if unsafe:
+            assert call("PATCH", path, changes | {"only_if_safe": True}, 409)["code"] == "unsafe"
+        reply = call("PATCH", path, changes | {"only_if_safe": not unsafe})
+        assert [minutes_in(each) for each in reply["unsafe_times"]] == runs(unsafe)
+
+        after = self.retimed(places, part)
+        assert unsafe or not after.all_shortfalls() - self.all_shortfalls()
+        self.shifts = after.shifts
+        followed[tuple(map(bool, each_unsafe))] += 1
+
+    def check_reliefs(self, records):
+        places = self.places_of(records)
+        pairs = [(each["id"], each["relief_id"]) for each in records if "relief_id" in each]
+        for rest, move in pairs * 6:
+            changed = self.rng.choice([[rest, move], [rest, move], [move]])
+            self.check_correcting(changed[0], [places[each] for each in changed])
+        if pairs:
+            self.check_report(self.minutes)
+
+        left = set(places)
+        for each in self.rng.sample(records, len(records)):
+            call("DELETE", f"/departures/{each['id']}", None, 204 if each["id"] in left else 404)
+            left -= {each["id"], each.get("relief_id")}
 
     def check_plans(self):
         items = self.check_proposal()
         for attempt in [self.some_edit(items) for _ in range(3)] + [items]:
-            after, ids = self.check_taking_plan(attempt)
-            for each in ids:
-                call("DELETE", f"/departures/{each}")
+            after, records = self.check_taking_plan(attempt)
+            if after:
+                after.check_reliefs(records)
         assert after, "the proposal was refused"
 
 
@@ -185,7 +244,10 @@ with running(ZONE):
         for _ in range(4):
             night.check_plans()
 
-print(dict(planned))
+print(dict(planned), dict(followed))
 
 # Shifts were placed in two ways and unplaced in two, and plans were taken, or refused in six ways.
 assert len(planned) == 2 + 2 + 1 + 6 and min(planned.values()) >= 5 and planned["relieved"] > 50
+
+# A relief by itself was safe and unsafe. With its break, neither, either and both were unsafe.
+assert len(followed) == 2 + 4 and min(followed.values()) >= 5

@@ -96,3 +96,23 @@ with running("UTC"):
         path = next(f"/departures/{each['id']}" for each in departures if each["kind"] == kind)
         assert timed("PATCH", path, times(start, start + 2 * DAY))["unsafe_times"]
         timed("PATCH", path, times(start, start + 1))
+
+    # Another colleague's breaks are given reliefs from the last wing. One pair is stretched and cut back,
+    # and then they're all deleted. Under the usual rule the break is safe, so the move is judged too.
+    call("POST", "/wings/1/rules",
+         {"starts_at": stamp(start), "residents_per_staff": 10, "min_staff": 1, "min_supervisors": 0})
+    resting, helper = colleague - 1, call("GET", f"/shifts?{window}&wing_id=20")["items"][0]["id"]
+    run_sql(f"""
+        update departure rest set relief_id = (
+          select min(id) from departure
+          where shift_id = {helper} and kind = 'move'
+            and starts_at between rest.starts_at and rest.starts_at + interval '29 minutes')
+        where shift_id = {resting} and kind = 'break'""")
+    departures = call("GET", f"/shifts/{resting}/departures?limit=100")["items"]
+    path = next(f"/departures/{each['id']}" for each in departures if "relief_id" in each)
+    assert timed("PATCH", path, times(start, start + 2 * DAY))["unsafe_times"]
+    timed("PATCH", path, times(start, start + 1))
+    timed("DELETE", path)
+    timed("DELETE", f"/shifts/{resting}")
+    left = call("GET", f"/shifts/{helper}/departures?limit=100")["items"]
+    assert [each["kind"] for each in left] == ["break"] * 50

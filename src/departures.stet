@@ -258,6 +258,24 @@ fn judge_correction(edit tx: Tx, departure: Departure, span: Span) -> List<Span>
 // Like `judge_correction`, for a break and its relief, which both get this span. Fails with 409
 // unless that's inside the helper's shift.
 fn judge_with_relief(edit tx: Tx, rest: Departure, relief: Departure, span: Span) -> List<Span> {
+  // The roster is read for both old times, which differ if either was corrected by itself.
+  claim if succeeds {
+    any snapshot.load(_, loaded) returned found {
+      [span, rest.span(), relief.span()].all(time => loaded.contains(time))
+        and any corrections.unsafe_parts_together(
+          wings, roster, who, away, helper, move,
+        ) returned parts {
+          wings == found.wings
+            and roster == found.roster
+            and roster[who].id == rest.shift_id
+            and roster[helper].id == relief.shift_id
+            and away.span == span
+            and move.span == span
+            and result == parts
+        }
+    }
+  }
+
   check_inside(schedule.find(edit tx, relief.shift_id), span)
   home = snapshot.load(edit tx, span.stretched_over(rest.span()).stretched_over(relief.span()))
   rest_entry = snapshot.entry_of(edit tx, rest.shift_id, rest.id.value, is_move: false)

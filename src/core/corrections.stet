@@ -87,6 +87,14 @@ pub fn unsafe_parts_together(
 ) -> List<Span> {
   require who < roster.size, rest.entry.is_in(roster[who])
   require helper < roster.size, relief.entry.is_in(roster[helper]), helper != who
+  claim every minute: Minute {
+    result.any(part => part.has(minute))
+      != (is_safe_at(wings, corrected(roster, helper, relief), who, rest, minute)
+        and is_safe_at(wings, corrected(roster, who, rest), helper, relief, minute))
+  }
+
+  // They're in order, and those that meet are joined.
+  claim every i in 1..result.size { result[i - 1].end < result[i].start }
 
   (with_rest, with_relief) = (corrected(roster, who, rest), corrected(roster, helper, relief))
   affected = rest.affected_in(roster[who]).stretched_over(relief.affected_in(roster[helper]))
@@ -99,6 +107,8 @@ pub fn unsafe_parts_together(
 // Returns the roster as it would be after the correction.
 fn corrected(roster: [Shift], who: Size, correction: Correction) -> List<Shift> {
   require who < roster.size, correction.entry.is_in(roster[who])
+  claim result.size == roster.size and result == roster.with_item_at(who, result[who])
+  claim correction.turns(roster[who], result[who])
 
   var after = copy roster
   match correction.entry {
@@ -139,4 +149,61 @@ pub proof fn a_safe_correction_does_no_harm(
   claim if is_harmless and roster[who].wing_at(minute) is not none {
     is_safe_at(wings, roster, who, correction, minute)
   }
+}
+
+// Neither correction is judged against the roster as it really was, yet no wing ends up worse.
+pub proof fn two_safe_corrections_do_no_harm(
+  wings: [Wing],
+  roster: [Shift],
+  who: Size,
+  rest: Correction,
+  helper: Size,
+  relief: Correction,
+  after: [Shift],
+  wing: Wing,
+  minute: Minute,
+) {
+  require who < roster.size, helper < roster.size, helper != who, after.size == roster.size
+  require rest.turns(roster[who], after[who]), relief.turns(roster[helper], after[helper])
+  require after == roster.with_item_at(who, after[who]).with_item_at(helper, after[helper])
+  require unsafe_parts_together(wings, roster, who, rest, helper, relief).is_empty(),
+    wings.has(wing)
+
+  claim safety.lacks_no_more(wing.cover_at(roster, minute), wing.cover_at(after, minute))
+
+  // A wing that loses either person is left with enough, and any other only gains people.
+  (with_rest, with_relief) = (corrected(roster, who, rest), corrected(roster, helper, relief))
+  prove after == with_relief.with_item_at(who, after[who])
+  prove after == with_rest.with_item_at(helper, after[helper])
+  prove safety.does_no_harm(wing, with_relief, who, after[who], minute) by {
+    a_safe_correction_does_no_harm(wings, with_relief, who, rest, after[who], minute)
+  }
+
+  prove safety.does_no_harm(wing, with_rest, helper, after[helper], minute) by {
+    a_safe_correction_does_no_harm(wings, with_rest, helper, relief, after[helper], minute)
+  }
+
+  if not leaves(roster[who], after[who], wing, minute)
+      and not leaves(roster[helper], after[helper], wing, minute) {
+    staff_only_fall_if_someone_leaves(roster, who, after[who], wing, minute)
+    staff_only_fall_if_someone_leaves(with_rest, helper, after[helper], wing, minute)
+  }
+}
+
+spec fn leaves(before: Shift, after: Shift, wing: Wing, minute: Minute) -> Bool {
+  before.wing_at(minute) == wing.id and after.wing_at(minute) != wing.id
+}
+
+proof fn staff_only_fall_if_someone_leaves(
+  roster: [Shift],
+  who: Size,
+  after: Shift,
+  wing: Wing,
+  minute: Minute,
+) {
+  require who < roster.size, after.qualifications == roster[who].qualifications
+  require not leaves(roster[who], after, wing, minute)
+
+  claim wing.cover_at(roster.with_item_at(who, after), minute).present.staff()
+    >= wing.cover_at(roster, minute).present.staff()
 }

@@ -1,5 +1,5 @@
 // A roster with the breaks and moves of a plan added one by one, before any of them is saved.
-import ./needs { Cover, Wing }
+import ./needs { Wing }
 import ./safety
 import ./shifts { Move, Shift, WingId }
 import ./spans { Minute, Span }
@@ -23,7 +23,7 @@ pub type Draft {
   // The whole plan makes no wing worse in any minute.
   claim every wing in @wings {
     every minute: Minute {
-      lacks_no_more(wing.cover_at(@original, minute), wing.cover_at(@roster, minute))
+      safety.lacks_no_more(wing.cover_at(@original, minute), wing.cover_at(@roster, minute))
     }
   }
 
@@ -31,12 +31,6 @@ pub type Draft {
   claim every who in 0..@roster.size {
     every step in @steps[who] { step.holds_in(@roster[who]) }
   }
-
-spec fn lacks_no_more(before: Cover, after: Cover) -> Bool {
-  need = before.need else return true
-  after.present.staff() >= min(need.staff, before.present.staff())
-    and after.present.supervisors >= min(need.supervisors, before.present.supervisors)
-}
 
 pub spec fn Step.holds_in(self, shift: Shift) -> Bool {
   every minute in @span.start..@span.end { shift.wing_at(minute) == @destination }

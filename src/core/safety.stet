@@ -73,6 +73,12 @@ pub spec fn is_safe(
 // ## What being safe means
 // These compare a whole roster before and after a change, on any wing and in any minute.
 
+pub spec fn lacks_no_more(before: Cover, after: Cover) -> Bool {
+  need = before.need else return true
+  after.present.staff() >= min(need.staff, before.present.staff())
+    and after.present.supervisors >= min(need.supervisors, before.present.supervisors)
+}
+
 // The wing lacks no more staff or supervisors than it did. If it has lost the person, it has all
 // the staff that it needs, and if they're a supervisor, it's covered.
 pub spec fn does_no_harm(

@@ -29,8 +29,10 @@ pub fn propose(wings: [Wing], roster: [Shift], wanted: Wanted) -> Plan {
       plan.times_listed(each) == order[..done].count(other => other == each)
     }
 
-    // The draft began as this roster and has each break and its move, so its claims are about them.
+    // The draft began as this roster.
     invariant planner.draft.wings == wings and planner.draft.original == roster
+
+    // It has each break and its move, so its claims are about them.
     invariant every rest in plan.breaks { rest.is_in(planner.draft) }
 
     match planner.decide(who, wanted) {

@@ -212,16 +212,13 @@ fn change_departure(user: MaybeStaff<Text>, edit tx: Tx, id: Int, changes: Chang
   }
 
   unsafe_times = match relief {
-    some(move) => judge_with_relief(edit tx, before, move, span)
+    some(move) => {
+      judged = judge_with_relief(edit tx, before, move, span)
+      followed = Departure { ..move, starts_at: after.starts_at, ends_at: after.ends_at }
+      tx.save(editable, move, followed)
+      judged
+    }
     none => judge_correction(edit tx, before, span)
-  }
-
-  if relief is some(move) {
-    tx.save(editable, move, Departure {
-      ..move,
-      starts_at: after.starts_at,
-      ends_at: after.ends_at,
-    })
   }
 
   tx.save(editable, before, after)

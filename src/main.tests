@@ -7,7 +7,7 @@ import tasks
 import server/access_test { Customer }
 import server/db { Schema }
 import server/request_search
-import server/scenarios { Reply, TestClient, anonymous, as_user, kill, start, wait }
+import server/scenarios { Reply, TestClient, anonymous, as_user, close, kill, start, wait, write }
 import server/test_db
 
 with scenarios
@@ -1396,6 +1396,73 @@ test "a break that was planned before reliefs were remembered has none" {
     expect listed(rests, "items") == ["02:30-03:00"] and not rests.contains("relief_id")
     expect admin().delete("/departures/2").status() == 204
     expect listed(admin().get("/shifts/1/departures"), "items") == ["02:30-03:00"]
+  })
+}
+
+// ## A token that ends during a request
+
+// Sends a request whose body takes a second to arrive, and calls `meanwhile` halfway through.
+fn send_slowly(client: TestClient, method: Str, path: Str, body: Str, meanwhile: fn()) -> Reply {
+  var head = "{method} {path} HTTP/1.1\r\nhost: 127.0.0.1\r\ncontent-length: {body.size}\r\n"
+  for (name, value) in client.headers { head.add("{name}: {value}\r\n") }
+  expect write("held", "{head}content-type: application/json\r\n\r\n", 500ms)
+    .all(reply => reply.end is not :status(_))
+  meanwhile()
+  wait(500ms)
+  replies = write("held", body, 5s)
+  close("held")
+  replies[0]
+}
+
+fn revoke(person: Int) {
+  expect admin().delete("/people/{person}/token").status() == 204
+}
+
+test "a coordinator who's being revoked can't get a new token, or add a coordinator" {
+  with_server(() => {
+    di = add_member("Di", "coordinator")
+    (path, body) =
+      each(("/people/2/token", `{}`), ("/people", `{"name":"Di again","role":"coordinator"}`))
+    expect send_slowly(di.client, "POST", path, body, () => revoke(di.id)).status() == 401
+    expect admin().get("/people").int_at("items.size") == 2
+    expect test_db.rows("select id from person where token_hash is not null").is_empty()
+  })
+}
+
+test "an aide who's being revoked can't record a break" {
+  with_server(() => {
+    bob = add_worker("Bob", add_wing("Oak", 20))
+    (path, body) = ("/shifts/{bob.shift}/breaks", times_body("02:30", "03:00").finish())
+    expect send_slowly(bob.client, "POST", path, body, () => revoke(bob.id)).status() == 401
+    expect departure_count() == 0
+  })
+}
+
+test "a token that's being replaced can't undo that, and the new one can replace itself" {
+  with_server(() => {
+    di = add_member("Di", "coordinator")
+    path = "/people/{di.id}/token"
+    var token = ""
+    held = send_slowly(di.client, "POST", path, `{}`, () => {
+      token = admin().post(path, "").text_at("token")
+    })
+
+    expect held.status() == 401
+    expect with_token("Di anew", token).post(path, "").status() == 201
+  })
+}
+
+test "a coordinator who replaces her token just as it's revoked is left with none" {
+  with_server(() => {
+    di = add_member("Di", "coordinator")
+    path = "/people/{di.id}/token"
+    statuses = simulate(only: [], () => tasks.map_index(2, i => {
+      reply = if i == 0 { admin().delete(path) } else { di.client.post(path, `{}`) }
+      reply.status()
+    }))
+
+    expect statuses[0] == 204 and statuses[1] is 201 | 401
+    expect test_db.rows("select id from person where token_hash is not null").is_empty()
   })
 }
 

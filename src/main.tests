@@ -7,7 +7,9 @@ import tasks
 import server/access_test { Customer }
 import server/db { Schema }
 import server/request_search
-import server/scenarios { Reply, TestClient, anonymous, as_user, close, kill, start, wait, write }
+import server/scenarios {
+  Reply, TestClient, anonymous, as_user, close, kill, served_routes, start, wait, write,
+}
 import server/test_db
 
 with scenarios
@@ -1399,6 +1401,68 @@ test "a break that was planned before reliefs were remembered has none" {
   })
 }
 
+// ## Every write
+
+// A request that works if a coordinator sends it. `id` goes in the route's path.
+data Write { method: Text, route: Text, id: Int, body: Text }
+
+fn Write.new(method: Str, route: Str, id: Int = 0, body: Str = `{}`) -> Write {
+  Write { method, route, id, body }
+}
+
+fn Write.path(self) -> Text { @route.replace(":id", "{@id}") }
+
+// Sets up a wing, and returns a request for each route that writes, in an order in which they work.
+fn every_write() -> List<Write> {
+  wing = add_wing("East", 0)
+  ann = add_worker("Ann", wing)
+  rest = ann.take_break("23:00", "23:10").int_at("id")
+  from = json.object().put("starts_at", at("03:00"))
+  rule = (copy from).put("residents_per_staff", 5).put("min_staff", 1).put("min_supervisors", 0)
+  next_shift = times_body("07:00", "09:00").put("person_id", ann.id).put("wing_id", wing)
+  move = times_body("01:00", "01:10").put("wing_id", wing)
+  writes: List<Write> = [
+    Write("POST", "/people", body: `{"name":"Bo","role":"coordinator"}`),
+    Write("POST", "/people/:id/token", ann.id),
+    Write("DELETE", "/people/:id/token", ann.id),
+    Write("POST", "/people/:id/qualifications", ann.id, terms("supervisor")),
+    Write("PUT", "/qualifications/:id", 1, terms("trainee")),
+    Write("DELETE", "/qualifications/:id", 1),
+    Write("POST", "/shifts", body: next_shift.finish()),
+    Write("PATCH", "/shifts/:id", ann.shift, times_body("22:00", "06:00").finish()),
+    Write("POST", "/shifts/:id/breaks", ann.shift, times_body("00:00", "00:10").finish()),
+    Write("POST", "/shifts/:id/moves", ann.shift, move.finish()),
+    Write("POST", "/shifts/:id/absences", ann.shift, times_body("05:00", "05:10").finish()),
+    Write("POST", "/break-plan", body: plan_of([item(ann.shift, "02:00", "02:30")])),
+    Write("PATCH", "/departures/:id", rest, times_body("23:00", "23:20").finish()),
+    Write("DELETE", "/departures/:id", rest),
+    Write("DELETE", "/shifts/:id", ann.shift),
+    Write("POST", "/wings", body: `{"name":"West"}`),
+    Write("POST", "/wings/:id/rules", wing, rule.finish()),
+    Write("DELETE", "/rules/:id", 1),
+    Write("POST", "/wings/:id/bed-counts", wing, from.put("occupied", 5).finish()),
+    Write("DELETE", "/bed-counts/:id", 1),
+  ]
+
+  // A route that's added later has to be listed too.
+  expect writes.map(one => (copy one.method, copy one.route)).sorted()
+    == served_routes().filter(((method, _)) => method != "GET").sorted()
+  writes
+}
+
+fn all_records() -> List<List<Text?>> {
+  test_db.rows("""
+    select person::text from person
+    union all select qualification::text from qualification
+    union all select wing::text from wing
+    union all select staffing_rule::text from staffing_rule
+    union all select bed_count::text from bed_count
+    union all select shift::text from shift
+    union all select departure::text from departure
+    order by 1
+    """)
+}
+
 // ## A token that ends during a request
 
 // Sends a request whose body takes a second to arrive, and calls `meanwhile` halfway through.
@@ -1463,6 +1527,29 @@ test "a coordinator who replaces her token just as it's revoked is left with non
 
     expect statuses[0] == 204 and statuses[1] is 201 | 401
     expect test_db.rows("select id from person where token_hash is not null").is_empty()
+  })
+}
+
+test "no route changes anything with a token that has been revoked or replaced" {
+  with_server(() => {
+    (writes, is_replaced) = (every_write(), each(false, true))
+    path = "/people/{add_member("Di", "coordinator").id}/token"
+    for request in writes {
+      di = with_token("Di", admin().post(path, "").text_at("token"))
+      var when_told = all_records()
+      held = send_slowly(di, request.method, request.path(), request.body, () => {
+        ended = if is_replaced { admin().post(path, "") } else { admin().delete(path) }
+        expect ended.status() == if is_replaced { 201 } else { 204 }
+        when_told = all_records()
+      })
+
+      expect held.status() == 401 and all_records() == when_told
+      expect held.body == di.get("/people").body
+
+      // It was only the token that was wrong.
+      renewed = with_token("Di", admin().post(path, "").text_at("token"))
+      expect renewed.call(request.method, request.path(), request.body).status() is 200..=204
+    }
   })
 }
 

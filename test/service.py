@@ -27,16 +27,22 @@ def minutes_in(item):
     return range(minute_of(item["starts_at"]), minute_of(item["ends_at"]))
 
 
-def call(method, path, body=None, status=None):
-    """Returns the reply's JSON, and fails unless it has this status, or by default a 2xx."""
-    headers = {"authorization": f"Bearer {ADMIN_TOKEN}", "content-type": "application/json"}
-    with contextlib.closing(http.client.HTTPConnection("127.0.0.1", PORT, timeout=60)) as link:
+def send(method, path, body=None, token=ADMIN_TOKEN, port=PORT):
+    """Returns the reply's status and its JSON."""
+    headers = {"authorization": f"Bearer {token}", "content-type": "application/json"}
+    with contextlib.closing(http.client.HTTPConnection("127.0.0.1", port, timeout=60)) as link:
         link.request(method, path, None if body is None else json.dumps(body), headers)
         reply = link.getresponse()
         text = reply.read()
-    is_expected = reply.status == status if status else 200 <= reply.status < 300
-    assert is_expected, (method, path, body, reply.status, text)
-    return json.loads(text) if text else None
+    return reply.status, json.loads(text) if text else None
+
+
+def call(method, path, body=None, status=None):
+    """Returns the reply's JSON, and fails unless it has this status, or by default a 2xx."""
+    got, reply = send(method, path, body)
+    is_expected = got == status if status else 200 <= got < 300
+    assert is_expected, (method, path, body, got, reply)
+    return reply
 
 
 def run_sql(statements):
@@ -45,22 +51,22 @@ def run_sql(statements):
 
 
 @contextlib.contextmanager
-def running(time_zone):
-    settings = dict(os.environ, ADMIN_TOKEN=ADMIN_TOKEN, TIME_ZONE=time_zone)
-    with open("server.log", "w") as log:
+def running(time_zone, port=PORT):
+    settings = dict(os.environ, ADMIN_TOKEN=ADMIN_TOKEN, TIME_ZONE=time_zone, PORT=str(port))
+    with open(f"server-{port}.log", "w") as log:
         server = subprocess.Popen([os.environ["PROGRAM"]], env=settings, stdout=log, stderr=log)
     try:
         deadline = time.monotonic() + 60
         while True:
             try:
-                call("GET", "/wings")
+                assert send("GET", "/wings", port=port)[0] == 200
                 break
             except ConnectionError:
                 assert server.poll() is None and time.monotonic() < deadline, "it didn't start"
                 time.sleep(0.1)
         yield
     except BaseException:
-        with open("server.log") as log:
+        with open(f"server-{port}.log") as log:
             print("".join(log.readlines()[-20:]))
         raise
     finally:

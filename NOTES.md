@@ -27,6 +27,8 @@
     time and helper fit at its turn.
 13. A move only changes with a break if it was recorded as that break's relief.
 14. A request that's refused changes neither a break nor its relief.
+15. Once a token's revocation or replacement has been answered, nothing more is changed with it,
+    through any copy of the server.
 
 ## Other rules
 - One database is one home.
@@ -109,6 +111,8 @@
   People who are off duty aren't offered.
 - People and wings are never deleted or changed. Give a closed wing 0 occupied beds. Revoke a
   leaver's token and delete their future shifts, or they still count and are offered as cover.
+- Revoking or replacing a token waits for its holder's writes that have begun saving. Their other writes
+  get 401, even if they were sent first. A read that's under way may finish.
 - The admin's only token is `ADMIN_TOKEN`, so replacing or revoking it gets 409.
 - A shift lasts at most 48 hours and has at most 100 departures. At that limit, one has to be deleted
   before an absence can be recorded. A report covers at most 35 days. A name has at most 100

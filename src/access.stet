@@ -1,15 +1,17 @@
 // Who is calling, and which rows they may reach. A statement takes each table from one of these
 // functions, so a handler can't forget a rule. Everyone who's signed in may read the whole roster.
-// A `Staff` caller is a coordinator.
+// Changing it takes a `Writer` or a `Coordinator`, whose token is good until the change is over.
 
 import error
 import json { Json }
 import keys
 import sql { Row }
 import server/auth
+import server/db { Tx }
 import server/http { MaybeStaff, Staff }
 import server/row_ids
 import server/tables
+import server/verbs
 
 // ## Callers
 
@@ -21,25 +23,95 @@ pub Role is Row
 // The first migration adds this person, who is a coordinator.
 const admin_id = 1
 
+// A person, and the token that they signed in with. The admin's has no hash.
+pub type User { id: Int, token_hash: [u8; 32]? }
+
+fn User.account_id(self) -> Text { "{@id}" }
+
 data TokenOwner is Row { id: Int, role: Role }
 
 // The admin's token is a setting. Every other is stored, as its hash.
-pub fn sign_in(request: http.SignInRequest, admin_token: keys.Key) -> auth.SignIn<Text> {
+pub fn sign_in(request: http.SignInRequest, admin_token: keys.Key) -> auth.SignIn<User> {
   proof = auth.verify_key("ADMIN_TOKEN", request.bearer(), admin_token) catch e {
     return auth.key_unavailable(e)
   }
 
   if proof is not none {
-    return auth.by_proof_lookup(proof, _ => :found("{admin_id}", Int(Role.coordinator)))
+    admin = User { id: admin_id, token_hash: none }
+    return auth.by_proof_lookup_with_id(
+      proof,
+      _ => :found(admin, Int(Role.coordinator)),
+      User.account_id,
+    )
   }
 
-  auth.by_hash(request.bearer(), hash => {
-    owner = People.whole().find_by_token<TokenOwner>("token_hash", hash) else return :unknown
+  auth.by_hash_with_id(request.bearer(), hash => find_user(hash), User.account_id)
+}
 
-    // A stored token would let someone stay the admin after the setting is changed.
-    if owner.id == admin_id { return :unknown }
-    :found("{owner.id}", Int(owner.role))
-  })
+fn find_user(token_hash: [u8; 32]) -> auth.LookupResult<User> {
+  owner = People.whole().find_by_token<TokenOwner>("token_hash", token_hash) else return :unknown
+
+  // A stored token would let someone stay the admin after the setting is changed.
+  if owner.id == admin_id { return :unknown }
+  :found(User { id: owner.id, token_hash }, Int(owner.role))
+}
+
+// Anyone who's making a change.
+pub check Writer { id: Int, is_coordinator: Bool }
+
+pub Writer is verbs.Caller<User> {
+  checks = ["token"]
+  fn admit(take by: MaybeStaff<User>, _given: (), edit tx: Tx) -> Writer {
+    user = by.caller.id
+    user.hold_token(edit tx)
+    Writer { id: user.id, is_coordinator: by.staff is not none }
+  }
+}
+
+// A coordinator who's making a change.
+pub check Coordinator {}
+
+pub Coordinator is verbs.Caller<User> {
+  checks = ["token"]
+  fn admit(take by: Staff<User>, _given: (), edit tx: Tx) -> Coordinator {
+    by.id.hold_token(edit tx)
+    Coordinator {}
+  }
+}
+
+// ## Tokens that end during a request
+
+// Fails with 401 if the token has been revoked or replaced since the user signed in.
+pub fn User.check_token(self, edit tx: Tx) {
+  hash = @token_hash else return
+  if tx.one<Int>("select id from {People.rows()} where token_hash = {hash}") is none {
+    fail token_ended()
+  }
+}
+
+// Like `check_token`, and the token can't then end until the transaction does. Checking isn't
+// enough, since a serializable transaction may commit after a change to what it read.
+fn User.hold_token(self, edit tx: Tx) {
+  hash = @token_hash else return
+
+  // Ahead of a large body, `admit` also runs in a snapshot, where no row can be locked.
+  is_snapshot = tx.one<Text>("select current_setting('transaction_read_only')") == "on"
+  if is_snapshot { return @check_token(edit tx) }
+
+  _ = tx.one<Int>("select 1 from pg_advisory_xact_lock_shared({token_queue(@id)})")
+  owner = People.rows().where("id = {@id} and token_hash = {hash}")
+  if tx.one<Int>("select id from {owner} for share") is none { fail token_ended() }
+}
+
+// The library has these words for a token that it doesn't know.
+fn token_ended() -> error.Error { error.new(401, "sign in to do this") }
+
+type LockKey {}
+
+// A shared lock on a row can overtake an update that's waiting, so a stream of someone's writes
+// could hold off their revocation forever. This advisory lock makes them queue behind it.
+fn token_queue(person_id: Int) -> sql.Fragment<LockKey> {
+  "hashtextextended(current_schema() || ' token', {person_id})"
 }
 
 // ## People
@@ -54,14 +126,20 @@ pub People is row_ids.Table {
 
 pub fn people() -> sql.Rows<People> { People.rows().read_only() }
 
-pub fn editable_people(_: Staff<Text>) -> sql.Writable<People, sql.Everyone> { People.rows() }
+pub fn editable_people(_: Coordinator) -> sql.Writable<People, sql.Everyone> { People.rows() }
 
-// Returns the row in which this person's token is kept. Fails with 409 for the admin, whose isn't.
-pub fn token_holder(coordinator: Staff<Text>, id: Int) -> sql.Writable<People, sql.Everyone> {
+// Waits for this person's changes that are under way, and returns the row in which their token is
+// kept. Fails with 409 for the admin, whose isn't.
+pub fn token_holder(
+  edit tx: Tx,
+  coordinator: Coordinator,
+  id: Int,
+) -> sql.Writable<People, sql.Everyone> {
   if id == admin_id {
     fail error.conflict("Change the ADMIN_TOKEN setting instead.", code: "admin_token")
   }
 
+  _ = tx.one<Int>("select 1 from pg_advisory_xact_lock({token_queue(id)})")
   editable_people(coordinator).where("id = {id}")
 }
 
@@ -75,7 +153,7 @@ pub Qualifications is row_ids.Table {
 
 pub fn qualifications() -> sql.Rows<Qualifications> { Qualifications.rows().read_only() }
 
-pub fn editable_qualifications(_: Staff<Text>) -> sql.Writable<Qualifications, sql.Everyone> {
+pub fn editable_qualifications(_: Coordinator) -> sql.Writable<Qualifications, sql.Everyone> {
   Qualifications.rows()
 }
 
@@ -91,7 +169,7 @@ pub Wings is row_ids.Table {
 
 pub fn wings() -> sql.Rows<Wings> { Wings.rows().read_only() }
 
-pub fn editable_wings(_: Staff<Text>) -> sql.Writable<Wings, sql.Everyone> { Wings.rows() }
+pub fn editable_wings(_: Coordinator) -> sql.Writable<Wings, sql.Everyone> { Wings.rows() }
 
 pub type Rules {}
 Rules is tables.Shared { name = "staffing_rule" }
@@ -103,7 +181,7 @@ pub Rules is row_ids.Table {
 
 pub fn rules() -> sql.Rows<Rules> { Rules.rows().read_only() }
 
-pub fn editable_rules(_: Staff<Text>) -> sql.Writable<Rules, sql.Everyone> { Rules.rows() }
+pub fn editable_rules(_: Coordinator) -> sql.Writable<Rules, sql.Everyone> { Rules.rows() }
 
 pub type BedCounts {}
 BedCounts is tables.Shared { name = "bed_count" }
@@ -115,7 +193,7 @@ pub BedCounts is row_ids.Table {
 
 pub fn bed_counts() -> sql.Rows<BedCounts> { BedCounts.rows().read_only() }
 
-pub fn editable_bed_counts(_: Staff<Text>) -> sql.Writable<BedCounts, sql.Everyone> {
+pub fn editable_bed_counts(_: Coordinator) -> sql.Writable<BedCounts, sql.Everyone> {
   BedCounts.rows()
 }
 
@@ -135,7 +213,7 @@ pub Shifts is row_ids.Table {
 
 pub fn shifts() -> sql.Rows<Shifts> { Shifts.rows().read_only() }
 
-pub fn editable_shifts(_: Staff<Text>) -> sql.Writable<Shifts, sql.Everyone> { Shifts.rows() }
+pub fn editable_shifts(_: Coordinator) -> sql.Writable<Shifts, sql.Everyone> { Shifts.rows() }
 
 pub type Departures {}
 
@@ -151,16 +229,15 @@ pub Departures is row_ids.Table {
 
 pub fn departures() -> sql.Rows<Departures> { Departures.rows().read_only() }
 
-pub fn all_editable_departures(_: Staff<Text>) -> sql.Writable<Departures, sql.Everyone> {
+pub fn all_editable_departures(_: Coordinator) -> sql.Writable<Departures, sql.Everyone> {
   Departures.rows()
 }
 
 // A coordinator may record anything for anyone, and an aide only their own breaks and moves.
-pub fn editable_departures(user: MaybeStaff<Text>) -> sql.Writable<Departures, sql.Everyone> {
-  if user.staff is not none { return Departures.rows() }
-  me = user.caller.id.to_int() else panic("sign_in only returns a person's id")
+pub fn editable_departures(user: Writer) -> sql.Writable<Departures, sql.Everyone> {
+  if user.is_coordinator { return Departures.rows() }
   Departures.rows().restrict_to("""
     kind <> 'absence'
-    and shift_id in (select shift.id from {Shifts.rows()} where shift.person_id = {me})
+    and shift_id in (select shift.id from {Shifts.rows()} where shift.person_id = {user.id})
     """)
 }

@@ -2,9 +2,9 @@
 import error
 import json { Json, RawJson }
 import server/db { Tx }
-import server/http { Created, SignedIn, Staff }
+import server/http { Created, SignedIn }
 import server/verbs { Verbs }
-import ./access
+import ./access { Coordinator, User }
 import ./core/drafts { Draft, Refusal, Step }
 import ./core/plans { Plan, Reason, Wanted }
 import ./core/shifts { Shift, WingId }
@@ -17,7 +17,7 @@ import ./times { Time, minute_of, time_of }
 // Any proposal for 100 people on duty fits, even with the shortest shifts and the longest names.
 const max_plan_bytes = 4 << 20
 
-pub fn add_routes(edit router: http.Router<Text>) {
+pub fn add_routes(edit router: http.Router<User>) {
   router.read("GET /break-plan", propose_plan)
   router.with(http.Options { max_body: max_plan_bytes }, group => {
     group.change("POST /break-plan", take_plan)
@@ -54,7 +54,7 @@ BreakView is Json { writes_null = true }
 data ReliefView { shift_id: Int, name: Text, wing_id: Int }
 data UnplacedView { shift_id: Int, name: Text, reason: Reason }
 
-fn propose_plan(_: SignedIn<Text>, request: http.Request, question: Question) -> PlanView {
+fn propose_plan(_: SignedIn<User>, request: http.Request, question: Question) -> PlanView {
   wanted = question.wanted()
   (home, names) = db.snapshot(tx => {
     found = snapshot.load(edit tx, wanted.window)
@@ -105,7 +105,7 @@ data Taken is Json { departures: List<Departure> }
 
 // This is one serializable transaction, so a refusal undoes the earlier items, and the roster that
 // was read is still the real one when they're committed.
-fn take_plan(coordinator: Staff<Text>, edit tx: Tx, plan: NewPlan) -> Created<Taken> {
+fn take_plan(coordinator: Coordinator, edit tx: Tx, plan: NewPlan) -> Created<Taken> {
   home = snapshot.load_around(edit tx, plan.breaks.flat_map(item => item.shift_ids()))
   check_no_clash(plan.breaks, home.roster)
 
@@ -162,7 +162,7 @@ fn index_of(draft: Draft, shift_id: Int) -> Size {
 // Adds the step to the draft and to the database, or refuses the item that it's part of.
 fn record(
   edit tx: Tx,
-  coordinator: Staff<Text>,
+  coordinator: Coordinator,
   edit draft: Draft,
   step: Step,
   item_shift_id: Int,

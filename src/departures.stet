@@ -5,12 +5,12 @@ import format
 import json { Json }
 import sql { Row }
 import server/db { Page, Tx }
-import server/http { Created, MaybeStaff, SignedIn }
+import server/http { Created, SignedIn }
 import server/owned
 import server/row
 import server/row_ids { Id }
 import server/verbs { Verbs }
-import ./access { Departures }
+import ./access { Departures, User, Writer }
 import ./core/corrections { Correction }
 import ./core/safety
 import ./core/shifts { WingId }
@@ -20,7 +20,7 @@ import ./snapshot
 import ./times { SpanView, Time, minute_of, time_of }
 import ./wings
 
-pub fn add_routes(edit router: http.Router<Text>) {
+pub fn add_routes(edit router: http.Router<User>) {
   router.query("GET /shifts/:id/departures", list_departures)
   router.change("POST /shifts/:id/breaks", add_break)
   router.change("POST /shifts/:id/moves", add_move)
@@ -58,7 +58,7 @@ fn Departure.span(self) -> Span {
 }
 
 fn list_departures(
-  _: SignedIn<Text>,
+  _: SignedIn<User>,
   edit tx: Tx,
   id: Int,
   paging: owned.Wanted<200>,
@@ -80,20 +80,20 @@ data Draft { kind: Kind, wing_id: Int? = none, span: Span, only_if_safe: Bool = 
 // `unsafe_times` are those for which `only_if_safe` would have refused it.
 data Recorded is Json { departure: format.Flat<Departure>, unsafe_times: List<SpanView> }
 
-fn add_break(user: MaybeStaff<Text>, edit tx: Tx, id: Int, new: NewBreak) -> Created<Recorded> {
+fn add_break(user: Writer, edit tx: Tx, id: Int, new: NewBreak) -> Created<Recorded> {
   shift = schedule.find(edit tx, id)
   span = times.span_between(new.starts_at, new.ends_at, "ends_at")
   record(edit tx, user, shift, Draft { kind: :on_break, span, only_if_safe: new.only_if_safe })
 }
 
-fn add_move(user: MaybeStaff<Text>, edit tx: Tx, id: Int, new: NewMove) -> Created<Recorded> {
+fn add_move(user: Writer, edit tx: Tx, id: Int, new: NewMove) -> Created<Recorded> {
   (shift, wing) = (schedule.find(edit tx, id), wings.find(edit tx, new.wing_id))
   span = times.span_between(new.starts_at, new.ends_at, "ends_at")
   draft = Draft { kind: :moved, wing_id: wing.id.value, span, only_if_safe: new.only_if_safe }
   record(edit tx, user, shift, draft)
 }
 
-fn add_absence(user: MaybeStaff<Text>, edit tx: Tx, id: Int, new: NewAbsence) -> Created<Recorded> {
+fn add_absence(user: Writer, edit tx: Tx, id: Int, new: NewAbsence) -> Created<Recorded> {
   shift = schedule.find(edit tx, id)
   span = times.span_between(new.starts_at, new.ends_at else shift.ends_at, "ends_at")
   record(edit tx, user, shift, Draft { kind: :absent, span })
@@ -101,12 +101,7 @@ fn add_absence(user: MaybeStaff<Text>, edit tx: Tx, id: Int, new: NewAbsence) ->
 
 // Transactions are serializable, so of two people who each rely on the other staying, the second
 // sees that the first has gone.
-fn record(
-  edit tx: Tx,
-  user: MaybeStaff<Text>,
-  shift: schedule.Shift,
-  draft: Draft,
-) -> Created<Recorded> {
+fn record(edit tx: Tx, user: Writer, shift: schedule.Shift, draft: Draft) -> Created<Recorded> {
   // Someone who asks first is only accepted if it's safe, by the roster that this transaction read.
   claim if succeeds and draft.only_if_safe {
     any snapshot.load(_, loaded) returned found {
@@ -182,7 +177,7 @@ spec fn Recorded.shows(self, departure: Departure, span: Span) -> Bool {
 }
 
 // This puts the record right, as when a break runs long.
-fn change_departure(user: MaybeStaff<Text>, edit tx: Tx, id: Int, changes: Changes) -> Recorded {
+fn change_departure(user: Writer, edit tx: Tx, id: Int, changes: Changes) -> Recorded {
   // Someone who asks first is only accepted if the times in the reply were judged to be safe.
   claim if succeeds and changes.only_if_safe {
     (any judge_correction(_, judged, span) returned unsafe_times {
@@ -287,7 +282,7 @@ fn judge_with_relief(edit tx: Tx, rest: Departure, relief: Departure, span: Span
   )
 }
 
-fn delete_departure(user: MaybeStaff<Text>, edit tx: Tx, id: Int) {
+fn delete_departure(user: Writer, edit tx: Tx, id: Int) {
   editable = access.editable_departures(user)
 
   // A relief is someone else's move, so this leaves it in place if the caller is an aide.

@@ -9,18 +9,19 @@ import tzdata
 import server/config
 import server/db { Db }
 import server/http
-import ./access { Role }
+import ./access { Role, User }
 import ./break_plans
 import ./database
 import ./departures
 import ./people
 import ./qualifications
+import ./refusals
 import ./reports
 import ./schedule
 import ./suggestions
 import ./wings
 
-fn add_routes(edit router: http.Router<Text>) {
+fn add_routes(edit router: http.Router<User>) {
   people.add_routes(edit router)
   wings.add_routes(edit router)
   qualifications.add_routes(edit router)
@@ -67,6 +68,7 @@ fn main() {
         request => access.sign_in(request, admin_token),
         http.json_errors,
         add_routes,
+        order: refusals.Order {},
       )
     }
   })

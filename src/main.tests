@@ -1530,9 +1530,23 @@ test "a coordinator who replaces her token just as it's revoked is left with non
   })
 }
 
+test "a request that's very slow or very large is refused just when its token has ended" {
+  with_server(() => {
+    di = add_member("Di", "coordinator")
+    (delay, is_revoked) = (each(0s, 10s), each(false, true))
+    body = plan_of([]) + " ".repeat(each(0, 100_000))
+    held = send_slowly(di.client, "POST", "/break-plan", body, () => {
+      if is_revoked { revoke(di.id) }
+      wait(delay)
+    })
+
+    expect held.status() == if is_revoked { 401 } else { 201 }
+  })
+}
+
 test "no route changes anything with a token that has been revoked or replaced" {
   with_server(() => {
-    (writes, is_replaced) = (every_write(), each(false, true))
+    (writes, is_replaced, delay) = (every_write(), each(false, true), each(0s, 10s))
     path = "/people/{add_member("Di", "coordinator").id}/token"
     for request in writes {
       di = with_token("Di", admin().post(path, "").text_at("token"))
@@ -1541,6 +1555,7 @@ test "no route changes anything with a token that has been revoked or replaced" 
         ended = if is_replaced { admin().post(path, "") } else { admin().delete(path) }
         expect ended.status() == if is_replaced { 201 } else { 204 }
         when_told = all_records()
+        wait(delay)
       })
 
       expect held.status() == 401 and all_records() == when_told

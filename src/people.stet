@@ -4,14 +4,14 @@ import json { Json }
 import sql { Row }
 import server/auth
 import server/db { Page, Tx }
-import server/http { Created, SignedIn, Staff }
+import server/http { Created, SignedIn }
 import server/owned
 import server/row
 import server/row_ids { Id }
 import server/verbs { Verbs }
-import ./access { People, Role }
+import ./access { Coordinator, People, Role, User }
 
-pub fn add_routes(edit router: http.Router<Text>) {
+pub fn add_routes(edit router: http.Router<User>) {
   router.read("GET /people", list_people)
   router.change("POST /people", add_person)
 
@@ -33,11 +33,11 @@ pub fn names(edit tx: Tx, ids: [Int]) -> Map<Int, Text> {
   Map.of(found, person => (person.id.value, copy person.name))
 }
 
-fn list_people(_: SignedIn<Text>, paging: owned.Wanted<200>) -> Page<Person> {
+fn list_people(_: SignedIn<User>, paging: owned.Wanted<200>) -> Page<Person> {
   db.page<Person>(access.people(), "id", paging.page())
 }
 
-fn add_person(coordinator: Staff<Text>, edit tx: Tx, new: NewPerson) -> Created<Person> {
+fn add_person(coordinator: Coordinator, edit tx: Tx, new: NewPerson) -> Created<Person> {
   Created(row.required(tx.execute_one<Person>("""
     insert into {access.editable_people(coordinator)} (name, role) values ({new.name}, {new.role})
     returning id, name, role
@@ -45,13 +45,15 @@ fn add_person(coordinator: Staff<Text>, edit tx: Tx, new: NewPerson) -> Created<
 }
 
 // The person's last token stops working.
-fn replace_token(coordinator: Staff<Text>, edit tx: Tx, id: Int) -> http.Response {
+fn replace_token(coordinator: Coordinator, edit tx: Tx, id: Int) -> http.Response {
   token = auth.new_token()
-  tx.must_change("update {access.token_holder(coordinator, id)} set token_hash = {token.hash}")
+  holder = access.token_holder(edit tx, coordinator, id)
+  tx.must_change("update {holder} set token_hash = {token.hash}")
   http.json_with_token(201, "token", token)
 }
 
 // Someone who leaves loses their token, but stays in the record of past nights.
-fn revoke_token(coordinator: Staff<Text>, edit tx: Tx, id: Int) {
-  tx.must_change("update {access.token_holder(coordinator, id)} set token_hash = null")
+fn revoke_token(coordinator: Coordinator, edit tx: Tx, id: Int) {
+  holder = access.token_holder(edit tx, coordinator, id)
+  tx.must_change("update {holder} set token_hash = null")
 }

@@ -4,16 +4,16 @@ import json { Json }
 import sql { Row }
 import time { Date }
 import server/db { Page, Tx }
-import server/http { Created, SignedIn, Staff }
+import server/http { Created, SignedIn }
 import server/owned
 import server/row
 import server/row_ids { Id }
 import server/verbs { Verbs }
-import ./access { Qualifications }
+import ./access { Coordinator, Qualifications, User }
 import ./core/shifts { Grade }
 import ./people
 
-pub fn add_routes(edit router: http.Router<Text>) {
+pub fn add_routes(edit router: http.Router<User>) {
   router.query("GET /people/:id/qualifications", list_qualifications)
   router.change("POST /people/:id/qualifications", add_qualification)
   router.change("PUT /qualifications/:id", replace_qualification)
@@ -40,7 +40,7 @@ pub data Qualification is Json, Row {
 }
 
 fn list_qualifications(
-  _: SignedIn<Text>,
+  _: SignedIn<User>,
   edit tx: Tx,
   id: Int,
   paging: owned.Wanted<200>,
@@ -51,7 +51,7 @@ fn list_qualifications(
 }
 
 fn add_qualification(
-  coordinator: Staff<Text>,
+  coordinator: Coordinator,
   edit tx: Tx,
   id: Int,
   terms: Terms,
@@ -68,7 +68,7 @@ fn add_qualification(
 
 // This is how to end one early. Deleting it would also change the reports of past nights.
 fn replace_qualification(
-  coordinator: Staff<Text>,
+  coordinator: Coordinator,
   edit tx: Tx,
   id: Int,
   terms: Terms,
@@ -81,6 +81,6 @@ fn replace_qualification(
     """))
 }
 
-fn delete_qualification(coordinator: Staff<Text>, edit tx: Tx, id: Int) {
+fn delete_qualification(coordinator: Coordinator, edit tx: Tx, id: Int) {
   tx.must_change("delete from {access.editable_qualifications(coordinator)} where id = {id}")
 }

@@ -4,6 +4,7 @@ import json { Json }
 import server/db
 import server/http { SignedIn }
 import server/verbs { Verbs }
+import ./access { User }
 import ./core/needs { Cover, Need, Wing }
 import ./core/shifts { Headcount, Shift, WingId }
 import ./core/spans { Minute, Span }
@@ -11,7 +12,7 @@ import ./core/timeline { Period }
 import ./snapshot { Snapshot }
 import ./times { Time, minute_of, time_of }
 
-pub fn add_routes(edit router: http.Router<Text>) {
+pub fn add_routes(edit router: http.Router<User>) {
   router.read("GET /shortages", report_shortages)
   router.read("GET /wings/:id/timeline", show_timeline)
 }
@@ -127,7 +128,7 @@ fn report_wing(id: WingId, periods: [Period]) -> WingReport {
   }
 }
 
-fn show_timeline(_: SignedIn<Text>, request: http.Request, id: Int, window: Window) -> WingReport {
+fn show_timeline(_: SignedIn<User>, request: http.Request, id: Int, window: Window) -> WingReport {
   claim before snapshot.load(_, loaded) { window.is_span(loaded) }
   claim before report_timeline(given, roster, asked) {
     Int(given.id) == id and any snapshot.load(_, loaded) returned found {
@@ -159,7 +160,7 @@ data HomeReport is Json {
   wings: List<WingReport>,
 }
 
-fn report_shortages(_: SignedIn<Text>, request: http.Request, window: Window) -> HomeReport {
+fn report_shortages(_: SignedIn<User>, request: http.Request, window: Window) -> HomeReport {
   claim before snapshot.load(_, loaded) { window.is_span(loaded) }
   claim before report_home(given, asked) {
     any snapshot.load(_, loaded) returned found { asked == loaded and given == found }

@@ -3,20 +3,20 @@ import error
 import json { Json }
 import sql { Row }
 import server/db { Page, Tx }
-import server/http { Created, SignedIn, Staff }
+import server/http { Created, SignedIn }
 import server/owned
 import server/row
 import server/row_ids { Id }
 import server/verbs { Verbs }
-import ./access { Shifts }
+import ./access { Coordinator, Shifts, User }
 import ./core/spans { Span }
 import ./people
 import ./times { Time, minute_of }
 import ./wings
 
-pub fn add_routes(edit router: http.Router<Text>) {
+pub fn add_routes(edit router: http.Router<User>) {
   router.read("GET /shifts", list_shifts)
-  router.query("GET /shifts/:id", (_: SignedIn<Text>, edit tx: Tx, id: Int) => find(edit tx, id))
+  router.query("GET /shifts/:id", (_: SignedIn<User>, edit tx: Tx, id: Int) => find(edit tx, id))
   router.change("POST /shifts", add_shift)
   router.change("PATCH /shifts/:id", change_shift)
   router.change("DELETE /shifts/:id", delete_shift)
@@ -44,7 +44,7 @@ pub fn find(edit tx: Tx, id: Int) -> Shift { error.found(tx.find<Shift>(access.s
 
 data Filter is http.Query { from: Time?, to: Time?, person_id: Int?, wing_id: Int? }
 
-fn list_shifts(_: SignedIn<Text>, filter: Filter, paging: owned.Wanted<200>) -> Page<Shift> {
+fn list_shifts(_: SignedIn<User>, filter: Filter, paging: owned.Wanted<200>) -> Page<Shift> {
   var rows = access.shifts()
   if filter.from is some(from) { rows = rows.where("ends_at > {from}") }
   if filter.to is some(to) { rows = rows.where("starts_at < {to}") }
@@ -53,7 +53,7 @@ fn list_shifts(_: SignedIn<Text>, filter: Filter, paging: owned.Wanted<200>) -> 
   db.page<Shift>(rows, "starts_at, id", paging.page())
 }
 
-fn add_shift(coordinator: Staff<Text>, edit tx: Tx, new: NewShift) -> Created<Shift> {
+fn add_shift(coordinator: Coordinator, edit tx: Tx, new: NewShift) -> Created<Shift> {
   check_length(new.starts_at, new.ends_at)
   (person, wing) = (people.find(edit tx, new.person_id), wings.find(edit tx, new.wing_id))
   check_free(edit tx, access.shifts(), new.person_id, new.starts_at, new.ends_at)
@@ -67,7 +67,7 @@ fn add_shift(coordinator: Staff<Text>, edit tx: Tx, new: NewShift) -> Created<Sh
 data Changes { wing_id: Int?, starts_at: Time?, ends_at: Time? }
 Changes is Json { null_is_none = false }
 
-fn change_shift(coordinator: Staff<Text>, edit tx: Tx, id: Int, changes: Changes) -> Shift {
+fn change_shift(coordinator: Coordinator, edit tx: Tx, id: Int, changes: Changes) -> Shift {
   before = find(edit tx, id)
   after = Shift {
     ..before,
@@ -102,7 +102,7 @@ fn check_free(edit tx: Tx, others: sql.Rows<Shifts>, person_id: Int, start: Time
   }
 }
 
-fn delete_shift(coordinator: Staff<Text>, edit tx: Tx, id: Int) {
+fn delete_shift(coordinator: Coordinator, edit tx: Tx, id: Int) {
   // The database deletes the shift's own departures, but its breaks' reliefs are in other shifts.
   departures = access.all_editable_departures(coordinator)
   tx.execute("""

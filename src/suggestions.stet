@@ -5,6 +5,7 @@ import json { Json }
 import server/db
 import server/http { SignedIn }
 import server/verbs { Verbs }
+import ./access { User }
 import ./core/breaks
 import ./core/relief { Gap, Offer }
 import ./core/shifts { Shift }
@@ -15,7 +16,7 @@ import ./schedule
 import ./snapshot { Snapshot }
 import ./times { SpanView, Time, minute_of, time_of }
 
-pub fn add_routes(edit router: http.Router<Text>) {
+pub fn add_routes(edit router: http.Router<User>) {
   router.read("GET /shifts/:id/break-times", suggest_breaks)
   router.read("GET /shifts/:id/cover", suggest_cover)
 }
@@ -71,7 +72,7 @@ data BreakTimes { best: SpanView?, openings: List<SpanView> }
 BreakTimes is Json { writes_null = true }
 
 fn suggest_breaks(
-  _: SignedIn<Text>,
+  _: SignedIn<User>,
   request: http.Request,
   id: Int,
   window: Window,
@@ -122,7 +123,7 @@ data CoverOptions is Json { staff_minutes_short: Int, gaps: List<GapView>, offer
 // This supposes that the person is away, whether or not that's been recorded. So it also finds
 // someone to relieve them for a break.
 fn suggest_cover(
-  _: SignedIn<Text>,
+  _: SignedIn<User>,
   request: http.Request,
   id: Int,
   window: Window,

@@ -3,16 +3,16 @@ import error
 import json { Json }
 import sql { Row }
 import server/db { Page, Tx }
-import server/http { Created, SignedIn, Staff }
+import server/http { Created, SignedIn }
 import server/owned
 import server/row
 import server/row_ids { Id }
 import server/verbs { Verbs }
-import ./access { BedCounts, Rules, Wings }
+import ./access { BedCounts, Coordinator, Rules, User, Wings }
 import ./core/needs { Count, Ratio }
 import ./times { Time }
 
-pub fn add_routes(edit router: http.Router<Text>) {
+pub fn add_routes(edit router: http.Router<User>) {
   router.read("GET /wings", list_wings)
   router.change("POST /wings", add_wing)
   router.query("GET /wings/:id/rules", list_rules)
@@ -33,11 +33,11 @@ pub data Wing is Json, Row { id: Id<Wings>, name: Text }
 // Fails with 404 if there's no such wing.
 pub fn find(edit tx: Tx, id: Int) -> Wing { error.found(tx.find<Wing>(access.wings(), id)) }
 
-fn list_wings(_: SignedIn<Text>, paging: Paging) -> Page<Wing> {
+fn list_wings(_: SignedIn<User>, paging: Paging) -> Page<Wing> {
   db.page<Wing>(access.wings(), "id", paging.page())
 }
 
-fn add_wing(coordinator: Staff<Text>, edit tx: Tx, new: NewWing) -> Created<Wing> {
+fn add_wing(coordinator: Coordinator, edit tx: Tx, new: NewWing) -> Created<Wing> {
   added = tx.execute_one<Wing>("""
     insert into {access.editable_wings(coordinator)} (name) values ({new.name})
     on conflict (name) do nothing returning *
@@ -63,13 +63,13 @@ data Rule is Json, Row {
   min_supervisors: Int,
 }
 
-fn list_rules(_: SignedIn<Text>, edit tx: Tx, id: Int, paging: Paging) -> Page<Rule> {
+fn list_rules(_: SignedIn<User>, edit tx: Tx, id: Int, paging: Paging) -> Page<Rule> {
   wing = find(edit tx, id)
   tx.page<Rule>(access.rules().where("wing_id = {wing.id}"), "starts_at desc", paging.page())
 }
 
 // A second rule for the same minute corrects the first.
-fn set_rule(coordinator: Staff<Text>, edit tx: Tx, id: Int, new: NewRule) -> Created<Rule> {
+fn set_rule(coordinator: Coordinator, edit tx: Tx, id: Int, new: NewRule) -> Created<Rule> {
   wing = find(edit tx, id)
   Created(row.required(tx.execute_one<Rule>("""
     insert into {access.editable_rules(coordinator)}
@@ -84,7 +84,7 @@ fn set_rule(coordinator: Staff<Text>, edit tx: Tx, id: Int, new: NewRule) -> Cre
     """)))
 }
 
-fn delete_rule(coordinator: Staff<Text>, edit tx: Tx, id: Int) {
+fn delete_rule(coordinator: Coordinator, edit tx: Tx, id: Int) {
   tx.must_change("delete from {access.editable_rules(coordinator)} where id = {id}")
 }
 
@@ -93,7 +93,7 @@ fn delete_rule(coordinator: Staff<Text>, edit tx: Tx, id: Int) {
 data NewBedCount is Json { starts_at: Time, occupied: Count }
 data BedCount is Json, Row { id: Id<BedCounts>, wing_id: Int, starts_at: Time, occupied: Int }
 
-fn list_bed_counts(_: SignedIn<Text>, edit tx: Tx, id: Int, paging: Paging) -> Page<BedCount> {
+fn list_bed_counts(_: SignedIn<User>, edit tx: Tx, id: Int, paging: Paging) -> Page<BedCount> {
   wing = find(edit tx, id)
   counts = access.bed_counts().where("wing_id = {wing.id}")
   tx.page<BedCount>(counts, "starts_at desc", paging.page())
@@ -101,7 +101,7 @@ fn list_bed_counts(_: SignedIn<Text>, edit tx: Tx, id: Int, paging: Paging) -> P
 
 // A second count for the same minute corrects the first.
 fn set_bed_count(
-  coordinator: Staff<Text>,
+  coordinator: Coordinator,
   edit tx: Tx,
   id: Int,
   new: NewBedCount,
@@ -115,6 +115,6 @@ fn set_bed_count(
     """)))
 }
 
-fn delete_bed_count(coordinator: Staff<Text>, edit tx: Tx, id: Int) {
+fn delete_bed_count(coordinator: Coordinator, edit tx: Tx, id: Int) {
   tx.must_change("delete from {access.editable_bed_counts(coordinator)} where id = {id}")
 }

@@ -42,19 +42,25 @@ def add_wings_until_refused(token):
     raise AssertionError("a stream of writes held off the end of their token")
 
 
+def count_wings(after=""):
+    page = call("GET", f"/wings?limit=200&after={after}")
+    return len(page["items"]) + (count_wings(page["next"]) if page.get("next") else 0)
+
+
 def end_while_writing(pool, path, method):
     token = call("POST", path)["token"]
     writers = []
     for _ in range(WRITERS):
         writers.append(pool.submit(add_wings_until_refused, token))
         time.sleep(0.035)
+    while not count_wings() and not writers[0].done():
+        time.sleep(0.05)
 
     call(method, path)
-    when_told = call("GET", "/wings?limit=200")
+    when_told = count_wings()
     for writer in writers:
         writer.result()
-    assert when_told["items"] and not when_told.get("next")
-    assert call("GET", "/wings?limit=200") == when_told, "a wing was added with a token that had ended"
+    assert count_wings() == when_told > 0, "a wing was added with a token that had ended"
     run_sql("delete from wing")
 
 

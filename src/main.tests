@@ -1008,10 +1008,11 @@ fn items_of(plan: Reply) -> List<Text> {
   List.filled_by(plan.int_at("breaks.size"), i => plan.json_at("breaks.{i}"))
 }
 
-fn end_shift(worker: Worker, end: Str) {
-  body = json.object().put("ends_at", at(end)).finish()
-  expect admin().patch("/shifts/{worker.shift}", body).status() == 200
+fn try_ending_shift(worker: Worker, end: Str) -> Reply {
+  admin().patch("/shifts/{worker.shift}", json.object().put("ends_at", at(end)).finish())
 }
+
+fn end_shift(worker: Worker, end: Str) { expect try_ending_shift(worker, end).status() == 200 }
 
 const first_five: List<Text> = [
   "Ann 00:00",
@@ -1398,6 +1399,56 @@ test "a break that was planned before reliefs were remembered has none" {
     expect listed(rests, "items") == ["02:30-03:00"] and not rests.contains("relief_id")
     expect admin().delete("/departures/2").status() == 204
     expect listed(admin().get("/shifts/1/departures"), "items") == ["02:30-03:00"]
+  })
+}
+
+// ## An absence for the rest of a shift
+
+// Oak needs two staff and has three, and Ash needs its one.
+data TwoWings { oak: Int, ash: Int, ann: Worker, bob: Worker, sue: Worker, cy: Worker }
+
+fn add_two_wings() -> TwoWings {
+  (oak, ash) = (add_wing("Oak", 20), add_wing("Ash", 9))
+  TwoWings {
+    oak,
+    ash,
+    ann: add_worker("Ann", oak),
+    bob: add_worker("Bob", oak),
+    sue: add_worker("Sue", oak, "supervisor"),
+    cy: add_worker("Cy", ash),
+  }
+}
+
+fn Worker.shift_end(self) -> Text { @client.get("/shifts/{@shift}").text_at("ends_at") }
+
+test "someone who went home doesn't count again when their shift's end is corrected" {
+  with_server(() => {
+    cy = add_two_wings().cy
+    id = mark_absent(cy, "02:00").int_at("id")
+    end_shift(cy, "08:00")
+    expect listed(cy.departures(), "items", ["id"]) == ["02:00-08:00 {id}"]
+    longer_night = admin().get("/shortages?from={at("22:00")}&to={at("08:00")}")
+    expect longer_night.int_at("wings.1.staff_minutes_short") == 360
+
+    end_shift(cy, "06:00")
+    expect listed(cy.departures(), "items") == ["02:00-06:00"]
+    expect try_ending_shift(cy, "02:00").status() == 409
+    expect listed(cy.departures(), "items") == ["02:00-06:00"] and cy.shift_end() == at("06:00")
+  })
+}
+
+test "an absence that was sent with its shift's end follows it, and a shorter one doesn't" {
+  with_server(() => {
+    TwoWings { bob, cy, .. } = add_two_wings()
+    _ = cy.take_break("06:15", "06:45")
+    _ = admin().post("/shifts/{cy.shift}/absences", times_body("02:00", "07:00").finish())
+    _ = admin().post("/shifts/{bob.shift}/absences", times_body("05:00", "06:59").finish())
+    expect try_ending_shift(cy, "06:00").status() == 409
+    expect listed(cy.departures(), "items") == ["06:15-06:45", "02:00-07:00"]
+
+    for worker in [bob, cy] { end_shift(worker, "08:00") }
+    expect listed(cy.departures(), "items") == ["06:15-06:45", "02:00-08:00"]
+    expect listed(bob.departures(), "items") == ["05:00-06:59"]
   })
 }
 

@@ -1432,7 +1432,8 @@ test "someone who went home doesn't count again when their shift's end is correc
 
     end_shift(cy, "06:00")
     expect listed(cy.departures(), "items") == ["02:00-06:00"]
-    expect try_ending_shift(cy, "02:00").status() == 409
+    refused = try_ending_shift(cy, each("02:00", "01:00"))
+    expect refused.status() == 409 and refused.body == cy.take_break("06:00", "06:30").body
     expect listed(cy.departures(), "items") == ["02:00-06:00"] and cy.shift_end() == at("06:00")
   })
 }
@@ -1449,6 +1450,18 @@ test "an absence that was sent with its shift's end follows it, and a shorter on
     for worker in [bob, cy] { end_shift(worker, "08:00") }
     expect listed(cy.departures(), "items") == ["06:15-06:45", "02:00-08:00"]
     expect listed(bob.departures(), "items") == ["05:00-06:59"]
+  })
+}
+
+test "someone who goes home just as their shift is extended is absent to its new end" {
+  with_server(() => {
+    cy = add_worker("Cy", add_wing("Ash", 9))
+    statuses = simulate(only: [], () => tasks.map_index(2, i => {
+      reply = if i == 0 { try_ending_shift(cy, "08:00") } else { mark_absent(cy, "02:00") }
+      reply.status()
+    }))
+
+    expect statuses == [200, 201] and listed(cy.departures(), "items") == ["02:00-08:00"]
   })
 }
 

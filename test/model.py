@@ -16,7 +16,7 @@ from service import call, minutes_in, running, stamp, times
 
 ZONE = "Europe/Berlin"
 GRADES = ["trainee", "aide", "supervisor"]
-seen, corrections, judged = Counter(), Counter(), Counter()
+seen, corrections, judged, endings = Counter(), Counter(), Counter(), Counter()
 
 
 class Night:
@@ -66,14 +66,16 @@ class Night:
             wing = rng.choice(list(self.wings))
             body = {"person_id": person, "wing_id": wing, **times(minutes.start, minutes.stop)}
             shift = {"id": call("POST", "/shifts", body)["id"], "person": person, "wing": wing,
-                     "minutes": minutes, "held": held, "departures": {}}
+                     "minutes": minutes, "held": held, "departures": {}, "absences": set()}
             self.shifts.append(shift)
             for _ in range(rng.randint(0, 2)):
                 self.add_departure(shift)
 
-    def add_departure(self, shift):
+    def add_departure(self, shift, to_the_end=False):
         kind = self.rng.choice(["breaks", "moves", "moves", "absences"])
         part = self.some_part(shift["minutes"])
+        if to_the_end:
+            part = range(part.start, shift["minutes"].stop)
         wing = self.rng.choice(list(self.wings)) if kind == "moves" else None
         body = times(part.start, part.stop) | ({"wing_id": wing} if wing else {})
         path = f"/shifts/{shift['id']}/{kind}"
@@ -89,6 +91,8 @@ class Night:
 
         reply = call("POST", path, body)
         shift["departures"][reply["id"]] = (part, wing)
+        if kind == "absences":
+            shift["absences"].add(reply["id"])
         assert [minutes_in(each) for each in reply["unsafe_times"]] == runs(unsafe)
 
     # Correcting a night
@@ -115,19 +119,29 @@ class Night:
         if others and self.should_delete():
             correct("DELETE", path, None, 204)
             self.shifts = others
-            return
+        else:
+            self.retime_shift(shift)
 
-        def is_allowed(minutes):
-            busy = {m for other in others if other["person"] == shift["person"] for m in other["minutes"]}
-            return busy.isdisjoint(minutes) and all(
-                m in minutes for part, _ in shift["departures"].values() for m in part)
-
+    def retime_shift(self, shift):
+        path = f"/shifts/{shift['id']}"
+        others = [other for other in self.shifts if other is not shift]
         move = self.rng.choice([{}, {"wing_id": self.rng.choice(list(self.wings))}])
         after, changes = self.some_change(shift["minutes"])
-        status = 400 if not after else 200 if is_allowed(after) else 409
+        old_end = shift["minutes"].stop
+        following = {key: (range(part.start, after.stop), None) for key, (part, _) in shift["departures"].items()
+                     if key in shift["absences"] and part.stop == old_end}
+        departures = shift["departures"] | following
+        busy = {m for other in others if other["person"] == shift["person"] for m in other["minutes"]}
+        is_allowed = busy.isdisjoint(after) and all(part and set(part) <= set(after) for part, _ in departures.values())
+
+        status = 400 if not after else 200 if is_allowed else 409
         correct("PATCH", path, changes | move, status)
         if status == 200:
-            shift.update(minutes=after, wing=move.get("wing_id", shift["wing"]))
+            shift.update(minutes=after, wing=move.get("wing_id", shift["wing"]), departures=departures)
+        assert shift["departures"] == {each["id"]: (minutes_in(each), each.get("wing_id"))
+                                       for each in call("GET", f"{path}/departures")["items"]}
+        if following and after and after.stop != old_end:
+            endings["later" if after.stop > old_end else "earlier", status] += 1
 
     def correct_departure(self, shift):
         departures = shift["departures"]
@@ -389,8 +403,15 @@ def main():
             for _ in range(30):
                 night.correct_departure(night.rng.choice(night.shifts))
             night.check_report(night.minutes)
+            for _ in range(3):
+                night.add_person()
+                shift = night.shifts[-1]
+                night.add_departure(shift, to_the_end=True)
+                for _ in range(8):
+                    night.retime_shift(shift)
+            night.check_report(night.minutes)
 
-    print(dict(seen), dict(corrections), dict(judged))
+    print(dict(seen), dict(corrections), dict(judged), dict(endings))
     assert seen["unchecked"] > 0 and seen["covered"] > 0
     assert all(seen[kind] > 50 for kind in ("short", "openings", "offers", "allowed", "refused"))
 
@@ -399,6 +420,9 @@ def main():
 
     # Each kind of corrected minute was both safe and unsafe, except that cutting time away is always safe.
     assert len(judged) == 2 * 2 * 2 - 1 and min(judged.values()) > 50
+
+    # A shift that ended with an absence was both allowed and refused a later end, and an earlier one.
+    assert len(endings) == 2 * 2 and min(endings.values()) >= 5
 
 
 if __name__ == "__main__":

@@ -50,8 +50,10 @@
 - Departures may overlap. A break or an absence beats a move, and among moves the last one recorded
   wins, so someone on loan can be called on to a third wing, or back to their own. Correcting a
   move's times doesn't make it the last one.
-- A shift can't be shortened past one of its departures, or given to someone else. Deleting it
-  deletes them.
+- An absence that ends when its shift does follows a correction of that end, however it came to end
+  then. So one follows even if the shift was first cut back to meet it. Breaks and moves never follow.
+- A shift can't be shortened past any other departure, or so far that such an absence has no minutes.
+  It can't be given to someone else. Deleting it deletes its departures.
 - The wing where someone is due can spare them in a minute exactly when its need is known; without
   them, the people who count are at least the staff that it needs; and they aren't a supervisor in
   that minute, or it has all the supervisors that it needs without them. That's the test even if they

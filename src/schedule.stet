@@ -80,6 +80,14 @@ fn change_shift(coordinator: Coordinator, edit tx: Tx, id: Int, changes: Changes
   others = access.shifts().where("id <> {id}")
   check_free(edit tx, others, after.person_id, after.starts_at, after.ends_at)
   tx.save(access.editable_shifts(coordinator), before, after)
+
+  // An absence for the rest of the shift follows its end. One that would have no minutes is left
+  // outside the shift, so the database refuses the change, as it does for any other departure.
+  tx.execute("""
+    update {access.all_editable_departures(coordinator)} set ends_at = {after.ends_at}
+    where shift_id = {id} and kind = 'absence'
+      and ends_at = {before.ends_at} and starts_at < {after.ends_at}
+    """)
   after
 }
 

@@ -1465,6 +1465,43 @@ test "someone who goes home just as their shift is extended is absent to its new
   })
 }
 
+// ## A relief that outlasts its break
+
+fn TwoWings.relieve_cy(self) -> Relieved {
+  taken = take_plan([item(@cy.shift, "02:30", "03:00", (@ann.shift, @ash))])
+  Relieved { move: taken.int_at("departures.0.id"), rest: taken.int_at("departures.1.id") }
+}
+
+test "a stretched relief outlasts its break just if it's still needed" {
+  with_server(() => {
+    (home, has_gone_home) = (add_two_wings(), each(true, false))
+    cys = home.relieve_cy()
+    if has_gone_home { _ = mark_absent(home.cy, "02:30") }
+    expect retime(admin(), cys.move, "02:30", "07:00").status() == 200
+
+    expect admin().delete("/departures/{cys.rest}").status() == 204
+    kept: List<Text> = if has_gone_home { ["02:30-07:00 {cys.move}"] } else { [] }
+    expect listed(home.ann.departures(), "items", ["id"]) == kept
+    expect report().json_at("is_covered") == "true"
+  })
+}
+
+test "a relief outlasts its break if the plan's other breaks rely on it" {
+  with_server(() => {
+    (oak, ash) = (add_wing("Oak", 20), add_wing("Ash", 9))
+    for name in ["Ann", "Bob"] { _ = add_worker(name, oak) }
+    for name in ["Tia", "Tom"] { _ = add_worker(name, oak, "trainee") }
+    _ = (add_worker("Sue", ash, "supervisor"), add_worker("Cy", ash))
+    expect proposed()
+      == ["Ann 00:00 (Sue to Oak)", "Bob 00:00", "Tia 00:00", "Tom 00:30", "Sue 00:30", "Cy 01:00"]
+
+    anns = take_plan(items_of(admin().get(plan_path()))).int_at("departures.1.id")
+    others = departures_except([anns])
+    expect admin().delete("/departures/{anns}").status() == 204
+    expect all_departures() == others and report().json_at("is_covered") == "true"
+  })
+}
+
 // ## Every write
 
 // A request that works if a coordinator sends it. `id` goes in the route's path.

@@ -1502,6 +1502,27 @@ test "a relief outlasts its break if the plan's other breaks rely on it" {
   })
 }
 
+test "when two breaks are deleted at once, one of the reliefs that a wing needs outlasts them" {
+  with_server(() => {
+    home = add_two_wings()
+    _ = add_worker("Di", home.oak)
+    first = home.relieve_cy()
+    second = take_plan([item(home.cy.shift, "04:00", "05:00", (home.bob.shift, home.ash))])
+    _ = mark_absent(home.cy, "02:30")
+    for move in [first.move, second.int_at("departures.0.id")] {
+      expect retime(admin(), move, "02:30", "07:00").status() == 200
+    }
+
+    rests = [first.rest, second.int_at("departures.1.id")]
+    statuses = simulate(only: [], () => {
+      tasks.map_index(2, i => admin().delete("/departures/{rests[i]}").status())
+    })
+
+    expect statuses == [204, 204] and departure_count() == 2
+    expect report().json_at("is_covered") == "true"
+  })
+}
+
 // ## Every write
 
 // A request that works if a coordinator sends it. `id` goes in the route's path.

@@ -15,7 +15,7 @@ sys.dont_write_bytecode = True
 from model import GRADES, ZONE, Night, query, runs
 from service import call, minutes_in, running, times
 
-planned, followed = Counter(), Counter()
+planned, followed, deleted = Counter(), Counter(), Counter()
 
 
 class PlannedNight(Night):
@@ -215,10 +215,30 @@ class PlannedNight(Night):
         if pairs:
             self.check_report(self.minutes)
 
-        left = set(places)
         for each in self.rng.sample(records, len(records)):
-            call("DELETE", f"/departures/{each['id']}", None, 204 if each["id"] in left else 404)
-            left -= {each["id"], each.get("relief_id")}
+            self.check_deleting(each, places)
+
+    def forget(self, place):
+        shift_id, key = place
+        del self.shift(shift_id)["departures"][key]
+
+    def check_deleting(self, record, places):
+        """`places` has the records that are left, and loses those that go."""
+        call("DELETE", f"/departures/{record['id']}", None, 204 if record["id"] in places else 404)
+        if record["id"] not in places:
+            return
+        relief = record.get("relief_id")
+        if relief not in places:
+            return self.forget(places.pop(record["id"]))
+
+        before = self.all_shortfalls()
+        self.forget(places.pop(record["id"]))
+        is_needed = self.unsafe_minutes(places[relief], range(0))
+        if not is_needed:
+            self.forget(places.pop(relief))
+        self.check_report(self.minutes)
+        assert not self.all_shortfalls() - before
+        deleted["alone" if is_needed else "with its relief"] += 1
 
     def check_plans(self):
         items = self.check_proposal()
@@ -244,10 +264,13 @@ with running(ZONE):
         for _ in range(4):
             night.check_plans()
 
-print(dict(planned), dict(followed))
+print(dict(planned), dict(followed), dict(deleted))
 
 # Shifts were placed in two ways and unplaced in two, and plans were taken, or refused in six ways.
 assert len(planned) == 2 + 2 + 1 + 6 and min(planned.values()) >= 5 and planned["relieved"] > 50
 
 # A relief by itself was safe and unsafe. With its break, neither, either and both were unsafe.
 assert len(followed) == 2 + 4 and min(followed.values()) >= 5
+
+# A break was deleted with its relief, and without it.
+assert len(deleted) == 2 and min(deleted.values()) >= 5

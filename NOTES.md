@@ -29,6 +29,8 @@
 14. A request that's refused changes neither a break nor its relief.
 15. Once a token's revocation or replacement has been answered, nothing more is changed with it,
     through any copy of the server.
+16. Deleting a break never makes any wing lack more staff or more supervisors in any minute, even when
+    requests come at once.
 
 ## Other rules
 - One database is one home.
@@ -70,7 +72,7 @@
 - A correction gets 409 `unsafe` only if nothing else refuses it, so someone who may not change the
   record gets 404, safe or not.
 - Aides may correct or delete any of their own breaks and moves, even past ones or those that a
-  coordinator gave them. Deleting is never checked for safety, and nor is correcting anything but a
+  coordinator gave them. Deleting is never refused as unsafe, and nor is correcting anything but a
   departure.
 - The best break is the one nearest the middle of the shift, or the earlier of two. Only a break plan
   looks at the breaks that someone already has.
@@ -98,7 +100,9 @@
   have 4 MiB, where other routes allow 64 KiB.
 - A break that's taken from a plan with relief has that move's id as `relief_id`. Other departures
   leave the field out, as do planned breaks from before it existed.
-  - When a coordinator deletes the break, or its shift, the relief is deleted too.
+  - When a coordinator deletes the break, the relief goes too only if cutting every minute from it is
+    safe, judged as a correction with the break already gone. Otherwise it stays as an ordinary move.
+    So it stays if its wing's need isn't known. Deleting the break's shift always deletes it.
   - When a coordinator corrects the break, the relief gets its start and end, even if the break's own
     don't change. The move keeps its id, wing and place, and has to stay inside the helper's shift (409).
   - Each of those two corrections is judged as if the other had been made. `unsafe_times` has the

@@ -199,14 +199,7 @@ fn change_departure(user: Writer, edit tx: Tx, id: Int, changes: Changes) -> Rec
   span = times.span_between(after.starts_at, after.ends_at, "ends_at")
   check_inside(schedule.find(edit tx, before.shift_id), span)
 
-  // A relief is someone else's move, so it isn't found for an aide, whose break changes alone.
-  relief = if before.relief_id is some(move_id) {
-    tx.find<Departure>(editable, move_id)
-  } else {
-    none
-  }
-
-  unsafe_times = match relief {
+  unsafe_times = match find_relief(edit tx, user, before) {
     some(move) => {
       judged = judge_with_relief(edit tx, before, move, span)
       followed = Departure { ..move, starts_at: after.starts_at, ends_at: after.ends_at }
@@ -218,6 +211,11 @@ fn change_departure(user: Writer, edit tx: Tx, id: Int, changes: Changes) -> Rec
 
   tx.save(editable, before, after)
   accept_or_refuse(after, unsafe_times, changes.only_if_safe)
+}
+
+// A relief is someone else's move, so it isn't found for an aide, whose break changes alone.
+fn find_relief(edit tx: Tx, user: Writer, departure: Departure) -> Departure? {
+  tx.find<Departure>(access.editable_departures(user), try departure.relief_id)
 }
 
 // Returns the times that are unsafe if the departure gets this span. Call it before saving that.
@@ -284,8 +282,17 @@ fn judge_with_relief(edit tx: Tx, rest: Departure, relief: Departure, span: Span
 
 fn delete_departure(user: Writer, edit tx: Tx, id: Int) {
   editable = access.editable_departures(user)
+  departure = error.found(tx.find<Departure>(editable, id))
+  tx.delete(editable, departure)
 
-  // A relief is someone else's move, so this leaves it in place if the caller is an aide.
-  tx.execute("delete from {editable} where id = (select relief_id from {editable} where id = {id})")
-  tx.must_change("delete from {editable} where id = {id}")
+  // The relief is judged with its break already gone.
+  relief = find_relief(edit tx, user, departure) else return
+  if can_drop(edit tx, relief) { tx.delete(editable, relief) }
+}
+
+fn can_drop(edit tx: Tx, move: Departure) -> Bool {
+  home = snapshot.load(edit tx, move.span())
+  :move(at) = snapshot.entry_of(edit tx, move.shift_id, move.id.value, is_move: true)
+    else panic("a move's entry was asked for")
+  corrections.can_drop_move(home.wings, home.roster, home.index_of(move.shift_id), at)
 }

@@ -113,6 +113,16 @@ with running("UTC"):
     assert timed("PATCH", path, times(start, start + 2 * DAY))["unsafe_times"]
     timed("PATCH", path, times(start, start + 1))
     timed("DELETE", path)
+
+    # Once the wing can spare anyone, every minute of a stretched relief is judged before it goes.
+    call("POST", "/wings/1/rules",
+         {"starts_at": stamp(start), "residents_per_staff": 100, "min_staff": 1, "min_supervisors": 0})
+    last = [each for each in departures if "relief_id" in each][-1]
+    run_sql(f"update departure set wing_id = 1 where id = {last['relief_id']}")
+    call("PATCH", f"/departures/{last['relief_id']}", times(start, start + 2 * DAY))
+    timed("DELETE", f"/departures/{last['id']}")
+    call("DELETE", f"/departures/{last['relief_id']}", status=404)
+
     timed("DELETE", f"/shifts/{resting}")
     left = call("GET", f"/shifts/{helper}/departures?limit=100")["items"]
     assert [each["kind"] for each in left] == ["break"] * 50

@@ -1,5 +1,5 @@
-// Whether it's safe to change the times of a break, a move or an absence. The roster is as it was
-// before the change.
+// Whether it's safe to change the times of a break, a move or an absence, or to drop a move. The
+// roster is as it was before the change.
 import ./needs { Wing }
 import ./safety
 import ./shifts { Move, Shift }
@@ -50,14 +50,37 @@ pub fn is_safe_at(
   match correction.entry {
     :away(_) => not is_added or safety.can_go(wings, roster, who, none, minute)
     :move(at) => {
-      if shift.moves[at + 1..].any(later => later.span.has(minute)) { return true }
-      wing = shift.moves[at].wing
-      if is_added { return safety.can_go(wings, roster, who, wing, minute) }
-      earlier = shift.moves[..at].last_where(move => move.span.has(minute))
-      then_due = earlier?.wing else shift.wing
-      then_due == wing or safety.can_leave(wings, roster, who, minute)
+      if not is_added { return can_cut(wings, roster, who, at, minute) }
+      is_overridden(shift, at, minute)
+        or safety.can_go(wings, roster, who, shift.moves[at].wing, minute)
     }
   }
+}
+
+// Returns true if a move that was recorded after the one at this index has the minute.
+fn is_overridden(shift: Shift, at: Size, minute: Minute) -> Bool {
+  require at < shift.moves.size
+
+  shift.moves[at + 1..].any(later => later.span.has(minute))
+}
+
+// Returns true if it's safe to cut the minute from the person's move at this index.
+fn can_cut(wings: [Wing], roster: [Shift], who: Size, at: Size, minute: Minute) -> Bool {
+  require who < roster.size, at < roster[who].moves.size
+
+  shift = roster[who]
+  if is_overridden(shift, at, minute) { return true }
+  earlier = shift.moves[..at].last_where(move => move.span.has(minute))
+  then_due = earlier?.wing else shift.wing
+  then_due == shift.moves[at].wing or safety.can_leave(wings, roster, who, minute)
+}
+
+// Returns true if it's safe to cut every minute from the person's move at this index.
+pub fn can_drop_move(wings: [Wing], roster: [Shift], who: Size, at: Size) -> Bool {
+  require who < roster.size, at < roster[who].moves.size
+
+  span = roster[who].moves[at].span
+  span.last_where(minute => not can_cut(wings, roster, who, at, minute)) is none
 }
 
 pub fn unsafe_parts(
@@ -188,6 +211,39 @@ pub proof fn two_safe_corrections_do_no_harm(
     staff_only_fall_if_someone_leaves(roster, who, after[who], wing, minute)
     staff_only_fall_if_someone_leaves(with_rest, helper, after[helper], wing, minute)
   }
+}
+
+pub proof fn dropping_a_move_safely_does_no_harm(
+  wings: [Wing],
+  roster: [Shift],
+  who: Size,
+  at: Size,
+  after: Shift,
+  wing: Wing,
+  minute: Minute,
+) {
+  require who < roster.size, at < roster[who].moves.size, wings.has(wing)
+  require after.moves == roster[who].moves[..at] + roster[who].moves[at + 1..]
+  require after == Shift { ..roster[who], moves: after.moves }
+  require can_drop_move(wings, roster, who, at)
+
+  claim safety.does_no_harm(wing, roster, who, after, minute)
+}
+
+// So this needs no check.
+pub proof fn dropping_a_break_does_no_harm(
+  roster: [Shift],
+  who: Size,
+  at: Size,
+  after: Shift,
+  wing: Wing,
+  minute: Minute,
+) {
+  require who < roster.size, at < roster[who].away.size
+  require after.away == roster[who].away[..at] + roster[who].away[at + 1..]
+  require after == Shift { ..roster[who], away: after.away, longest_break: after.longest_break }
+
+  claim safety.does_no_harm(wing, roster, who, after, minute)
 }
 
 spec fn leaves(before: Shift, after: Shift, wing: Wing, minute: Minute) -> Bool {

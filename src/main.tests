@@ -991,7 +991,7 @@ fn lines_of(plan: Reply) -> List<Text> {
     path = "breaks.{i}"
     line = "{plan.text_at("{path}.name")} {plan.text_at("{path}.starts_at")[11..16]}"
     if plan.json_at("{path}.relief") == "null" { return line }
-    wing = ["Oak", "Elm", "Ash"][plan.int_at("{path}.relief.wing_id") - 1]
+    wing = admin().get("/wings").text_at("items.{plan.int_at("{path}.relief.wing_id") - 1}.name")
     "{line} ({plan.text_at("{path}.relief.name")} to {wing})"
   })
 
@@ -1158,6 +1158,29 @@ test "a plan needs a window of up to 24 hours, and a length" {
       reply = admin().get("/break-plan?{query}")
       expect reply.status() == 400 and reply.text_at("field") == field
     }
+  })
+}
+
+test "four hours into the night, a plan starts from now" {
+  with_server(() => {
+    ann = add_two_wings().ann
+    wait(17h + 40s)
+    expect proposed("22:00", "07:00")
+      == ["Ann 02:00", "Bob 02:30", "Sue 03:00", "Cy 03:30 (Ann to Ash)"]
+    over = admin().get(plan_path("22:00", each("02:00", "23:00")))
+    expect over.status() == 409 and over.text_at("code") == "window_over"
+    expect proposed("22:00", "02:01") == ["Ann", "Bob", "Sue", "Cy"].map(name => "{name} no_time")
+
+    // A window that's too long or backward is judged as it was sent.
+    for window in [
+      "from={at("22:00")}&to=2027-03-02T23:00:00Z",
+      "from=2027-02-01T00:00:00Z&to={at("22:00")}",
+      "from={at("23:00")}&to={at("22:00")}",
+    ] {
+      expect admin().get("/break-plan?{window}&minutes=30").status() == 400
+    }
+
+    expect take_plan([item(ann.shift, "23:00", "23:30")]).status() == 201
   })
 }
 

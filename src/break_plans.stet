@@ -8,7 +8,7 @@ import ./access { Coordinator, User }
 import ./core/drafts { Draft, Refusal, Step }
 import ./core/plans { Plan, Reason, Wanted }
 import ./core/shifts { Shift, WingId }
-import ./core/spans { Minutes, Span }
+import ./core/spans { Minute, Minutes, Span }
 import ./departures { Departure }
 import ./people
 import ./snapshot
@@ -55,6 +55,17 @@ data ReliefView { shift_id: Int, name: Text, wing_id: Int }
 data UnplacedView { shift_id: Int, name: Text, reason: Reason }
 
 fn propose_plan(_: SignedIn<User>, request: http.Request, question: Question) -> PlanView {
+  // The plan is for just those minutes that were asked about and aren't over.
+  claim before plans.propose(_, _, given) {
+    any Clock.now() returned now {
+      every minute: Minute {
+        given.window.has(minute)
+          == (minute_of(question.from) <= minute < minute_of(question.to)
+            and now.seconds() < (minute + 1) * 60)
+      }
+    }
+  }
+
   wanted = question.wanted()
   (home, names) = db.snapshot(tx => {
     found = snapshot.load(edit tx, wanted.window)

@@ -22,6 +22,8 @@ pub fn propose(wings: [Wing], roster: [Shift], wanted: Wanted) -> Plan {
     result.times_listed(who) == if is_due_a_break(roster[who], wanted) { 1 } else { 0 }
   }
 
+  claim every rest in result.breaks { wanted.window.contains(rest.span) }
+
   var planner = Planner(Draft(copy wings, copy roster), wanted.window), plan = Plan {}
   order = turns(roster, wanted)
   for done, who in order {

@@ -76,6 +76,8 @@
   departure.
 - The best break is the one nearest the middle of the shift, or the earlier of two. Only a break plan
   looks at the breaks that someone already has.
+- A proposal's window starts no earlier than the current minute, and that also decides who's owed a
+  break. Its 400s are judged on the window as it was sent, and come before 409 `window_over`.
 - A plan owes a shift a break if its person is on a wing at some time in the window, it lasts at least
   `min_shift_minutes`, and it has no single break of at least `minutes`, in the window or outside it.
   An absence isn't a break, and nor are two shorter breaks that meet.
@@ -89,9 +91,9 @@
     wins, and a helper may be in their own first or last hour.
   - Nobody has two things at once in a plan. A shift that has reached 100 departures, counting the
     plan's, gets neither a break nor a move.
-- A plan that's taken may have any times, lengths and wings. It gets 400 if it gives one person two
-  things at once, even under two of their shifts. Otherwise the first item that fails decides, by the
-  first of these:
+- A plan that's taken may have any lengths, wings and times, even past ones. It gets 400 if it gives one
+  person two things at once, even under two of their shifts. Otherwise the first item that fails
+  decides, by the first of these:
   - Its shift is unknown (404), or it doesn't end after it starts (400).
   - Its shift has a break at least that long, counting earlier items (409 `has_break`).
   - Its move, and then its break, would be refused by itself with `only_if_safe`. The message for

@@ -37,13 +37,19 @@ data Question is http.Query {
   min_shift_minutes: ShiftMinutes = 0,
 }
 
-fn Question.wanted(self) -> Wanted {
+// Leaves out the part of the window that's over.
+fn Question.wanted(self, now: Minute) -> Wanted {
   window = times.span_between(@from, @to, "to")
   if window.minutes() > longest_window_in_minutes {
     fail error.with_field(error.bad_request("A plan can cover at most 24 hours."), "to")
   }
 
-  Wanted { window, minutes: @minutes, min_shift_minutes: @min_shift_minutes }
+  if window.end <= now {
+    fail error.conflict("That time is already over.", code: "window_over")
+  }
+
+  left = Span { ..window, start: max(window.start, now) }
+  Wanted { window: left, minutes: @minutes, min_shift_minutes: @min_shift_minutes }
 }
 
 data PlanView is Json { breaks: List<BreakView>, unplaced: List<UnplacedView> }
@@ -66,7 +72,7 @@ fn propose_plan(_: SignedIn<User>, request: http.Request, question: Question) ->
     }
   }
 
-  wanted = question.wanted()
+  wanted = question.wanted(Clock.now().seconds() / 60)
   (home, names) = db.snapshot(tx => {
     found = snapshot.load(edit tx, wanted.window)
     ids = found.roster.map(shift => shift.person_id)

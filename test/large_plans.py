@@ -12,7 +12,7 @@ DAY = 24 * 60
 HOME = """
 insert into wing (name) select 'Wing ' || n from generate_series(1, 20) n;
 insert into staffing_rule (wing_id, starts_at, residents_per_staff, min_staff, min_supervisors)
-  select id, '2030-01-01Z', 10, 1, 0 from wing;
+  select id, '2099-01-01Z', 10, 1, 0 from wing;
 insert into person (name, role) select repeat(chr(128512), 100), 'aide' from generate_series(1, 100);
 insert into qualification (person_id, grade, valid_from) select id, 'aide', '2029-01-01' from person;
 """
@@ -23,7 +23,7 @@ def add_shifts(month, minutes, count=1, moves=0):
 
     Each move takes a wing's five people to the same other wing, so every wing keeps five.
     """
-    start = f"timestamptz '2030-{month:02}-01Z'"
+    start = f"timestamptz '2099-{month:02}-01Z'"
     run_sql(f"""
         insert into shift (person_id, wing_id, starts_at, ends_at)
           select id, (id - 2) / 5 + 1, {start} + n * interval '{minutes} minutes',
@@ -34,7 +34,7 @@ def add_shifts(month, minutes, count=1, moves=0):
             {start} + (727 + n * 14) * interval '1 minute'
           from shift, generate_series(0, {moves} - 1) n where starts_at = {start};
         analyze shift, departure""")
-    return minute_of(f"2030-{month:02}-01T12:00:00Z")
+    return minute_of(f"2099-{month:02}-01T12:00:00Z")
 
 
 def set_beds(start, occupied, wings=range(1, 21)):
@@ -99,8 +99,8 @@ with running("UTC"):
 
     print("A plan's items are months apart, and the busy months between aren't read")
     add_shifts(6, 480, count=3 * 180)
-    last = minute_of("2030-11-20T00:00:00Z")
+    last = minute_of("2099-11-20T00:00:00Z")
     set_beds(last, 0)
     items = [{"shift_id": call("GET", f"/shifts?from={stamp(m)}&wing_id=20&limit=1")["items"][0]["id"],
-              **times(m, m + 45)} for m in (minute_of("2030-03-02T20:00:00Z"), last)]
+              **times(m, m + 45)} for m in (minute_of("2099-03-02T20:00:00Z"), last)]
     assert len(timed("POST", "/break-plan", {"breaks": items})["departures"]) == 2

@@ -259,7 +259,7 @@ with running(ZONE):
     wings = {call("POST", "/wings", {"name": name})["id"]: {"rules": {}, "bed-counts": {}} for name in "ABC"}
     for seed in range(60):
         print("night", seed)
-        night = PlannedNight(random.Random(seed), wings, date(2027, 3, 1) + timedelta(seed))
+        night = PlannedNight(random.Random(seed), wings, date(2099, 3, 1) + timedelta(seed))
         night.enter()
         for _ in range(4):
             night.check_plans()

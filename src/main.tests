@@ -1713,6 +1713,24 @@ test "no route changes anything with a token that has been revoked or replaced" 
   })
 }
 
+// ## Asking first in the URL
+
+test "only_if_safe in the URL is refused, and changes no break or move" {
+  with_server(() => {
+    home = add_two_wings()
+    path = "/shifts/{home.cy.shift}/breaks?only_if_safe={each("true", "false")}"
+    refused = admin().post(path, times_body("02:30", "03:00").finish())
+    expect refused.status() == 400 and departure_count() == 0
+    expect refused.text_at("error")
+      .contains("belongs in the body of a break, a move or a departure's correction")
+
+    move = "/departures/{home.relieve_cy().move}?only_if_safe=true"
+    before = all_departures()
+    expect admin().patch(move, times_body("02:30", "02:40").finish()).status() == 400
+    expect admin().delete(move).status() == 400 and all_departures() == before
+  })
+}
+
 // ## The whole server
 
 test "the roster outlasts a restart" {

@@ -1731,6 +1731,43 @@ test "only_if_safe in the URL is refused, and changes no break or move" {
   })
 }
 
+const queries_that_ask_first: List<Text> = [
+  "only_if_safe=true",
+  "only_if_safe=",
+  "only_if_safe",
+  "only_if_safe=%FF",
+  "a=1&only_if_safe=0&only_if_safe=1",
+  "only%5Fif%5fsafe=true",
+]
+
+test "no write to shifts, departures or plans ignores only_if_safe in its URL" {
+  with_server(() => {
+    (writes, aide) = (every_write(), add_member("Ed").client)
+    others = ["/people", "/qualifications", "/wings", "/rules", "/bed-counts"]
+    for request in writes {
+      (method, path, body) = (request.method, request.path(), request.body)
+      if others.any(prefix => path.starts_with(prefix)) {
+        expect admin().call(method, "{path}?only_if_safe=true", body).status() is 200..=204
+        continue
+      }
+
+      before = all_records()
+      for query in queries_that_ask_first {
+        statuses = [admin(), copy aide, with_token("stranger", "a guess at someone's token")].map(
+          client => client.call(method, "{path}?{query}", body).status()
+        )
+        expect statuses == [400, 400, 401]
+      }
+
+      expect all_records() == before
+      unrelated = "{path}?not_only_if_safe=1&only_if_safer=1&note=only_if_safe"
+      expect admin().call(method, unrelated, body).status() is 200..=204
+    }
+
+    expect admin().get("/shifts?only_if_safe=true").status() == 200
+  })
+}
+
 // ## The whole server
 
 test "the roster outlasts a restart" {

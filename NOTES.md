@@ -69,6 +69,8 @@
   - A minute cut from a move is unsafe if the person is then due on another wing, and the move's wing
     can't spare them.
   - As an exception, a minute in which a later recorded move overrides the corrected move is safe.
+- The 400 for `only_if_safe` in a URL comes right after 401, so it's given even to someone who may not
+  make that change. Reads, and writes about people or wings, ignore it there.
 - A correction gets 409 `unsafe` only if nothing else refuses it, so someone who may not change the
   record gets 404, safe or not.
 - Aides may correct or delete any of their own breaks and moves, even past ones or those that a

@@ -1,9 +1,7 @@
 # Notes
 
 ## Open questions
-- Should a relief follow its break when an aide corrects or deletes that break? The relief is someone
-  else's move, so rule 7 forbids it. For now only the aide's break changes, and the helper is still
-  sent at the old time until they or a coordinator put that right.
+None.
 
 ## Rules that must always hold
 1. A person counts in only one wing at a time, and in none while on break or absent.
@@ -26,7 +24,7 @@
 12. Every shift that's owed a break is in exactly one of a plan's lists, and is unplaced only if no
     time and helper fit at its turn.
 13. A move only changes with a break if it was recorded as that break's relief.
-14. A request that's refused changes neither a break nor its relief.
+14. A request that's refused changes nothing.
 15. Once a token's revocation or replacement has been answered, nothing more is changed with it,
     through any copy of the server.
 16. Deleting a break never makes any wing lack more staff or more supervisors in any minute, even when

@@ -14,9 +14,8 @@ pub Order is http.Order<User> {
     user = arrived.caller() else return arrived.run(steps, route)  // That gives a stranger 401.
 
     if is_for_roster(arrived.pattern(route)) and has_in_query(arrived.request(), "only_if_safe") {
-      refusal = error.bad_request(
-        "only_if_safe belongs in the body of a break, a move or a departure's correction."
-      )
+      refusal =
+        error.bad_request("It belongs in the body of a break, a move or a departure's correction.")
       fail error.with_field(refusal, "only_if_safe")
     }
 

@@ -388,10 +388,10 @@ def runs(minutes):
     return [range(start, end) for start, end in zip(starts, ends)]
 
 
-def main():
+def compare_nights(count):
     with running(ZONE):
         wings = {call("POST", "/wings", {"name": name})["id"]: {"rules": {}, "bed-counts": {}} for name in "ABC"}
-        for seed in range(40):
+        for seed in range(count):
             print("night", seed)
             night = Night(random.Random(seed), wings, date(2027, 3, 1) + timedelta(seed))
             night.enter()
@@ -411,6 +411,8 @@ def main():
                     night.retime_shift(shift)
             night.check_report(night.minutes)
 
+
+def check_variety():
     print(dict(seen), dict(corrections), dict(judged), dict(endings))
     assert seen["unchecked"] > 0 and seen["covered"] > 0
     assert all(seen[kind] > 50 for kind in ("short", "openings", "offers", "allowed", "refused"))
@@ -426,4 +428,4 @@ def main():
 
 
 if __name__ == "__main__":
-    main()
+    compare_nights(15)  # slow/many_nights.py goes on to more.

@@ -1,7 +1,6 @@
 // These tests run the real server beside an empty database, on a simulated network and clock.
 import error
 import json
-import keys { FakeKeys }
 import sql { Sql }
 import tasks
 import server/access_test { Customer }
@@ -11,41 +10,17 @@ import server/scenarios {
   Reply, TestClient, anonymous, as_user, close, kill, served_routes, start, wait, write,
 }
 import server/test_db
-
-with scenarios
-
-const admin_token: Str = "the admin's token for tests"
-
-// The test database accepts any client, so its password is empty.
-with Keys, KeyChecks =
-  FakeKeys.with_keys([("DATABASE_URL", "".bytes), ("ADMIN_TOKEN", admin_token.bytes)])
-
-// In March, midnight in New York is at 05:00 UTC.
-fn with_server(scene: fn()) {
-  test_db.run(main, database.Migrations.steps, settings: ["TIME_ZONE=America/New_York"], scene)
+import ./scenes/helpers {
+  Member, Worker, add_bare_wing, add_member, add_shift, add_wing, add_worker, admin, all_departures,
+  all_records, at, departure_count, departures_except, end_shift, is_refusal, item, items_of,
+  lines_of, listed, mark_absent, night, plan_of, plan_path, proposed, report, retime, set_beds,
+  set_rule, take_plan, terms, times_body, try_ending_shift, with_server, with_server_after,
+  with_token,
 }
 
-fn with_token(name: Str, token: Str) -> TestClient {
-  as_user(name).with_header("authorization", "Bearer {token}")
-}
-
-fn admin() -> TestClient { with_token("admin", admin_token) }
-
-// A time such as "22:30" or "03:00" in UTC, on the night that begins on 1 March. That's still to
-// come, since the clock starts at 09:00 on that day.
-fn at(clock: Str) -> Text {
-  if clock >= "12:00" { "2027-03-01T{clock}:00Z" } else { "2027-03-02T{clock}:00Z" }
-}
+with scenarios, Keys, KeyChecks = helpers.fake_keys()
 
 // ## People
-
-data Member { id: Int, client: TestClient }
-
-fn add_member(name: Str, role: Str = "aide") -> Member {
-  body = json.object().put("name", name).put("role", role).finish()
-  id = admin().post("/people", body).int_at("id")
-  Member { id, client: with_token(name, admin().post("/people/{id}/token", "").text_at("token")) }
-}
 
 test "the admin adds people, and a stranger can't" {
   with_server(() => {
@@ -133,24 +108,6 @@ test "a person's old tokens stop working just when the reply says that they have
 
 // ## Wings
 
-fn add_bare_wing(name: Str) -> Int {
-  admin().post("/wings", json.object().put("name", name).finish()).int_at("id")
-}
-
-fn set_rule(wing: Int, starts_at: Str, ratio: Int, min_supervisors: Int = 0) -> Reply {
-  body = json.object()
-    .put("starts_at", starts_at)
-    .put("residents_per_staff", ratio)
-    .put("min_staff", 1)
-    .put("min_supervisors", min_supervisors)
-  admin().post("/wings/{wing}/rules", body.finish())
-}
-
-fn set_beds(wing: Int, starts_at: Str, occupied: Int) -> Reply {
-  body = json.object().put("starts_at", starts_at).put("occupied", occupied)
-  admin().post("/wings/{wing}/bed-counts", body.finish())
-}
-
 test "two wings can't have the same name" {
   with_server(() => {
     expect add_bare_wing("East") == 1
@@ -192,12 +149,6 @@ test "a rule or a bed count that makes no sense is refused" {
 
 // ## Qualifications
 
-fn terms(grade: Str, valid_from: Str = "2026-01-01", valid_through: Str? = none) -> Text {
-  var body = json.object().put("grade", grade).put("valid_from", valid_from)
-  if valid_through is some(day) { body = body.put("valid_through", day) }
-  body.finish()
-}
-
 test "a qualification is added, ended early and deleted" {
   with_server(() => {
     path = "/people/{add_member("Ann").id}/qualifications"
@@ -222,15 +173,6 @@ test "a qualification needs a known grade, a person and dates in order" {
 }
 
 // ## Shifts
-
-fn times_body(start: Str, end: Str) -> json.Writer {
-  json.object().put("starts_at", at(start)).put("ends_at", at(end))
-}
-
-fn add_shift(person: Int, wing: Int, start: Str = "22:00", end: Str = "07:00") -> Reply {
-  body = times_body(start, end).put("person_id", person).put("wing_id", wing)
-  admin().post("/shifts", body.finish())
-}
 
 test "one person's shifts may meet, but not overlap" {
   with_server(() => {
@@ -307,28 +249,6 @@ test "a shift needs a person, a wing and a sensible length" {
 }
 
 // ## Breaks, moves and absences
-
-// A qualified person, and their shift from 22:00 to 07:00.
-data Worker { id: Int, shift: Int, client: TestClient }
-
-fn add_worker(name: Str, wing: Int, grade: Str = "aide") -> Worker {
-  Member { id, client } = add_member(name)
-  expect admin().post("/people/{id}/qualifications", terms(grade)).status() == 201
-  Worker { id, shift: add_shift(id, wing).int_at("id"), client }
-}
-
-fn Worker.take_break(self, start: Str, end: Str) -> Reply {
-  @client.post("/shifts/{@shift}/breaks", times_body(start, end).finish())
-}
-
-fn Worker.move_to(self, wing: Int, start: Str, end: Str) -> Reply {
-  @client.post("/shifts/{@shift}/moves", times_body(start, end).put("wing_id", wing).finish())
-}
-
-fn mark_absent(worker: Worker, start: Str) -> Reply {
-  admin()
-    .post("/shifts/{worker.shift}/absences", json.object().put("starts_at", at(start)).finish())
-}
 
 test "an aide records, corrects and deletes their breaks and moves" {
   with_server(() => {
@@ -418,28 +338,6 @@ test "a retry doesn't record a break twice, even if a reply is lost" {
 
 // ## Reports
 
-// A wing that needs one of its staff for every ten residents.
-fn add_wing(name: Str, residents: Int, min_supervisors: Int = 0) -> Int {
-  id = add_bare_wing(name)
-  expect set_rule(id, at("12:00"), 10, min_supervisors).status() == 201
-  expect set_beds(id, at("12:00"), residents).status() == 201
-  id
-}
-
-fn night() -> Text { "from={at("22:00")}&to={at("07:00")}" }
-
-fn report() -> Reply { admin().get("/shortages?{night()}") }
-
-// Returns each item of a list in the reply as its times and some fields, as in "03:00-03:30 1".
-fn listed(reply: Reply, path: Str, fields: [Str] = []) -> List<Text> {
-  List.filled_by(reply.int_at("{path}.size"), i => {
-    (start, end) = (reply.text_at("{path}.{i}.starts_at"), reply.text_at("{path}.{i}.ends_at"))
-    var line = "{start[11..16]}-{end[11..16]}"
-    for field in fields { line.add(" {reply.text_at("{path}.{i}.{field}")}") }
-    line
-  })
-}
-
 test "a roster that looks complete leaves a wing unattended at three in the morning" {
   with_server(() => {
     (east, west) = (add_wing("East", 10), add_wing("West", 10))
@@ -516,13 +414,6 @@ test "a report covers from a minute to 35 days" {
 }
 
 // ## Asking first
-
-// Asks for a break, or for a move if there's a wing.
-fn Worker.ask(self, start: Str, end: Str, wing: Int? = none) -> Reply {
-  body = times_body(start, end).put("only_if_safe", true)
-  id = wing else return @client.post("/shifts/{@shift}/breaks", body.finish())
-  @client.post("/shifts/{@shift}/moves", body.put("wing_id", id).finish())
-}
 
 test "an unsafe break or move is refused to someone who asks, but recorded if it happened" {
   with_server(() => {
@@ -713,17 +604,6 @@ test "when a helper's move and break are asked for at once, only one is accepted
 
 // ## Corrections
 
-// `recorded` is the reply that the departure first got.
-fn Worker.change_end(self, recorded: Reply, end: Str) -> Reply {
-  body = json.object().put("ends_at", at(end))
-  @client.patch("/departures/{recorded.int_at("id")}", body.finish())
-}
-
-fn Worker.ask_to_end(self, recorded: Reply, end: Str) -> Reply {
-  body = json.object().put("ends_at", at(end)).put("only_if_safe", true)
-  @client.patch("/departures/{recorded.int_at("id")}", body.finish())
-}
-
 test "stretching a break over others is unsafe, and cutting it back is safe" {
   with_server(() => {
     Home { bob, cy, di, .. } = add_home()
@@ -829,25 +709,6 @@ fn add_night(sues_grade: Str = "supervisor") -> Night {
     tia: add_worker("Tia", elm, "trainee"),
     cy: add_worker("Cy", ash),
   }
-}
-
-// `relief` is the helper's shift and a wing.
-fn item(shift: Int, start: Str, end: Str, relief: (Int, Int)? = none) -> Text {
-  body = times_body(start, end).put("shift_id", shift)
-  (helper, wing) = relief else return body.finish()
-  body.object("relief", json.object().put("shift_id", helper).put("wing_id", wing)).finish()
-}
-
-fn plan_of(items: [Text]) -> Text { `{"breaks":[` + items.join(",") + "]}" }
-
-fn take_plan(items: [Text]) -> Reply { admin().post("/break-plan", plan_of(items)) }
-
-fn departure_count() -> Int { test_db.rows("select id from departure").size }
-
-fn is_refusal(reply: Reply, code: Str, shift: Int) -> Bool {
-  reply.status() == 409
-    and reply.text_at("code") == code
-    and reply.text_at("error").contains("Shift {shift} ")
 }
 
 test "a coordinator takes a plan of any times and lengths, and gets ordinary departures" {
@@ -979,40 +840,6 @@ test "when two plans and a single break all need the one spare person, only one 
 }
 
 // ## Proposing a break plan
-
-fn plan_path(from: Str = "00:00", to: Str = "05:00") -> Text {
-  "/break-plan?from={at(from)}&to={at(to)}&minutes=30"
-}
-
-// Returns the breaks and then the unplaced shifts, as in "Cy 02:30 (Ann to Ash)" and "Sam
-// no_cover".
-fn lines_of(plan: Reply) -> List<Text> {
-  breaks = List.filled_by(plan.int_at("breaks.size"), i => {
-    path = "breaks.{i}"
-    line = "{plan.text_at("{path}.name")} {plan.text_at("{path}.starts_at")[11..16]}"
-    if plan.json_at("{path}.relief") == "null" { return line }
-    wing = admin().get("/wings").text_at("items.{plan.int_at("{path}.relief.wing_id") - 1}.name")
-    "{line} ({plan.text_at("{path}.relief.name")} to {wing})"
-  })
-
-  breaks + List.filled_by(plan.int_at("unplaced.size"), i => {
-    "{plan.text_at("unplaced.{i}.name")} {plan.text_at("unplaced.{i}.reason")}"
-  })
-}
-
-fn proposed(from: Str = "00:00", to: Str = "05:00") -> List<Text> {
-  lines_of(admin().get(plan_path(from, to)))
-}
-
-fn items_of(plan: Reply) -> List<Text> {
-  List.filled_by(plan.int_at("breaks.size"), i => plan.json_at("breaks.{i}"))
-}
-
-fn try_ending_shift(worker: Worker, end: Str) -> Reply {
-  admin().patch("/shifts/{worker.shift}", json.object().put("ends_at", at(end)).finish())
-}
-
-fn end_shift(worker: Worker, end: Str) { expect try_ending_shift(worker, end).status() == 200 }
 
 const first_five: List<Text> = [
   "Ann 00:00",
@@ -1202,8 +1029,6 @@ fn take_proposal() -> Planned {
   Planned { reply, sams: pairs[0], tias: pairs[1], cys: pairs[2] }
 }
 
-fn Worker.departures(self) -> Reply { @client.get("/shifts/{@shift}/departures") }
-
 test "a planned break has its relief's id, and no other departure has that field" {
   with_server(() => {
     Night { ann, bob, sue, sam, tia, cy, .. } = add_night()
@@ -1235,13 +1060,6 @@ test "a break outlasts its relief, and doesn't adopt another move at the same ti
     expect listed(bob.departures(), "items", ["kind"]) == ["00:30-01:00 break", "02:30-03:00 move"]
   })
 }
-
-// Returns every departure as it's stored, but for those with these ids.
-fn departures_except(ids: [Int]) -> List<List<Text?>> {
-  test_db.rows("select * from departure order by id").filter(row => ids.all(id => row[0] != "{id}"))
-}
-
-fn all_departures() -> List<List<Text?>> { departures_except([]) }
 
 test "deleting a break deletes its relief, and nothing else" {
   with_server(() => {
@@ -1279,13 +1097,6 @@ test "an aide who deletes their break doesn't delete the helper's move" {
     expect cy.client.delete("/departures/{cys.rest}").status() == 204
     expect all_departures() == others
   })
-}
-
-fn retime(client: TestClient, id: Int, start: Str, end: Str, only_if_safe: Bool = false) -> Reply {
-  client.patch(
-    "/departures/{id}",
-    times_body(start, end).put("only_if_safe", only_if_safe).finish(),
-  )
 }
 
 test "a relief slips with its break, and the night is still covered" {
@@ -1416,8 +1227,7 @@ const plan_from_before_reliefs: Sql = """
   """
 
 test "a break that was planned before reliefs were remembered has none" {
-  (steps, inserts) = (database.Migrations.steps[..9], [plan_from_before_reliefs])
-  test_db.run(main, steps, settings: ["TIME_ZONE=UTC"], inserts: inserts, () => {
+  with_server_after(database.Migrations.steps[..9], [plan_from_before_reliefs], () => {
     rests = admin().get("/shifts/2/departures")
     expect listed(rests, "items") == ["02:30-03:00"] and not rests.contains("relief_id")
     expect admin().delete("/departures/2").status() == 204
@@ -1441,8 +1251,6 @@ fn add_two_wings() -> TwoWings {
     cy: add_worker("Cy", ash),
   }
 }
-
-fn Worker.shift_end(self) -> Text { @client.get("/shifts/{@shift}").text_at("ends_at") }
 
 test "someone who went home doesn't count again when their shift's end is corrected" {
   with_server(() => {
@@ -1593,19 +1401,6 @@ fn every_write() -> List<Write> {
   expect writes.map(one => (copy one.method, copy one.route)).sorted()
     == served_routes().filter(((method, _)) => method != "GET").sorted()
   writes
-}
-
-fn all_records() -> List<List<Text?>> {
-  test_db.rows("""
-    select person::text from person
-    union all select qualification::text from qualification
-    union all select wing::text from wing
-    union all select staffing_rule::text from staffing_rule
-    union all select bed_count::text from bed_count
-    union all select shift::text from shift
-    union all select departure::text from departure
-    order by 1
-    """)
 }
 
 // ## A token that ends during a request

@@ -17,6 +17,10 @@ import ./scenes/helpers {
   set_rule, take_plan, terms, times_body, try_ending_shift, with_server, with_server_after,
   with_token,
 }
+import ./scenes/homes {
+  EastAndWest, OakAndAsh, OakElmAndAsh, Relieved, add_east_and_west, add_oak_and_ash,
+  add_oak_elm_and_ash,
+}
 
 with scenarios, Keys, KeyChecks = helpers.fake_keys()
 
@@ -524,25 +528,9 @@ test "a sudden absence is covered from the wing that can spare someone" {
 
 // ## Lending staff
 
-// East needs one aide, and has Ann. West needs two staff, one of them a supervisor. It has Sue, who
-// is one, and three aides.
-data Home { east: Int, ann: Worker, sue: Worker, bob: Worker, cy: Worker, di: Worker }
-
-fn add_home() -> Home {
-  (east, west) = (add_wing("East", 10), add_wing("West", 20, min_supervisors: 1))
-  Home {
-    east,
-    ann: add_worker("Ann", east),
-    sue: add_worker("Sue", west, "supervisor"),
-    bob: add_worker("Bob", west),
-    cy: add_worker("Cy", west),
-    di: add_worker("Di", west),
-  }
-}
-
 test "a wing that lacks only its supervisor lends its spare aide" {
   with_server(() => {
-    Home { east, ann, sue, bob, cy, di } = add_home()
+    EastAndWest { east, ann, sue, bob, cy, di } = add_east_and_west()
     _ = (mark_absent(sue, "22:00"), mark_absent(ann, "22:00"))
     expect report().int_at("staff_minutes_short") == 1080
 
@@ -557,7 +545,7 @@ test "a wing that lacks only its supervisor lends its spare aide" {
 
 test "a wing that lacks only its supervisor lets its spare aide have a break" {
   with_server(() => {
-    Home { sue, bob, cy, .. } = add_home()
+    EastAndWest { sue, bob, cy, .. } = add_east_and_west()
     _ = mark_absent(sue, "22:00")
     expect bob.client.get("/shifts/{bob.shift}/break-times?minutes=30").json_at("best")
       == times_body("02:15", "02:45").finish()
@@ -568,7 +556,7 @@ test "a wing that lacks only its supervisor lets its spare aide have a break" {
 
 test "a wing can't spare its only supervisor, even while she's on a break" {
   with_server(() => {
-    sue = add_home().sue
+    sue = add_east_and_west().sue
     expect listed(sue.take_break("02:00", "02:30"), "unsafe_times") == ["02:00-02:30"]
     expect sue.ask("02:10", "02:30").status() == 409
   })
@@ -576,7 +564,7 @@ test "a wing can't spare its only supervisor, even while she's on a break" {
 
 test "a move isn't safe while the helper is on a break or absent" {
   with_server(() => {
-    Home { east, ann, bob, .. } = add_home()
+    EastAndWest { east, ann, bob, .. } = add_east_and_west()
     _ = (mark_absent(ann, "22:00"), bob.take_break("02:00", "02:30"), mark_absent(bob, "05:00"))
     refused = bob.ask("22:00", "07:00", east)
     expect refused.status() == 409 and refused.text_at("code") == "unsafe"
@@ -590,7 +578,7 @@ test "a move isn't safe while the helper is on a break or absent" {
 
 test "when a helper's move and break are asked for at once, only one is accepted" {
   with_server(() => {
-    Home { east, ann, bob, .. } = add_home()
+    EastAndWest { east, ann, bob, .. } = add_east_and_west()
     _ = mark_absent(ann, "22:00")
     statuses = simulate(only: [], () => tasks.map_index(2, i => {
       reply = if i == 0 { bob.ask("22:00", "07:00", east) } else { bob.ask("02:00", "02:30") }
@@ -606,7 +594,7 @@ test "when a helper's move and break are asked for at once, only one is accepted
 
 test "stretching a break over others is unsafe, and cutting it back is safe" {
   with_server(() => {
-    Home { bob, cy, di, .. } = add_home()
+    EastAndWest { bob, cy, di, .. } = add_east_and_west()
     rest = bob.take_break("02:00", "02:30")
     _ = (cy.take_break("02:30", "03:00"), di.take_break("02:30", "03:00"))
     refused = bob.ask_to_end(rest, "02:40")
@@ -625,7 +613,7 @@ test "stretching a break over others is unsafe, and cutting it back is safe" {
 
 test "a move can safely end only once its wing can spare the helper" {
   with_server(() => {
-    Home { east, ann, bob, .. } = add_home()
+    EastAndWest { east, ann, bob, .. } = add_east_and_west()
     _ = admin().post("/shifts/{ann.shift}/absences", times_body("01:00", "04:00").finish())
     move = bob.move_to(east, "01:00", "05:00")
     expect bob.ask_to_end(move, "03:00").status() == 409
@@ -639,7 +627,7 @@ test "a move can safely end only once its wing can spare the helper" {
 
 test "a correction that's refused for another reason isn't called unsafe" {
   with_server(() => {
-    Home { ann, bob, .. } = add_home()
+    EastAndWest { ann, bob, .. } = add_east_and_west()
     (rest, absence) = (ann.take_break("02:00", "02:30"), mark_absent(ann, "06:00"))
     for end in ["02:20", "02:40"] { expect bob.ask_to_end(rest, end).status() == 404 }
     expect ann.ask_to_end(absence, "06:30").status() == 404
@@ -651,7 +639,7 @@ test "a correction that's refused for another reason isn't called unsafe" {
 
 test "when a break is stretched just as another is asked for, only one is accepted" {
   with_server(() => {
-    Home { bob, cy, di, .. } = add_home()
+    EastAndWest { bob, cy, di, .. } = add_east_and_west()
     (_, rest) = (mark_absent(di, "22:00"), bob.take_break("02:00", "02:30"))
     statuses = simulate(only: [], () => tasks.map_index(2, i => {
       reply = if i == 0 { bob.ask_to_end(rest, "03:00") } else { cy.ask("02:30", "03:00") }
@@ -667,7 +655,7 @@ test "when a break is stretched just as another is asked for, only one is accept
 
 test "when two helpers cut their moves short at once, one of them has to stay" {
   with_server(() => {
-    Home { east, ann, bob, cy, .. } = add_home()
+    EastAndWest { east, ann, bob, cy, .. } = add_east_and_west()
     _ = mark_absent(ann, "22:00")
     helpers = [bob, cy]
     moves = helpers.map(helper => helper.move_to(east, "22:00", "07:00"))
@@ -682,38 +670,9 @@ test "when two helpers cut their moves short at once, one of them has to stay" {
 
 // ## Taking a break plan
 
-// Oak needs two staff and has three. Elm needs both of its own, and Ash its one.
-data Night {
-  oak: Int,
-  elm: Int,
-  ash: Int,
-  ann: Worker,
-  bob: Worker,
-  sue: Worker,
-  sam: Worker,
-  tia: Worker,
-  cy: Worker,
-}
-
-fn add_night(sues_grade: Str = "supervisor") -> Night {
-  (oak, elm) = (add_wing("Oak", 20), add_wing("Elm", 18, min_supervisors: 1))
-  ash = add_wing("Ash", 9)
-  Night {
-    oak,
-    elm,
-    ash,
-    ann: add_worker("Ann", oak),
-    bob: add_worker("Bob", oak),
-    sue: add_worker("Sue", oak, sues_grade),
-    sam: add_worker("Sam", elm, "supervisor"),
-    tia: add_worker("Tia", elm, "trainee"),
-    cy: add_worker("Cy", ash),
-  }
-}
-
 test "a coordinator takes a plan of any times and lengths, and gets ordinary departures" {
   with_server(() => {
-    Night { ash, ann, bob, cy, .. } = add_night()
+    OakElmAndAsh { ash, ann, bob, cy, .. } = add_oak_elm_and_ash()
     items = [item(cy.shift, "06:15", "07:00", (ann.shift, ash)), item(bob.shift, "22:00", "22:05")]
     expect ann.client.post("/break-plan", plan_of(items)).status() == 403
     expect take_plan([]).status() == 201 and take_plan([]).body == `{"departures":[]}`
@@ -736,7 +695,7 @@ test "a coordinator takes a plan of any times and lengths, and gets ordinary dep
 
 test "a plan that gives someone two things at once gets 400, whatever else is wrong with it" {
   with_server(() => {
-    Night { oak, elm, ash, ann, bob, tia, cy, .. } = add_night()
+    OakElmAndAsh { oak, elm, ash, ann, bob, tia, cy, .. } = add_oak_elm_and_ash()
     anns_next = add_shift(ann.id, oak, "07:00", "11:00").int_at("id")
     relieved = item(cy.shift, "00:00", "00:30", (ann.shift, ash))
     for second in [
@@ -756,7 +715,7 @@ test "a plan that gives someone two things at once gets 400, whatever else is wr
 
 test "the first item that fails decides, and nothing is recorded" {
   with_server(() => {
-    Night { elm, ash, ann, bob, sam, cy, .. } = add_night()
+    OakElmAndAsh { elm, ash, ann, bob, sam, cy, .. } = add_oak_elm_and_ash()
     rest = item(ann.shift, "00:00", "00:30")
     failing = [
       (item(ann.shift, "01:00", "01:30", (cy.shift, elm)), "has_break", ann.shift),
@@ -781,7 +740,7 @@ test "the first item that fails decides, and nothing is recorded" {
 
 test "anything else in a plan is refused as a single move or break is" {
   with_server(() => {
-    Night { oak, ash, ann, bob, sue, cy, .. } = add_night()
+    OakElmAndAsh { oak, ash, ann, bob, sue, cy, .. } = add_oak_elm_and_ash()
     nobody = Worker { ..copy ann, shift: 99 }
     _ = admin().patch("/shifts/{bob.shift}", times_body("22:00", "06:00").finish())
     for _ in 0..99 { _ = sue.move_to(oak, "22:00", "22:01") }
@@ -819,7 +778,7 @@ test "anything else in a plan is refused as a single move or break is" {
 
 test "when two plans and a single break all need the one spare person, only one is accepted" {
   with_server(() => {
-    Night { elm, ash, ann, bob, sue, sam, tia, cy, .. } = add_night()
+    OakElmAndAsh { elm, ash, ann, bob, sue, sam, tia, cy, .. } = add_oak_elm_and_ash()
     plans = [
       [item(ann.shift, "23:00", "23:30"), item(cy.shift, "02:00", "02:30", (ann.shift, ash))],
       [
@@ -851,7 +810,7 @@ const first_five: List<Text> = [
 
 test "everyone on a tight night gets a break, and the night is still covered" {
   with_server(() => {
-    ann = add_night().ann
+    ann = add_oak_elm_and_ash().ann
     plan = ann.client.get(plan_path())
     expect lines_of(plan) == first_five + ["Cy 02:30 (Ann to Ash)"]
     expect plan.json_at("breaks.5")
@@ -869,7 +828,7 @@ test "everyone on a tight night gets a break, and the night is still covered" {
 
 test "a short window leaves people with no cover, or with no time" {
   with_server(() => {
-    _ = add_night()
+    _ = add_oak_elm_and_ash()
     expect proposed("00:00", "02:30") == first_five + ["Cy no_cover"]
     expect admin().get(plan_path("00:00", "02:30")).json_at("unplaced")
       == `[{"shift_id":6,"name":"Cy","reason":"no_cover"}]`
@@ -882,7 +841,7 @@ test "a short window leaves people with no cover, or with no time" {
 
 test "a break outside the window counts, but a shorter one or an absence doesn't" {
   with_server(() => {
-    Night { ann, bob, sue, .. } = add_night()
+    OakElmAndAsh { ann, bob, sue, .. } = add_oak_elm_and_ash()
     _ = (ann.take_break("22:30", "23:00"), bob.take_break("00:00", "00:15"))
     _ = admin().post("/shifts/{sue.shift}/absences", times_body("04:00", "05:00").finish())
     expect proposed() == [
@@ -897,7 +856,7 @@ test "a break outside the window counts, but a shorter one or an absence doesn't
 
 test "a shift that ends early goes first unless it's too short, and no aide relieves a supervisor" {
   with_server(() => {
-    end_shift(add_night(sues_grade: "aide").cy, "03:00")
+    end_shift(add_oak_elm_and_ash(sues_grade: "aide").cy, "03:00")
     expect proposed() == [
       "Cy 00:00 (Ann to Ash)",
       "Ann 00:30",
@@ -914,7 +873,7 @@ test "a shift that ends early goes first unless it's too short, and no aide reli
 
 test "a helper isn't given a break while they're relieving someone" {
   with_server(() => {
-    Night { oak, ash, ann, bob, cy, .. } = add_night()
+    OakElmAndAsh { oak, ash, ann, bob, cy, .. } = add_oak_elm_and_ash()
     _ = add_worker("Di", oak)
     end_shift(cy, "06:00")
     expect proposed("00:00", "00:30")
@@ -929,7 +888,7 @@ test "a helper isn't given a break while they're relieving someone" {
 
 test "someone waits for a colleague to arrive rather than be relieved" {
   with_server(() => {
-    (ash, di) = (add_night().ash, add_member("Di").id)
+    (ash, di) = (add_oak_elm_and_ash().ash, add_member("Di").id)
     _ = (admin().post("/people/{di}/qualifications", terms("aide")), add_shift(di, ash, "03:00"))
     expect proposed() == first_five + ["Cy 03:00", "Di 04:00"]
   })
@@ -937,7 +896,7 @@ test "someone waits for a colleague to arrive rather than be relieved" {
 
 test "a plan that has stopped being safe is refused whole, and accepted without that item" {
   with_server(() => {
-    Night { bob, cy, .. } = add_night()
+    OakElmAndAsh { bob, cy, .. } = add_oak_elm_and_ash()
     items = items_of(admin().get(plan_path()))
     _ = mark_absent(bob, "02:30")
     expect is_refusal(take_plan(items), "unsafe", cy.shift) and departure_count() == 1
@@ -947,7 +906,7 @@ test "a plan that has stopped being safe is refused whole, and accepted without 
 
 test "when a plan is taken twice at once, it's recorded once" {
   with_server(() => {
-    ann = add_night().ann
+    ann = add_oak_elm_and_ash().ann
     items = items_of(admin().get(plan_path()))
     replies = simulate(only: [], () => tasks.map_index(2, _ => take_plan(items)))
       .sorted_by(reply => reply.status())
@@ -958,7 +917,7 @@ test "when a plan is taken twice at once, it's recorded once" {
 
 test "a plan is recorded whole and once, even if a reply is lost and it's sent again" {
   with_server(() => {
-    _ = add_night()
+    _ = add_oak_elm_and_ash()
     body = admin().get(plan_path()).body
     coordinator = admin().with_header("idempotency-key", "k")
     _ = simulate(only: [:lost_reply], () => coordinator.post("/break-plan", body))
@@ -990,7 +949,7 @@ test "a plan needs a window of up to 24 hours, and a length" {
 
 test "four hours into the night, a plan starts from now" {
   with_server(() => {
-    ann = add_two_wings().ann
+    ann = add_oak_and_ash().ann
     wait(17h + 40s)
     expect proposed("22:00", "07:00")
       == ["Ann 02:00", "Bob 02:30", "Sue 03:00", "Cy 03:30 (Ann to Ash)"]
@@ -1013,9 +972,6 @@ test "four hours into the night, a plan starts from now" {
 
 // ## A break and its relief
 
-// The ids of a break and of the move that covers it.
-data Relieved { rest: Int, move: Int }
-
 data Planned { reply: Reply, sams: Relieved, tias: Relieved, cys: Relieved }
 
 // Takes the plan of `first_five`, and then "Cy 02:30 (Ann to Ash)".
@@ -1031,7 +987,7 @@ fn take_proposal() -> Planned {
 
 test "a planned break has its relief's id, and no other departure has that field" {
   with_server(() => {
-    Night { ann, bob, sue, sam, tia, cy, .. } = add_night()
+    OakElmAndAsh { ann, bob, sue, sam, tia, cy, .. } = add_oak_elm_and_ash()
     Planned { reply, sams, tias, cys } = take_proposal()
     for (i, worker, pair) in [(4, sam, sams), (6, tia, tias), (8, cy, cys)] {
       expect reply.int_at("departures.{i}.relief_id") == pair.move
@@ -1048,7 +1004,7 @@ test "a planned break has its relief's id, and no other departure has that field
 
 test "a break outlasts its relief, and doesn't adopt another move at the same time" {
   with_server(() => {
-    Night { ash, ann, bob, cy, .. } = add_night()
+    OakElmAndAsh { ash, ann, bob, cy, .. } = add_oak_elm_and_ash()
     cys = take_proposal().cys
     expect each(admin(), ann.client).delete("/departures/{cys.move}").status() == 204
     expect listed(cy.departures(), "items") == ["02:30-03:00"]
@@ -1063,7 +1019,7 @@ test "a break outlasts its relief, and doesn't adopt another move at the same ti
 
 test "deleting a break deletes its relief, and nothing else" {
   with_server(() => {
-    _ = add_night()
+    _ = add_oak_elm_and_ash()
     cys = take_proposal().cys
     others = departures_except([cys.rest, cys.move])
     expect admin().delete("/departures/{cys.rest}").status() == 204
@@ -1074,7 +1030,7 @@ test "deleting a break deletes its relief, and nothing else" {
 
 test "deleting a shift deletes its breaks' reliefs, but not the breaks that it relieves" {
   with_server(() => {
-    Night { ann, sam, tia, cy, .. } = add_night()
+    OakElmAndAsh { ann, sam, tia, cy, .. } = add_oak_elm_and_ash()
     sams = take_proposal().sams
     others = departures_except([sams.rest, sams.move])
     expect admin().delete("/shifts/{sam.shift}").status() == 204
@@ -1090,7 +1046,7 @@ test "deleting a shift deletes its breaks' reliefs, but not the breaks that it r
 
 test "an aide who deletes their break doesn't delete the helper's move" {
   with_server(() => {
-    Night { ann, cy, .. } = add_night()
+    OakElmAndAsh { ann, cy, .. } = add_oak_elm_and_ash()
     cys = take_proposal().cys
     others = departures_except([cys.rest])
     expect ann.client.delete("/departures/{cys.rest}").status() == 404
@@ -1101,7 +1057,7 @@ test "an aide who deletes their break doesn't delete the helper's move" {
 
 test "a relief slips with its break, and the night is still covered" {
   with_server(() => {
-    Night { ash, ann, cy, .. } = add_night()
+    OakElmAndAsh { ash, ann, cy, .. } = add_oak_elm_and_ash()
     cys = take_proposal().cys
     others = departures_except([cys.rest, cys.move])
     slipped = retime(admin(), cys.rest, "02:50", "03:20", only_if_safe: true)
@@ -1117,7 +1073,7 @@ test "a relief slips with its break, and the night is still covered" {
 
 test "a break can't safely slip to when its helper can't be spared" {
   with_server(() => {
-    bob = add_night().bob
+    bob = add_oak_elm_and_ash().bob
     cys = take_proposal().cys
     _ = mark_absent(bob, "03:10")
     before = all_departures()
@@ -1133,7 +1089,7 @@ test "a break can't safely slip to when its helper can't be spared" {
 
 test "a break can't slip past the end of its helper's shift" {
   with_server(() => {
-    ann = add_night().ann
+    ann = add_oak_elm_and_ash().ann
     cys = take_proposal().cys
     end_shift(ann, "03:10")
     before = all_departures()
@@ -1146,7 +1102,7 @@ test "a break can't slip past the end of its helper's shift" {
 
 test "a relief that's corrected by itself gets both times back from its break's next correction" {
   with_server(() => {
-    Night { ann, cy, .. } = add_night()
+    OakElmAndAsh { ann, cy, .. } = add_oak_elm_and_ash()
     cys = take_proposal().cys
     expect retime(admin(), cys.move, "02:30", "03:15").status() == 200
     expect listed(cy.departures(), "items", ["relief_id"]) == ["02:30-03:00 {cys.move}"]
@@ -1161,7 +1117,7 @@ test "a relief that's corrected by itself gets both times back from its break's 
 
 test "a relief that slips doesn't become the helper's last move" {
   with_server(() => {
-    Night { oak, ann, .. } = add_night()
+    OakElmAndAsh { oak, ann, .. } = add_oak_elm_and_ash()
     cys = take_proposal().cys
     _ = ann.move_to(oak, "03:10", "03:30")
     expect listed(retime(admin(), cys.rest, "02:50", "03:20"), "unsafe_times") == ["03:10-03:20"]
@@ -1171,7 +1127,7 @@ test "a relief that slips doesn't become the helper's last move" {
 
 test "an aide's correction of their break leaves the helper's move, and is judged without it" {
   with_server(() => {
-    Night { ann, cy, .. } = add_night()
+    OakElmAndAsh { ann, cy, .. } = add_oak_elm_and_ash()
     cys = take_proposal().cys
     end_shift(ann, "03:10")
     others = departures_except([cys.rest])
@@ -1187,7 +1143,7 @@ test "an aide's correction of their break leaves the helper's move, and is judge
 
 test "when a break slips just as its helper's colleague asks for one, only one is accepted" {
   with_server(() => {
-    Night { ann, bob, cy, .. } = add_night()
+    OakElmAndAsh { ann, bob, cy, .. } = add_oak_elm_and_ash()
     cys = take_proposal().cys
     statuses = simulate(only: [], () => tasks.map_index(2, i => {
       if i == 1 { return bob.ask("03:00", "03:30").status() }
@@ -1203,7 +1159,7 @@ test "when a break slips just as its helper's colleague asks for one, only one i
 
 test "a break can slip just as its relief is deleted" {
   with_server(() => {
-    cy = add_night().cy
+    cy = add_oak_elm_and_ash().cy
     cys = take_proposal().cys
     statuses = simulate(only: [], () => tasks.map_index(2, i => {
       if i == 1 { return admin().delete("/departures/{cys.move}").status() }
@@ -1237,24 +1193,9 @@ test "a break that was planned before reliefs were remembered has none" {
 
 // ## An absence for the rest of a shift
 
-// Oak needs two staff and has three, and Ash needs its one.
-data TwoWings { oak: Int, ash: Int, ann: Worker, bob: Worker, sue: Worker, cy: Worker }
-
-fn add_two_wings() -> TwoWings {
-  (oak, ash) = (add_wing("Oak", 20), add_wing("Ash", 9))
-  TwoWings {
-    oak,
-    ash,
-    ann: add_worker("Ann", oak),
-    bob: add_worker("Bob", oak),
-    sue: add_worker("Sue", oak, "supervisor"),
-    cy: add_worker("Cy", ash),
-  }
-}
-
 test "someone who went home doesn't count again when their shift's end is corrected" {
   with_server(() => {
-    cy = add_two_wings().cy
+    cy = add_oak_and_ash().cy
     id = mark_absent(cy, "02:00").int_at("id")
     end_shift(cy, "08:00")
     expect listed(cy.departures(), "items", ["id"]) == ["02:00-08:00 {id}"]
@@ -1271,7 +1212,7 @@ test "someone who went home doesn't count again when their shift's end is correc
 
 test "an absence that was sent with its shift's end follows it, and a shorter one doesn't" {
   with_server(() => {
-    TwoWings { bob, cy, .. } = add_two_wings()
+    OakAndAsh { bob, cy, .. } = add_oak_and_ash()
     _ = cy.take_break("06:15", "06:45")
     _ = admin().post("/shifts/{cy.shift}/absences", times_body("02:00", "07:00").finish())
     _ = admin().post("/shifts/{bob.shift}/absences", times_body("05:00", "06:59").finish())
@@ -1298,14 +1239,9 @@ test "someone who goes home just as their shift is extended is absent to its new
 
 // ## A relief that outlasts its break
 
-fn TwoWings.relieve_cy(self) -> Relieved {
-  taken = take_plan([item(@cy.shift, "02:30", "03:00", (@ann.shift, @ash))])
-  Relieved { move: taken.int_at("departures.0.id"), rest: taken.int_at("departures.1.id") }
-}
-
 test "a stretched relief outlasts its break just if it's still needed" {
   with_server(() => {
-    (home, has_gone_home) = (add_two_wings(), each(true, false))
+    (home, has_gone_home) = (add_oak_and_ash(), each(true, false))
     cys = home.relieve_cy()
     if has_gone_home { _ = mark_absent(home.cy, "02:30") }
     expect retime(admin(), cys.move, "02:30", "07:00").status() == 200
@@ -1335,7 +1271,7 @@ test "a relief outlasts its break if the plan's other breaks rely on it" {
 
 test "when two breaks are deleted at once, one of the reliefs that a wing needs outlasts them" {
   with_server(() => {
-    home = add_two_wings()
+    home = add_oak_and_ash()
     _ = add_worker("Di", home.oak)
     first = home.relieve_cy()
     second = take_plan([item(home.cy.shift, "04:00", "05:00", (home.bob.shift, home.ash))])
@@ -1512,7 +1448,7 @@ test "no route changes anything with a token that has been revoked or replaced" 
 
 test "only_if_safe in the URL is refused, and changes no break or move" {
   with_server(() => {
-    home = add_two_wings()
+    home = add_oak_and_ash()
     path = "/shifts/{home.cy.shift}/breaks?only_if_safe={each("true", "false")}"
     refused = admin().post(path, times_body("02:30", "03:00").finish())
     expect refused.status() == 400 and departure_count() == 0

@@ -13,9 +13,9 @@ import server/test_db
 import ./scenes/helpers {
   Member, Worker, add_bare_wing, add_member, add_shift, add_wing, add_worker, admin, all_departures,
   all_records, at, departure_count, departures_except, end_shift, is_refusal, item, items_of,
-  lines_of, listed, mark_absent, night, plan_of, plan_path, proposed, report, retime, set_beds,
-  set_rule, take_plan, terms, times_body, try_ending_shift, with_server, with_server_after,
-  with_token,
+  lines_of, listed, mark_absent, night, plan_of, plan_path, proposed, report, correct,
+  record_queries, set_beds, set_rule, take_plan, terms, times_body, try_ending_shift, with_server,
+  with_server_after, with_token,
 }
 import ./scenes/homes {
   EastAndWest, OakAndAsh, OakElmAndAsh, Relieved, add_east_and_west, add_oak_and_ash,
@@ -260,15 +260,14 @@ test "an aide records, corrects and deletes their breaks and moves" {
     ann = add_worker("Ann", east)
     rest = ann.take_break("02:00", "02:30").int_at("id")
     move = ann.move_to(west, "01:00", "04:00").int_at("id")
-    expect ann.client.patch("/departures/{rest}", `{"ends_at":"2027-03-02T02:40:00Z"}`).status()
-      == 200
+    expect correct(ann.client, rest, end: "02:40").status() == 200
 
-    listed = ann.client.get("/shifts/{ann.shift}/departures")
-    expect listed.text_at("items.0.kind") == "break"
-      and listed.text_at("items.0.ends_at") == at("02:40")
-    expect listed.text_at("items.1.kind") == "move" and listed.int_at("items.1.wing_id") == west
+    shown = ann.departures()
+    expect shown.text_at("items.0.kind") == "break"
+      and shown.text_at("items.0.ends_at") == at("02:40")
+    expect shown.text_at("items.1.kind") == "move" and shown.int_at("items.1.wing_id") == west
     expect ann.client.delete("/departures/{move}").status() == 204
-    expect ann.client.get("/shifts/{ann.shift}/departures").int_at("items.size") == 1
+    expect ann.departures().int_at("items.size") == 1
   })
 }
 
@@ -298,12 +297,11 @@ test "a departure stays inside its shift, whichever of them changes" {
     expect ann.take_break("06:30", "07:01").status() == 409
     expect ann.take_break("03:00", "03:00").status() == 400
     id = ann.take_break("06:30", "07:00").int_at("id")
-    expect ann.client.patch("/departures/{id}", times_body("06:30", "07:01").finish()).status()
-      == 409
+    expect correct(ann.client, id, "06:30", "07:01").status() == 409
     expect admin().patch("/shifts/{ann.shift}", times_body("22:00", "06:59").finish()).status()
       == 409
     expect admin().delete("/shifts/{ann.shift}").status() == 204
-    expect test_db.rows("select id from departure").is_empty()
+    expect departure_count() == 0
   })
 }
 
@@ -318,7 +316,7 @@ test "when a shift is cut short just as a late break is recorded, one of them is
 
     is_cut_short = admin().get(path).text_at("ends_at") == at("06:00")
     expect (statuses[0], statuses[1]) == if is_cut_short { (200, 409) } else { (409, 201) }
-    expect test_db.rows("select id from departure").is_empty() == is_cut_short
+    expect (departure_count() == 0) == is_cut_short
   })
 }
 
@@ -336,7 +334,7 @@ test "a retry doesn't record a break twice, even if a reply is lost" {
     ann.client = ann.client.with_header("idempotency-key", "k")
     _ = simulate(only: [:lost_reply], () => ann.take_break("02:00", "02:30"))
     expect ann.take_break("02:00", "02:30").status() == 201
-    expect ann.client.get("/shifts/{ann.shift}/departures").int_at("items.size") == 1
+    expect ann.departures().int_at("items.size") == 1
   })
 }
 
@@ -595,17 +593,17 @@ test "when a helper's move and break are asked for at once, only one is accepted
 test "stretching a break over others is unsafe, and cutting it back is safe" {
   with_server(() => {
     EastAndWest { bob, cy, di, .. } = add_east_and_west()
-    rest = bob.take_break("02:00", "02:30")
+    rest = bob.take_break("02:00", "02:30").int_at("id")
     _ = (cy.take_break("02:30", "03:00"), di.take_break("02:30", "03:00"))
-    refused = bob.ask_to_end(rest, "02:40")
+    refused = correct(bob.client, rest, end: "02:40", only_if_safe: true)
     expect refused.status() == 409 and refused.text_at("code") == "unsafe"
     expect report().int_at("staff_minutes_short") == 0
 
-    stretched = bob.change_end(rest, "02:40")
+    stretched = correct(bob.client, rest, end: "02:40")
     expect stretched.status() == 200 and listed(stretched, "unsafe_times") == ["02:30-02:40"]
     expect report().int_at("staff_minutes_short") == 10
 
-    cut = bob.ask_to_end(rest, "02:35")
+    cut = correct(bob.client, rest, end: "02:35", only_if_safe: true)
     expect cut.status() == 200 and cut.json_at("unsafe_times") == "[]"
     expect report().int_at("staff_minutes_short") == 5
   })
@@ -614,13 +612,13 @@ test "stretching a break over others is unsafe, and cutting it back is safe" {
 test "a move can safely end only once its wing can spare the helper" {
   with_server(() => {
     EastAndWest { east, ann, bob, .. } = add_east_and_west()
-    _ = admin().post("/shifts/{ann.shift}/absences", times_body("01:00", "04:00").finish())
-    move = bob.move_to(east, "01:00", "05:00")
-    expect bob.ask_to_end(move, "03:00").status() == 409
+    _ = mark_absent(ann, "01:00", "04:00")
+    move = bob.move_to(east, "01:00", "05:00").int_at("id")
+    expect correct(bob.client, move, end: "03:00", only_if_safe: true).status() == 409
 
-    cut = bob.ask_to_end(move, "04:00")
+    cut = correct(bob.client, move, end: "04:00", only_if_safe: true)
     expect cut.status() == 200 and cut.json_at("unsafe_times") == "[]"
-    expect listed(bob.change_end(move, "03:00"), "unsafe_times") == ["03:00-04:00"]
+    expect listed(correct(bob.client, move, end: "03:00"), "unsafe_times") == ["03:00-04:00"]
     expect report().int_at("staff_minutes_short") == 60
   })
 }
@@ -628,11 +626,15 @@ test "a move can safely end only once its wing can spare the helper" {
 test "a correction that's refused for another reason isn't called unsafe" {
   with_server(() => {
     EastAndWest { ann, bob, .. } = add_east_and_west()
-    (rest, absence) = (ann.take_break("02:00", "02:30"), mark_absent(ann, "06:00"))
-    for end in ["02:20", "02:40"] { expect bob.ask_to_end(rest, end).status() == 404 }
-    expect ann.ask_to_end(absence, "06:30").status() == 404
-    expect ann.ask_to_end(rest, "01:00").status() == 400
-    expect ann.ask_to_end(rest, "07:01").body
+    rest = ann.take_break("02:00", "02:30").int_at("id")
+    absence = mark_absent(ann, "06:00").int_at("id")
+    for end in ["02:20", "02:40"] {
+      expect correct(bob.client, rest, end: end, only_if_safe: true).status() == 404
+    }
+
+    expect correct(ann.client, absence, end: "06:30", only_if_safe: true).status() == 404
+    expect correct(ann.client, rest, end: "01:00", only_if_safe: true).status() == 400
+    expect correct(ann.client, rest, end: "07:01", only_if_safe: true).body
       == `{"error":"A shift's breaks, moves and absences have to be inside it."}`
   })
 }
@@ -640,9 +642,14 @@ test "a correction that's refused for another reason isn't called unsafe" {
 test "when a break is stretched just as another is asked for, only one is accepted" {
   with_server(() => {
     EastAndWest { bob, cy, di, .. } = add_east_and_west()
-    (_, rest) = (mark_absent(di, "22:00"), bob.take_break("02:00", "02:30"))
+    (_, rest) = (mark_absent(di, "22:00"), bob.take_break("02:00", "02:30").int_at("id"))
     statuses = simulate(only: [], () => tasks.map_index(2, i => {
-      reply = if i == 0 { bob.ask_to_end(rest, "03:00") } else { cy.ask("02:30", "03:00") }
+      reply = if i == 0 {
+        correct(bob.client, rest, end: "03:00", only_if_safe: true)
+      } else {
+        cy.ask("02:30", "03:00")
+      }
+
       reply.status()
     }))
 
@@ -658,9 +665,9 @@ test "when two helpers cut their moves short at once, one of them has to stay" {
     EastAndWest { east, ann, bob, cy, .. } = add_east_and_west()
     _ = mark_absent(ann, "22:00")
     helpers = [bob, cy]
-    moves = helpers.map(helper => helper.move_to(east, "22:00", "07:00"))
+    moves = helpers.map(helper => helper.move_to(east, "22:00", "07:00").int_at("id"))
     statuses = simulate(only: [], () => tasks.map_index(2, i => {
-      helpers[i].ask_to_end(moves[i], "03:00").status()
+      correct(helpers[i].client, moves[i], end: "03:00", only_if_safe: true).status()
     }))
 
     expect statuses.sorted() == [200, 409]
@@ -843,7 +850,7 @@ test "a break outside the window counts, but a shorter one or an absence doesn't
   with_server(() => {
     OakElmAndAsh { ann, bob, sue, .. } = add_oak_elm_and_ash()
     _ = (ann.take_break("22:30", "23:00"), bob.take_break("00:00", "00:15"))
-    _ = admin().post("/shifts/{sue.shift}/absences", times_body("04:00", "05:00").finish())
+    _ = mark_absent(sue, "04:00", "05:00")
     expect proposed() == [
       "Bob 00:15",
       "Sue 00:45",
@@ -1060,7 +1067,7 @@ test "a relief slips with its break, and the night is still covered" {
     OakElmAndAsh { ash, ann, cy, .. } = add_oak_elm_and_ash()
     cys = take_proposal().cys
     others = departures_except([cys.rest, cys.move])
-    slipped = retime(admin(), cys.rest, "02:50", "03:20", only_if_safe: true)
+    slipped = correct(admin(), cys.rest, "02:50", "03:20", only_if_safe: true)
     expect slipped.status() == 200 and slipped.json_at("unsafe_times") == "[]"
     expect slipped.int_at("id") == cys.rest and slipped.int_at("relief_id") == cys.move
     expect listed(cy.departures(), "items") == ["02:50-03:20"]
@@ -1077,11 +1084,11 @@ test "a break can't safely slip to when its helper can't be spared" {
     cys = take_proposal().cys
     _ = mark_absent(bob, "03:10")
     before = all_departures()
-    refused = retime(admin(), cys.rest, "02:50", "03:20", only_if_safe: true)
+    refused = correct(admin(), cys.rest, "02:50", "03:20", only_if_safe: true)
     expect refused.status() == 409 and refused.text_at("code") == "unsafe"
     expect all_departures() == before
 
-    slipped = retime(admin(), cys.rest, "02:50", "03:20")
+    slipped = correct(admin(), cys.rest, "02:50", "03:20", only_if_safe: false)
     expect slipped.status() == 200 and listed(slipped, "unsafe_times") == ["03:10-03:20"]
     expect [0, 1, 2].map(i => report().int_at("wings.{i}.staff_minutes_short")) == [10, 0, 0]
   })
@@ -1093,9 +1100,9 @@ test "a break can't slip past the end of its helper's shift" {
     cys = take_proposal().cys
     end_shift(ann, "03:10")
     before = all_departures()
-    refused = retime(admin(), cys.rest, "02:50", "03:20", only_if_safe: each(false, true))
+    refused = correct(admin(), cys.rest, "02:50", "03:20", only_if_safe: each(false, true))
     expect refused.status() == 409
-    expect refused.body == retime(admin(), cys.move, "02:50", "03:20").body
+    expect refused.body == correct(admin(), cys.move, "02:50", "03:20").body
     expect all_departures() == before
   })
 }
@@ -1104,12 +1111,11 @@ test "a relief that's corrected by itself gets both times back from its break's 
   with_server(() => {
     OakElmAndAsh { ann, cy, .. } = add_oak_elm_and_ash()
     cys = take_proposal().cys
-    expect retime(admin(), cys.move, "02:30", "03:15").status() == 200
+    expect correct(admin(), cys.move, "02:30", "03:15").status() == 200
     expect listed(cy.departures(), "items", ["relief_id"]) == ["02:30-03:00 {cys.move}"]
 
     start = each("02:35", "02:30")
-    body = json.object().put("starts_at", at(start)).put("only_if_safe", true)
-    expect admin().patch("/departures/{cys.rest}", body.finish()).status() == 200
+    expect correct(admin(), cys.rest, start, only_if_safe: true).status() == 200
     expect listed(cy.departures(), "items") == ["{start}-03:00"]
     expect listed(ann.departures(), "items")[2] == "{start}-03:00"
   })
@@ -1120,7 +1126,7 @@ test "a relief that slips doesn't become the helper's last move" {
     OakElmAndAsh { oak, ann, .. } = add_oak_elm_and_ash()
     cys = take_proposal().cys
     _ = ann.move_to(oak, "03:10", "03:30")
-    expect listed(retime(admin(), cys.rest, "02:50", "03:20"), "unsafe_times") == ["03:10-03:20"]
+    expect listed(correct(admin(), cys.rest, "02:50", "03:20"), "unsafe_times") == ["03:10-03:20"]
     expect listed(report(), "wings.2.periods") == ["03:10-03:20"]
   })
 }
@@ -1131,11 +1137,11 @@ test "an aide's correction of their break leaves the helper's move, and is judge
     cys = take_proposal().cys
     end_shift(ann, "03:10")
     others = departures_except([cys.rest])
-    expect retime(ann.client, cys.rest, "02:35", "03:00").status() == 404
-    expect retime(cy.client, cys.rest, "02:50", "03:20", only_if_safe: true).text_at("code")
+    expect correct(ann.client, cys.rest, "02:35", "03:00").status() == 404
+    expect correct(cy.client, cys.rest, "02:50", "03:20", only_if_safe: true).text_at("code")
       == "unsafe"
 
-    slipped = retime(cy.client, cys.rest, "02:50", "03:20")
+    slipped = correct(cy.client, cys.rest, "02:50", "03:20")
     expect listed(slipped, "unsafe_times") == ["03:00-03:20"]
     expect slipped.int_at("relief_id") == cys.move and departures_except([cys.rest]) == others
   })
@@ -1147,7 +1153,7 @@ test "when a break slips just as its helper's colleague asks for one, only one i
     cys = take_proposal().cys
     statuses = simulate(only: [], () => tasks.map_index(2, i => {
       if i == 1 { return bob.ask("03:00", "03:30").status() }
-      retime(admin(), cys.rest, "02:50", "03:20", only_if_safe: true).status()
+      correct(admin(), cys.rest, "02:50", "03:20", only_if_safe: true).status()
     }))
 
     rest = listed(cy.departures(), "items")[0]
@@ -1163,7 +1169,7 @@ test "a break can slip just as its relief is deleted" {
     cys = take_proposal().cys
     statuses = simulate(only: [], () => tasks.map_index(2, i => {
       if i == 1 { return admin().delete("/departures/{cys.move}").status() }
-      retime(admin(), cys.rest, "02:50", "03:20").status()
+      correct(admin(), cys.rest, "02:50", "03:20").status()
     }))
 
     expect statuses == [200, 204] and departure_count() == 8
@@ -1214,8 +1220,8 @@ test "an absence that was sent with its shift's end follows it, and a shorter on
   with_server(() => {
     OakAndAsh { bob, cy, .. } = add_oak_and_ash()
     _ = cy.take_break("06:15", "06:45")
-    _ = admin().post("/shifts/{cy.shift}/absences", times_body("02:00", "07:00").finish())
-    _ = admin().post("/shifts/{bob.shift}/absences", times_body("05:00", "06:59").finish())
+    _ = mark_absent(cy, "02:00", "07:00")
+    _ = mark_absent(bob, "05:00", "06:59")
     expect try_ending_shift(cy, "06:00").status() == 409
     expect listed(cy.departures(), "items") == ["06:15-06:45", "02:00-07:00"]
 
@@ -1244,7 +1250,7 @@ test "a stretched relief outlasts its break just if it's still needed" {
     (home, has_gone_home) = (add_oak_and_ash(), each(true, false))
     cys = home.relieve_cy()
     if has_gone_home { _ = mark_absent(home.cy, "02:30") }
-    expect retime(admin(), cys.move, "02:30", "07:00").status() == 200
+    expect correct(admin(), cys.move, "02:30", "07:00").status() == 200
 
     expect admin().delete("/departures/{cys.rest}").status() == 204
     kept: List<Text> = if has_gone_home { ["02:30-07:00 {cys.move}"] } else { [] }
@@ -1277,7 +1283,7 @@ test "when two breaks are deleted at once, one of the reliefs that a wing needs 
     second = take_plan([item(home.cy.shift, "04:00", "05:00", (home.bob.shift, home.ash))])
     _ = mark_absent(home.cy, "02:30")
     for move in [first.move, second.int_at("departures.0.id")] {
-      expect retime(admin(), move, "02:30", "07:00").status() == 200
+      expect correct(admin(), move, "02:30", "07:00").status() == 200
     }
 
     rests = [first.rest, second.int_at("departures.1.id")]
@@ -1511,19 +1517,6 @@ test "the roster outlasts a restart" {
   })
 }
 
-// These queries return every record but the aide's own breaks and moves.
-fn out_of_reach(aide: Worker) -> List<Sql> {
-  [
-    "select person::text from person",
-    "select * from qualification",
-    "select * from wing",
-    "select * from staffing_rule",
-    "select * from bed_count",
-    "select * from shift",
-    "select * from departure where (shift_id <> {aide.shift} or kind = 'absence')",
-  ]
-}
-
 fn set_up_wing(name: Str) -> Customer {
   wing = add_wing(name, 10)
   (aide, other) = (add_worker("{name} one", wing), add_worker("{name} two", wing))
@@ -1533,7 +1526,8 @@ fn set_up_wing(name: Str) -> Customer {
   }
 
   rest = aide.ask("03:00", "03:30")
-  expect rest.status() == 201 and aide.ask_to_end(rest, "03:40").status() == 200
+  expect rest.status() == 201
+  expect correct(aide.client, rest.int_at("id"), end: "03:40", only_if_safe: true).status() == 200
   coordinator = add_member("{name} three", "coordinator").client
   planned = item(other.shift, "04:00", "04:45", (aide.shift, wing))
   expect coordinator.post("/break-plan", plan_of([planned])).status() == 201
@@ -1554,7 +1548,7 @@ fn set_up_wing(name: Str) -> Customer {
       ),
       (leaver.client, "/* except /healthz"),
     ],
-    never_changes: out_of_reach(aide).map(query => ([aide.client], query)),
+    never_changes: record_queries(except_own: aide).map(query => ([aide.client], query)),
   }
 }
 
@@ -1575,11 +1569,11 @@ test "an aide's request for a shift changes no record, and works when a coordina
     cat = add_member("Cat", "coordinator")
     for person in [ann.id, bo.id] {
       body = times_body("14:00", "22:00").put("person_id", person).put("wing_id", east).finish()
-      before = out_of_reach(ann).map(query => test_db.rows(query))
+      before = all_records(except_own: ann)
       expect ann.client.post("/shifts", body).status() == 403
-      expect out_of_reach(ann).map(query => test_db.rows(query)) == before
+      expect all_records(except_own: ann) == before
       expect cat.client.post("/shifts", body).status() == 201
-      expect out_of_reach(ann).map(query => test_db.rows(query)) != before
+      expect all_records(except_own: ann) != before
     }
   })
 }

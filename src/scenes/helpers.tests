@@ -39,8 +39,11 @@ pub fn at(clock: Str) -> Text {
   if clock >= "12:00" { "2027-03-01T{clock}:00Z" } else { "2027-03-02T{clock}:00Z" }
 }
 
-pub fn times_body(start: Str, end: Str) -> json.Writer {
-  json.object().put("starts_at", at(start)).put("ends_at", at(end))
+pub fn times_body(start: Str?, end: Str?) -> json.Writer {
+  var body = json.object()
+  if start is some(clock) { body = body.put("starts_at", at(clock)) }
+  if end is some(clock) { body = body.put("ends_at", at(clock)) }
+  body
 }
 
 pub fn night() -> Text { "from={at("22:00")}&to={at("07:00")}" }
@@ -66,17 +69,27 @@ pub fn departures_except(ids: [Int]) -> List<List<Text?>> {
 
 pub fn all_departures() -> List<List<Text?>> { departures_except([]) }
 
-pub fn all_records() -> List<List<Text?>> {
-  test_db.rows("""
-    select person::text from person
-    union all select qualification::text from qualification
-    union all select wing::text from wing
-    union all select staffing_rule::text from staffing_rule
-    union all select bed_count::text from bed_count
-    union all select shift::text from shift
-    union all select departure::text from departure
-    order by 1
-    """)
+// Returns a query for each table's records. They leave out the breaks and moves of `except_own`.
+pub fn record_queries(except_own: Worker? = none) -> List<Sql> {
+  departures: Sql = match except_own {
+    some(aide) => "select * from departure where (shift_id <> {aide.shift} or kind = 'absence')"
+    none => "select * from departure"
+  }
+
+  [
+    "select person::text from person",
+    "select * from qualification",
+    "select * from wing",
+    "select * from staffing_rule",
+    "select * from bed_count",
+    "select * from shift",
+    departures,
+  ]
+}
+
+// Returns each table's rows.
+pub fn all_records(except_own: Worker? = none) -> List<List<List<Text?>>> {
+  record_queries(except_own).map(query => test_db.rows("{query} order by id"))
 }
 
 // ## People
@@ -144,7 +157,7 @@ pub fn add_worker(name: Str, wing: Int, grade: Str = "aide") -> Worker {
 pub fn Worker.shift_end(self) -> Text { @client.get("/shifts/{@shift}").text_at("ends_at") }
 
 pub fn try_ending_shift(worker: Worker, end: Str) -> Reply {
-  admin().patch("/shifts/{worker.shift}", json.object().put("ends_at", at(end)).finish())
+  admin().patch("/shifts/{worker.shift}", times_body(none, end).finish())
 }
 
 pub fn end_shift(worker: Worker, end: Str) { expect try_ending_shift(worker, end).status() == 200 }
@@ -166,36 +179,25 @@ pub fn Worker.ask(self, start: Str, end: Str, wing: Int? = none) -> Reply {
   @client.post("/shifts/{@shift}/moves", body.put("wing_id", id).finish())
 }
 
-pub fn mark_absent(worker: Worker, start: Str) -> Reply {
-  admin()
-    .post("/shifts/{worker.shift}/absences", json.object().put("starts_at", at(start)).finish())
+// With no end, it lasts for the rest of the shift.
+pub fn mark_absent(worker: Worker, start: Str, end: Str? = none) -> Reply {
+  admin().post("/shifts/{worker.shift}/absences", times_body(start, end).finish())
+}
+
+// Corrects a departure, and sends just the fields that are given.
+pub fn correct(
+  client: TestClient,
+  id: Int,
+  start: Str? = none,
+  end: Str? = none,
+  only_if_safe: Bool? = none,
+) -> Reply {
+  var body = times_body(start, end)
+  if only_if_safe is some(asks_first) { body = body.put("only_if_safe", asks_first) }
+  client.patch("/departures/{id}", body.finish())
 }
 
 pub fn Worker.departures(self) -> Reply { @client.get("/shifts/{@shift}/departures") }
-
-// `recorded` is the reply that the departure first got.
-pub fn Worker.change_end(self, recorded: Reply, end: Str) -> Reply {
-  body = json.object().put("ends_at", at(end))
-  @client.patch("/departures/{recorded.int_at("id")}", body.finish())
-}
-
-pub fn Worker.ask_to_end(self, recorded: Reply, end: Str) -> Reply {
-  body = json.object().put("ends_at", at(end)).put("only_if_safe", true)
-  @client.patch("/departures/{recorded.int_at("id")}", body.finish())
-}
-
-pub fn retime(
-  client: TestClient,
-  id: Int,
-  start: Str,
-  end: Str,
-  only_if_safe: Bool = false,
-) -> Reply {
-  client.patch(
-    "/departures/{id}",
-    times_body(start, end).put("only_if_safe", only_if_safe).finish(),
-  )
-}
 
 // ## Break plans
 

@@ -6,109 +6,22 @@ import tasks
 import server/access_test { Customer }
 import server/db { Schema }
 import server/request_search
-import server/scenarios {
-  Reply, TestClient, anonymous, as_user, close, kill, served_routes, start, wait, write,
-}
+import server/scenarios { Reply, anonymous, kill, start, wait }
 import server/test_db
 import ./scenes/helpers {
-  Member, Worker, add_bare_wing, add_member, add_shift, add_wing, add_worker, admin, all_departures,
-  all_records, at, departure_count, departures_except, end_shift, is_refusal, item, items_of,
-  lines_of, listed, mark_absent, night, plan_of, plan_path, proposed, report, correct,
-  record_queries, set_beds, set_rule, take_plan, terms, times_body, try_ending_shift, with_server,
+  Worker, add_bare_wing, add_member, add_shift, add_wing, add_worker, admin, all_departures,
+  all_records, at, correct, departure_count, departures_except, end_shift, is_refusal, item,
+  items_of, lines_of, listed, mark_absent, night, plan_of, plan_path, proposed, record_queries,
+  report, set_beds, set_rule, take_plan, terms, times_body, try_ending_shift, with_server,
   with_server_after, with_token,
 }
 import ./scenes/homes {
   EastAndWest, OakAndAsh, OakElmAndAsh, Relieved, add_east_and_west, add_oak_and_ash,
   add_oak_elm_and_ash,
 }
+import ./scenes/writes { every_write }
 
 with scenarios, Keys, KeyChecks = helpers.fake_keys()
-
-// ## People
-
-test "the admin adds people, and a stranger can't" {
-  with_server(() => {
-    ann = `{"name":"Ann","role":"aide"}`
-    expect admin().post("/people", ann).body == `{"id":2,"name":"Ann","role":"aide"}`
-    expect admin().post("/people", `{"name":" ","role":"aide"}`).status() == 400
-    expect anonymous().post("/people", ann).status() == 401
-    expect with_token("stranger", "a guess").post("/people", ann).status() == 401
-  })
-}
-
-test "only coordinators add people and hand out tokens" {
-  with_server(() => {
-    (ann, cat) = (add_member("Ann"), add_member("Cat", "coordinator"))
-    expect ann.client.get("/people").text_at("items.2.name") == "Cat"
-    expect ann.client.post("/people", `{"name":"Bo","role":"coordinator"}`).status() == 403
-    expect ann.client.post("/people/{cat.id}/token", "").status() == 403
-    expect ann.client.delete("/people/{cat.id}/token").status() == 403
-    expect cat.client.post("/people", `{"name":"Bo","role":"aide"}`).status() == 201
-    expect cat.client.post("/people/99/token", "").status() == 404
-  })
-}
-
-test "a token stops working when it's replaced or revoked" {
-  with_server(() => {
-    (ann, bo) = (add_member("Ann"), add_member("Bo"))
-    expect admin().post("/people/{ann.id}/token", "").status() == 201
-    expect ann.client.get("/people").status() == 401
-    expect bo.client.get("/people").status() == 200
-    expect admin().delete("/people/{bo.id}/token").status() == 204
-    expect bo.client.get("/people").status() == 401
-  })
-}
-
-test "revoking the admin's token doesn't claim to have worked" {
-  with_server(() => {
-    expect add_member("Cat", "coordinator").client.delete("/people/1/token").status() == 409
-    expect admin().get("/people").status() == 200
-  })
-}
-
-test "a token that's stored for the admin signs nobody in" {
-  with_server(() => {
-    ann = add_member("Ann")
-    with db.Pool = db.new_pool(), db.Db = test_db.of_scene() {
-      db.transaction(tx => {
-        tx.execute("delete from person where id = 1")
-        tx.execute("update person set id = 1 where id = {ann.id}")
-      })
-    }
-
-    expect ann.client.get("/people").status() == 401
-  })
-}
-
-// Each person is tried with every two requests in a row.
-test "a person's old tokens stop working just when the reply says that they have" {
-  with_server(() => {
-    cat = add_member("Cat", "coordinator").client
-    everyone = [
-      Member { id: 1, client: admin() },
-      add_member("Ann"),
-      add_member("Di", "coordinator"),
-    ]
-    person = everyone[each(0..everyone.size)]
-    path = "/people/{person.id}/token"
-    var tokens: List<TestClient> = [person.client], valid: Int? = 0
-    for is_replaced in [each(true, false), each(true, false)] {
-      reply = if is_replaced { cat.post(path, "") } else { cat.delete(path) }
-      if reply.status() == 201 {
-        valid = tokens.size
-        tokens.push(with_token("token {tokens.size}", reply.text_at("token")))
-      } else if reply.status() == 204 {
-        valid = none
-      } else {
-        expect reply.status() == 409 and person.id == 1
-      }
-
-      for i, token in tokens {
-        expect token.get("/people").status() == if valid == i { 200 } else { 401 }
-      }
-    }
-  })
-}
 
 // ## Wings
 
@@ -1293,160 +1206,6 @@ test "when two breaks are deleted at once, one of the reliefs that a wing needs 
 
     expect statuses == [204, 204] and departure_count() == 2
     expect report().json_at("is_covered") == "true"
-  })
-}
-
-// ## Every write
-
-// A request that works if a coordinator sends it. `id` goes in the route's path.
-data Write { method: Text, route: Text, id: Int, body: Text }
-
-fn Write.new(method: Str, route: Str, id: Int = 0, body: Str = `{}`) -> Write {
-  Write { method, route, id, body }
-}
-
-fn Write.path(self) -> Text { @route.replace(":id", "{@id}") }
-
-// Sets up a wing, and returns a request for each route that writes, in an order in which they work.
-fn every_write() -> List<Write> {
-  wing = add_wing("East", 0)
-  ann = add_worker("Ann", wing)
-  rest = ann.take_break("23:00", "23:10").int_at("id")
-  from = json.object().put("starts_at", at("03:00"))
-  rule = (copy from).put("residents_per_staff", 5).put("min_staff", 1).put("min_supervisors", 0)
-  next_shift = times_body("07:00", "09:00").put("person_id", ann.id).put("wing_id", wing)
-  move = times_body("01:00", "01:10").put("wing_id", wing)
-  writes: List<Write> = [
-    Write("POST", "/people", body: `{"name":"Bo","role":"coordinator"}`),
-    Write("POST", "/people/:id/token", ann.id),
-    Write("DELETE", "/people/:id/token", ann.id),
-    Write("POST", "/people/:id/qualifications", ann.id, terms("supervisor")),
-    Write("PUT", "/qualifications/:id", 1, terms("trainee")),
-    Write("DELETE", "/qualifications/:id", 1),
-    Write("POST", "/shifts", body: next_shift.finish()),
-    Write("PATCH", "/shifts/:id", ann.shift, times_body("22:00", "06:00").finish()),
-    Write("POST", "/shifts/:id/breaks", ann.shift, times_body("00:00", "00:10").finish()),
-    Write("POST", "/shifts/:id/moves", ann.shift, move.finish()),
-    Write("POST", "/shifts/:id/absences", ann.shift, times_body("05:00", "05:10").finish()),
-    Write("POST", "/break-plan", body: plan_of([item(ann.shift, "02:00", "02:30")])),
-    Write("PATCH", "/departures/:id", rest, times_body("23:00", "23:20").finish()),
-    Write("DELETE", "/departures/:id", rest),
-    Write("DELETE", "/shifts/:id", ann.shift),
-    Write("POST", "/wings", body: `{"name":"West"}`),
-    Write("POST", "/wings/:id/rules", wing, rule.finish()),
-    Write("DELETE", "/rules/:id", 1),
-    Write("POST", "/wings/:id/bed-counts", wing, from.put("occupied", 5).finish()),
-    Write("DELETE", "/bed-counts/:id", 1),
-  ]
-
-  // A route that's added later has to be listed too.
-  expect writes.map(one => (copy one.method, copy one.route)).sorted()
-    == served_routes().filter(((method, _)) => method != "GET").sorted()
-  writes
-}
-
-// ## A token that ends during a request
-
-// Sends a request whose body takes a second to arrive, and calls `meanwhile` halfway through.
-fn send_slowly(client: TestClient, method: Str, path: Str, body: Str, meanwhile: fn()) -> Reply {
-  var head = "{method} {path} HTTP/1.1\r\nhost: 127.0.0.1\r\ncontent-length: {body.size}\r\n"
-  for (name, value) in client.headers { head.add("{name}: {value}\r\n") }
-  expect write("held", "{head}content-type: application/json\r\n\r\n", 500ms)
-    .all(reply => reply.end is not :status(_))
-  meanwhile()
-  wait(500ms)
-  replies = write("held", body, 5s)
-  close("held")
-  replies[0]
-}
-
-fn revoke(person: Int) {
-  expect admin().delete("/people/{person}/token").status() == 204
-}
-
-test "a coordinator who's being revoked can't get a new token, or add a coordinator" {
-  with_server(() => {
-    di = add_member("Di", "coordinator")
-    (path, body) =
-      each(("/people/2/token", `{}`), ("/people", `{"name":"Di again","role":"coordinator"}`))
-    expect send_slowly(di.client, "POST", path, body, () => revoke(di.id)).status() == 401
-    expect admin().get("/people").int_at("items.size") == 2
-    expect test_db.rows("select id from person where token_hash is not null").is_empty()
-  })
-}
-
-test "an aide who's being revoked can't record a break" {
-  with_server(() => {
-    bob = add_worker("Bob", add_wing("Oak", 20))
-    (path, body) = ("/shifts/{bob.shift}/breaks", times_body("02:30", "03:00").finish())
-    expect send_slowly(bob.client, "POST", path, body, () => revoke(bob.id)).status() == 401
-    expect departure_count() == 0
-  })
-}
-
-test "a token that's being replaced can't undo that, and the new one can replace itself" {
-  with_server(() => {
-    di = add_member("Di", "coordinator")
-    path = "/people/{di.id}/token"
-    var token = ""
-    held = send_slowly(di.client, "POST", path, `{}`, () => {
-      token = admin().post(path, "").text_at("token")
-    })
-
-    expect held.status() == 401
-    expect with_token("Di anew", token).post(path, "").status() == 201
-  })
-}
-
-test "a coordinator who replaces her token just as it's revoked is left with none" {
-  with_server(() => {
-    di = add_member("Di", "coordinator")
-    path = "/people/{di.id}/token"
-    statuses = simulate(only: [], () => tasks.map_index(2, i => {
-      reply = if i == 0 { admin().delete(path) } else { di.client.post(path, `{}`) }
-      reply.status()
-    }))
-
-    expect statuses[0] == 204 and statuses[1] is 201 | 401
-    expect test_db.rows("select id from person where token_hash is not null").is_empty()
-  })
-}
-
-test "a request that's very slow or very large is refused just when its token has ended" {
-  with_server(() => {
-    di = add_member("Di", "coordinator")
-    (delay, is_revoked) = (each(0s, 10s), each(false, true))
-    body = plan_of([]) + " ".repeat(each(0, 100_000))
-    held = send_slowly(di.client, "POST", "/break-plan", body, () => {
-      if is_revoked { revoke(di.id) }
-      wait(delay)
-    })
-
-    expect held.status() == if is_revoked { 401 } else { 201 }
-  })
-}
-
-test "no route changes anything with a token that has been revoked or replaced" {
-  with_server(() => {
-    (writes, is_replaced, delay) = (every_write(), each(false, true), each(0s, 10s))
-    path = "/people/{add_member("Di", "coordinator").id}/token"
-    for request in writes {
-      di = with_token("Di", admin().post(path, "").text_at("token"))
-      var when_told = all_records()
-      held = send_slowly(di, request.method, request.path(), request.body, () => {
-        ended = if is_replaced { admin().post(path, "") } else { admin().delete(path) }
-        expect ended.status() == if is_replaced { 201 } else { 204 }
-        when_told = all_records()
-        wait(delay)
-      })
-
-      expect held.status() == 401 and all_records() == when_told
-      expect held.body == di.get("/people").body
-
-      // It was only the token that was wrong.
-      renewed = with_token("Di", admin().post(path, "").text_at("token"))
-      expect renewed.call(request.method, request.path(), request.body).status() is 200..=204
-    }
   })
 }
 

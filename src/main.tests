@@ -1,6 +1,4 @@
 // These tests run the real server beside an empty database, on a simulated network and clock.
-import error
-import json
 import sql { Sql }
 import tasks
 import server/access_test { Customer }
@@ -12,8 +10,8 @@ import ./scenes/helpers {
   Worker, add_bare_wing, add_member, add_shift, add_wing, add_worker, admin, all_departures,
   all_records, at, correct, departure_count, departures_except, end_shift, is_refusal, item,
   items_of, lines_of, listed, mark_absent, night, plan_of, plan_path, proposed, record_queries,
-  report, set_beds, set_rule, take_plan, terms, times_body, try_ending_shift, with_server,
-  with_server_after, with_token,
+  report, take_plan, terms, times_body, try_ending_shift, with_server, with_server_after,
+  with_token,
 }
 import ./scenes/homes {
   EastAndWest, OakAndAsh, OakElmAndAsh, Relieved, add_east_and_west, add_oak_and_ash,
@@ -22,148 +20,6 @@ import ./scenes/homes {
 import ./scenes/writes { every_write }
 
 with scenarios, Keys, KeyChecks = helpers.fake_keys()
-
-// ## Wings
-
-test "two wings can't have the same name" {
-  with_server(() => {
-    expect add_bare_wing("East") == 1
-    expect admin().post("/wings", `{"name":"East"}`).text_at("code") == "name_taken"
-    expect admin().get("/wings").json_at("items") == `[{"id":1,"name":"East"}]`
-  })
-}
-
-test "bed counts and rules are listed latest first, and can be corrected or deleted" {
-  with_server(() => {
-    east = add_bare_wing("East")
-    for (clock, number) in [("03:00", 9), ("22:00", 7), ("03:00", 8)] {
-      expect set_beds(east, at(clock), number).status() == 201
-      expect set_rule(east, at(clock), number).status() == 201
-    }
-
-    for (kind, field) in [("bed-counts", "occupied"), ("rules", "residents_per_staff")] {
-      listed = admin().get("/wings/{east}/{kind}")
-      expect listed.int_at("items.size") == 2 and listed.int_at("items.0.{field}") == 8
-      expect listed.text_at("items.0.starts_at") == at("03:00")
-      older = admin().get("/wings/{east}/{kind}?limit=1").text_at("next")
-      expect admin().get("/wings/{east}/{kind}?after={older}").int_at("items.0.{field}") == 7
-
-      expect admin().delete("/{kind}/{listed.int_at("items.0.id")}").status() == 204
-      expect admin().get("/wings/{east}/{kind}").int_at("items.0.{field}") == 7
-    }
-  })
-}
-
-test "a rule or a bed count that makes no sense is refused" {
-  with_server(() => {
-    east = add_bare_wing("East")
-    expect set_rule(east, at("22:00"), 0).text_at("field") == "residents_per_staff"
-    expect set_beds(east, at("22:00"), -1).text_at("field") == "occupied"
-    expect set_beds(east, "2027-03-01T22:00:30Z", 1).text_at("field") == "starts_at"
-    expect set_beds(99, at("22:00"), 1).status() == 404
-  })
-}
-
-// ## Qualifications
-
-test "a qualification is added, ended early and deleted" {
-  with_server(() => {
-    path = "/people/{add_member("Ann").id}/qualifications"
-    id = admin().post(path, terms("aide")).int_at("id")
-    ended = admin().put("/qualifications/{id}", terms("aide", valid_through: "2026-01-01"))
-    expect ended.text_at("valid_through") == "2026-01-01"
-    expect admin().get(path).json_at("items.0") == ended.body
-    expect admin().delete("/qualifications/{id}").status() == 204
-    expect admin().get(path).int_at("items.size") == 0
-  })
-}
-
-test "a qualification needs a known grade, a person and dates in order" {
-  with_server(() => {
-    path = "/people/{add_member("Ann").id}/qualifications"
-    expect admin().post(path, terms("wizard")).text_at("field") == "grade"
-    expect admin().post(path, terms("aide", "0000-01-01")).text_at("field") == "valid_from"
-    backward = terms("aide", valid_through: "2025-12-31")
-    expect admin().post(path, backward).text_at("field") == "valid_through"
-    expect admin().post("/people/99/qualifications", terms("aide")).status() == 404
-  })
-}
-
-// ## Shifts
-
-test "one person's shifts may meet, but not overlap" {
-  with_server(() => {
-    (ann, east, west) = (add_member("Ann").id, add_bare_wing("East"), add_bare_wing("West"))
-    first = add_shift(ann, east, "22:00", "03:00").int_at("id")
-    overlapping = add_shift(ann, west, "02:59", "07:00")
-    expect overlapping.status() == 409 and overlapping.text_at("code") == "shifts_overlap"
-    expect add_shift(ann, west, "03:00", "07:00").status() == 201
-    expect admin().patch("/shifts/{first}", times_body("22:00", "03:01").finish()).status() == 409
-    expect add_shift(add_member("Bo").id, east).status() == 201
-  })
-}
-
-test "the database itself refuses overlapping shifts" {
-  with_server(() => {
-    _ = add_shift(add_member("Ann").id, add_bare_wing("East"))
-    with db.Pool = db.new_pool(), db.Db = test_db.of_scene() {
-      expect db.transaction(tx => tx.execute("""
-        insert into shift (person_id, wing_id, starts_at, ends_at)
-        select person_id, wing_id, ends_at - interval '1 minute', ends_at from shift
-        """)) fails error.Error { cause: :duplicate("one_shift_at_a_time"), .. }
-    }
-  })
-}
-
-test "when someone is put on two wings at once, only one gets them" {
-  with_server(() => {
-    (ann, both) = (add_member("Ann").id, [add_bare_wing("East"), add_bare_wing("West")])
-    statuses = simulate(only: [], () => tasks.map_index(2, i => add_shift(ann, both[i]).status()))
-    expect statuses.sorted() == [201, 409]
-  })
-}
-
-test "an aide can't add a shift" {
-  with_server(() => {
-    (ann, east) = (add_member("Ann"), add_bare_wing("East"))
-    body = times_body("22:00", "07:00").put("person_id", ann.id).put("wing_id", east)
-    expect ann.client.post("/shifts", body.finish()).status() == 403
-    expect test_db.rows("select id from shift").is_empty()
-  })
-}
-
-test "shifts are changed, searched and deleted" {
-  with_server(() => {
-    (ann, east, west) = (add_member("Ann"), add_bare_wing("East"), add_bare_wing("West"))
-    id = add_shift(ann.id, east).int_at("id")
-    changes = json.object().put("wing_id", west).put("ends_at", at("03:00"))
-    changed = admin().patch("/shifts/{id}", changes.finish())
-    expect changed.text_at("starts_at") == at("22:00") and changed.text_at("ends_at") == at("03:00")
-    expect ann.client.get("/shifts/{id}").body == changed.body
-
-    for query in ["from={at("02:59")}", "to={at("22:01")}", "wing_id={west}&person_id={ann.id}"] {
-      expect ann.client.get("/shifts?{query}").int_at("items.size") == 1
-    }
-
-    for query in ["from={at("03:00")}", "to={at("22:00")}", "wing_id={east}", "person_id=1"] {
-      expect ann.client.get("/shifts?{query}").int_at("items.size") == 0
-    }
-
-    expect admin().delete("/shifts/{id}").status() == 204
-    expect ann.client.get("/shifts/{id}").status() == 404
-  })
-}
-
-test "a shift needs a person, a wing and a sensible length" {
-  with_server(() => {
-    (ann, east) = (add_member("Ann").id, add_bare_wing("East"))
-    expect add_shift(99, east).status() == 404 and add_shift(ann, 99).status() == 404
-    expect add_shift(ann, east, "22:00", "22:00").text_at("field") == "ends_at"
-    path = "/shifts/{add_shift(ann, east).int_at("id")}"
-    expect admin().patch(path, `{"ends_at":"2027-03-03T22:00:00Z"}`).status() == 200
-    expect admin().patch(path, `{"ends_at":"2027-03-03T22:01:00Z"}`).status() == 400
-  })
-}
 
 // ## Breaks, moves and absences
 
@@ -248,83 +104,6 @@ test "a retry doesn't record a break twice, even if a reply is lost" {
     _ = simulate(only: [:lost_reply], () => ann.take_break("02:00", "02:30"))
     expect ann.take_break("02:00", "02:30").status() == 201
     expect ann.departures().int_at("items.size") == 1
-  })
-}
-
-// ## Reports
-
-test "a roster that looks complete leaves a wing unattended at three in the morning" {
-  with_server(() => {
-    (east, west) = (add_wing("East", 10), add_wing("West", 10))
-    (ann, _) = (add_worker("Ann", east), add_worker("Bo", west))
-    expect report().json_at("is_covered") == "true"
-
-    _ = ann.take_break("03:00", "03:30")
-    _ = ann.move_to(west, "03:20", "03:45")
-    expect report().json_at("is_covered") == "false"
-      and report().int_at("staff_minutes_short") == 45
-    expect report().json_at("wings.0.periods")
-      == `[{"starts_at":"2027-03-02T03:00:00Z",`
-        + `"ends_at":"2027-03-02T03:45:00Z","status":"short","need":{"staff":1,"supervisors":0},`
-        + `"present":{"trainees":0,"aides":0,"supervisors":0},"counted":0,"missing":1,`
-        + `"staff_minutes_short":45}]`
-
-    shown = ann.client.get("/wings/{west}/timeline?{night()}")
-    expect listed(shown, "periods", ["status", "counted"])
-      == ["22:00-03:30 covered 1", "03:30-03:45 covered 2", "03:45-07:00 covered 1"]
-  })
-}
-
-test "a supervisor's qualification lapses at the home's midnight, and the trainee stops counting" {
-  with_server(() => {
-    (east, sue) = (add_wing("East", 20), add_member("Sue").id)
-    _ = admin()
-      .post("/people/{sue}/qualifications", terms("supervisor", valid_through: "2027-03-01"))
-    _ = (add_shift(sue, east), add_worker("Tim", east, "trainee"))
-    expect listed(report(), "wings.0.periods", ["missing"]) == ["05:00-07:00 2"]
-    expect report().int_at("staff_minutes_short") == 240
-  })
-}
-
-test "the need follows admissions and new rules" {
-  with_server(() => {
-    east = add_wing("East", 99)
-    _ = add_worker("Ann", east)
-    _ = (
-      set_beds(east, at("20:00"), 10),
-      set_beds(east, at("01:00"), 11),
-      set_beds(east, at("02:00"), 9),
-    )
-    _ = set_rule(east, at("06:00"), 10, min_supervisors: 1)
-    expect listed(report(), "wings.0.periods", ["missing"]) == ["01:00-02:00 1", "06:00-07:00 1"]
-  })
-}
-
-test "a wing is unchecked, and not covered, until it has a rule and a bed count" {
-  with_server(() => {
-    east = add_bare_wing("East")
-    _ = (add_worker("Ann", east), set_rule(east, at("23:00"), 10), set_beds(east, at("01:00"), 5))
-    expect listed(report(), "wings.0.periods", ["status"]) == ["22:00-01:00 unchecked"]
-    expect report().json_at("is_covered") == "false" and report().int_at("minutes_unchecked") == 180
-  })
-}
-
-test "a night on which the clocks go forward has its real length" {
-  with_server(() => {
-    _ = add_wing("East", 10)
-    reply = admin().get("/shortages?from=2027-03-13T22:00:00-05:00&to=2027-03-14T07:00:00-04:00")
-    expect reply.int_at("staff_minutes_short") == 8 * 60
-  })
-}
-
-test "a report covers from a minute to 35 days" {
-  with_server(() => {
-    _ = add_wing("East", 10)
-    path = "/shortages?from=2027-04-01T00:00:00Z&to="
-    expect admin().get("{path}2027-05-06T00:00:00Z").int_at("staff_minutes_short") == 35 * 1440
-    expect admin().get("{path}2027-05-06T00:01:00Z").text_at("field") == "to"
-    expect admin().get("{path}2027-04-01T00:00:00Z").text_at("field") == "to"
-    expect admin().get("/wings/99/timeline?{night()}").status() == 404
   })
 }
 

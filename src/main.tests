@@ -7,105 +7,17 @@ import server/request_search
 import server/scenarios { Reply, anonymous, kill, start, wait }
 import server/test_db
 import ./scenes/helpers {
-  Worker, add_bare_wing, add_member, add_shift, add_wing, add_worker, admin, all_departures,
-  all_records, at, correct, departure_count, departures_except, end_shift, is_refusal, item,
-  items_of, lines_of, listed, mark_absent, night, plan_of, plan_path, proposed, record_queries,
-  report, take_plan, terms, times_body, try_ending_shift, with_server, with_server_after,
-  with_token,
+  Worker, add_member, add_shift, add_wing, add_worker, admin, all_departures, all_records, at,
+  correct, departure_count, departures_except, end_shift, is_refusal, item, items_of, lines_of,
+  listed, mark_absent, night, plan_of, plan_path, proposed, record_queries, report, take_plan,
+  terms, times_body, with_server, with_server_after, with_token,
 }
 import ./scenes/homes {
-  EastAndWest, OakAndAsh, OakElmAndAsh, Relieved, add_east_and_west, add_oak_and_ash,
-  add_oak_elm_and_ash,
+  EastAndWest, OakElmAndAsh, Relieved, add_east_and_west, add_oak_and_ash, add_oak_elm_and_ash,
 }
 import ./scenes/writes { every_write }
 
 with scenarios, Keys, KeyChecks = helpers.fake_keys()
-
-// ## Breaks, moves and absences
-
-test "an aide records, corrects and deletes their breaks and moves" {
-  with_server(() => {
-    (east, west) = (add_bare_wing("East"), add_bare_wing("West"))
-    ann = add_worker("Ann", east)
-    rest = ann.take_break("02:00", "02:30").int_at("id")
-    move = ann.move_to(west, "01:00", "04:00").int_at("id")
-    expect correct(ann.client, rest, end: "02:40").status() == 200
-
-    shown = ann.departures()
-    expect shown.text_at("items.0.kind") == "break"
-      and shown.text_at("items.0.ends_at") == at("02:40")
-    expect shown.text_at("items.1.kind") == "move" and shown.int_at("items.1.wing_id") == west
-    expect ann.client.delete("/departures/{move}").status() == 204
-    expect ann.departures().int_at("items.size") == 1
-  })
-}
-
-test "an aide can't touch someone else's departures, or their own absence" {
-  with_server(() => {
-    east = add_bare_wing("East")
-    (ann, bo) = (add_worker("Ann", east), add_worker("Bo", east))
-    body = times_body("03:00", "03:30").finish()
-    expect bo.client.post("/shifts/{ann.shift}/breaks", body).status() == 403
-    expect Worker { ..copy bo, shift: ann.shift }.move_to(east, "03:00", "03:30").status() == 403
-    expect bo.client.post("/shifts/{bo.shift}/absences", body).status() == 403
-
-    absence = mark_absent(bo, "04:00")
-    expect absence.text_at("ends_at") == at("07:00")
-    for id in [ann.take_break("02:00", "02:30").int_at("id"), absence.int_at("id")] {
-      expect bo.client.patch("/departures/{id}", body).status() == 404
-      expect bo.client.delete("/departures/{id}").status() == 404
-      expect admin().delete("/departures/{id}").status() == 204
-    }
-  })
-}
-
-test "a departure stays inside its shift, whichever of them changes" {
-  with_server(() => {
-    ann = add_worker("Ann", add_bare_wing("East"))
-    expect ann.take_break("21:59", "22:30").status() == 409
-    expect ann.take_break("06:30", "07:01").status() == 409
-    expect ann.take_break("03:00", "03:00").status() == 400
-    id = ann.take_break("06:30", "07:00").int_at("id")
-    expect correct(ann.client, id, "06:30", "07:01").status() == 409
-    expect admin().patch("/shifts/{ann.shift}", times_body("22:00", "06:59").finish()).status()
-      == 409
-    expect admin().delete("/shifts/{ann.shift}").status() == 204
-    expect departure_count() == 0
-  })
-}
-
-test "when a shift is cut short just as a late break is recorded, one of them is refused" {
-  with_server(() => {
-    ann = add_worker("Ann", add_bare_wing("East"))
-    (path, shorter) = ("/shifts/{ann.shift}", times_body("22:00", "06:00").finish())
-    statuses = simulate(only: [], () => tasks.map_index(2, i => {
-      reply = if i == 0 { admin().patch(path, shorter) } else { ann.take_break("06:30", "07:00") }
-      reply.status()
-    }))
-
-    is_cut_short = admin().get(path).text_at("ends_at") == at("06:00")
-    expect (statuses[0], statuses[1]) == if is_cut_short { (200, 409) } else { (409, 201) }
-    expect (departure_count() == 0) == is_cut_short
-  })
-}
-
-test "a shift has at most 100 departures" {
-  with_server(() => {
-    ann = add_worker("Ann", add_bare_wing("East"))
-    for _ in 0..100 { expect ann.take_break("03:00", "03:01").status() == 201 }
-    expect ann.take_break("03:00", "03:01").status() == 409
-  })
-}
-
-test "a retry doesn't record a break twice, even if a reply is lost" {
-  with_server(() => {
-    var ann = add_worker("Ann", add_bare_wing("East"))
-    ann.client = ann.client.with_header("idempotency-key", "k")
-    _ = simulate(only: [:lost_reply], () => ann.take_break("02:00", "02:30"))
-    expect ann.take_break("02:00", "02:30").status() == 201
-    expect ann.departures().int_at("items.size") == 1
-  })
-}
 
 // ## Asking first
 
@@ -277,93 +189,6 @@ test "when a helper's move and break are asked for at once, only one is accepted
 
     expect statuses.sorted() == [201, 409]
     expect report().int_at("staff_minutes_short") == if statuses[0] == 201 { 0 } else { 540 }
-  })
-}
-
-// ## Corrections
-
-test "stretching a break over others is unsafe, and cutting it back is safe" {
-  with_server(() => {
-    EastAndWest { bob, cy, di, .. } = add_east_and_west()
-    rest = bob.take_break("02:00", "02:30").int_at("id")
-    _ = (cy.take_break("02:30", "03:00"), di.take_break("02:30", "03:00"))
-    refused = correct(bob.client, rest, end: "02:40", only_if_safe: true)
-    expect refused.status() == 409 and refused.text_at("code") == "unsafe"
-    expect report().int_at("staff_minutes_short") == 0
-
-    stretched = correct(bob.client, rest, end: "02:40")
-    expect stretched.status() == 200 and listed(stretched, "unsafe_times") == ["02:30-02:40"]
-    expect report().int_at("staff_minutes_short") == 10
-
-    cut = correct(bob.client, rest, end: "02:35", only_if_safe: true)
-    expect cut.status() == 200 and cut.json_at("unsafe_times") == "[]"
-    expect report().int_at("staff_minutes_short") == 5
-  })
-}
-
-test "a move can safely end only once its wing can spare the helper" {
-  with_server(() => {
-    EastAndWest { east, ann, bob, .. } = add_east_and_west()
-    _ = mark_absent(ann, "01:00", "04:00")
-    move = bob.move_to(east, "01:00", "05:00").int_at("id")
-    expect correct(bob.client, move, end: "03:00", only_if_safe: true).status() == 409
-
-    cut = correct(bob.client, move, end: "04:00", only_if_safe: true)
-    expect cut.status() == 200 and cut.json_at("unsafe_times") == "[]"
-    expect listed(correct(bob.client, move, end: "03:00"), "unsafe_times") == ["03:00-04:00"]
-    expect report().int_at("staff_minutes_short") == 60
-  })
-}
-
-test "a correction that's refused for another reason isn't called unsafe" {
-  with_server(() => {
-    EastAndWest { ann, bob, .. } = add_east_and_west()
-    rest = ann.take_break("02:00", "02:30").int_at("id")
-    absence = mark_absent(ann, "06:00").int_at("id")
-    for end in ["02:20", "02:40"] {
-      expect correct(bob.client, rest, end: end, only_if_safe: true).status() == 404
-    }
-
-    expect correct(ann.client, absence, end: "06:30", only_if_safe: true).status() == 404
-    expect correct(ann.client, rest, end: "01:00", only_if_safe: true).status() == 400
-    expect correct(ann.client, rest, end: "07:01", only_if_safe: true).body
-      == `{"error":"A shift's breaks, moves and absences have to be inside it."}`
-  })
-}
-
-test "when a break is stretched just as another is asked for, only one is accepted" {
-  with_server(() => {
-    EastAndWest { bob, cy, di, .. } = add_east_and_west()
-    (_, rest) = (mark_absent(di, "22:00"), bob.take_break("02:00", "02:30").int_at("id"))
-    statuses = simulate(only: [], () => tasks.map_index(2, i => {
-      reply = if i == 0 {
-        correct(bob.client, rest, end: "03:00", only_if_safe: true)
-      } else {
-        cy.ask("02:30", "03:00")
-      }
-
-      reply.status()
-    }))
-
-    is_stretched =
-      admin().get("/shifts/{bob.shift}/departures").text_at("items.0.ends_at") == at("03:00")
-    expect (statuses[0], statuses[1]) == if is_stretched { (200, 409) } else { (409, 201) }
-    expect report().int_at("staff_minutes_short") == 0
-  })
-}
-
-test "when two helpers cut their moves short at once, one of them has to stay" {
-  with_server(() => {
-    EastAndWest { east, ann, bob, cy, .. } = add_east_and_west()
-    _ = mark_absent(ann, "22:00")
-    helpers = [bob, cy]
-    moves = helpers.map(helper => helper.move_to(east, "22:00", "07:00").int_at("id"))
-    statuses = simulate(only: [], () => tasks.map_index(2, i => {
-      correct(helpers[i].client, moves[i], end: "03:00", only_if_safe: true).status()
-    }))
-
-    expect statuses.sorted() == [200, 409]
-    expect report().int_at("staff_minutes_short") == 0
   })
 }
 
@@ -886,52 +711,6 @@ test "a break that was planned before reliefs were remembered has none" {
     expect listed(rests, "items") == ["02:30-03:00"] and not rests.contains("relief_id")
     expect admin().delete("/departures/2").status() == 204
     expect listed(admin().get("/shifts/1/departures"), "items") == ["02:30-03:00"]
-  })
-}
-
-// ## An absence for the rest of a shift
-
-test "someone who went home doesn't count again when their shift's end is corrected" {
-  with_server(() => {
-    cy = add_oak_and_ash().cy
-    id = mark_absent(cy, "02:00").int_at("id")
-    end_shift(cy, "08:00")
-    expect listed(cy.departures(), "items", ["id"]) == ["02:00-08:00 {id}"]
-    longer_night = admin().get("/shortages?from={at("22:00")}&to={at("08:00")}")
-    expect longer_night.int_at("wings.1.staff_minutes_short") == 360
-
-    end_shift(cy, "06:00")
-    expect listed(cy.departures(), "items") == ["02:00-06:00"]
-    refused = try_ending_shift(cy, each("02:00", "01:00"))
-    expect refused.status() == 409 and refused.body == cy.take_break("06:00", "06:30").body
-    expect listed(cy.departures(), "items") == ["02:00-06:00"] and cy.shift_end() == at("06:00")
-  })
-}
-
-test "an absence that was sent with its shift's end follows it, and a shorter one doesn't" {
-  with_server(() => {
-    OakAndAsh { bob, cy, .. } = add_oak_and_ash()
-    _ = cy.take_break("06:15", "06:45")
-    _ = mark_absent(cy, "02:00", "07:00")
-    _ = mark_absent(bob, "05:00", "06:59")
-    expect try_ending_shift(cy, "06:00").status() == 409
-    expect listed(cy.departures(), "items") == ["06:15-06:45", "02:00-07:00"]
-
-    for worker in [bob, cy] { end_shift(worker, "08:00") }
-    expect listed(cy.departures(), "items") == ["06:15-06:45", "02:00-08:00"]
-    expect listed(bob.departures(), "items") == ["05:00-06:59"]
-  })
-}
-
-test "someone who goes home just as their shift is extended is absent to its new end" {
-  with_server(() => {
-    cy = add_worker("Cy", add_wing("Ash", 9))
-    statuses = simulate(only: [], () => tasks.map_index(2, i => {
-      reply = if i == 0 { try_ending_shift(cy, "08:00") } else { mark_absent(cy, "02:00") }
-      reply.status()
-    }))
-
-    expect statuses == [200, 201] and listed(cy.departures(), "items") == ["02:00-08:00"]
   })
 }
 

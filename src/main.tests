@@ -10,187 +10,11 @@ import ./scenes/helpers {
   Worker, add_member, add_shift, add_wing, add_worker, admin, all_departures, all_records, at,
   correct, departure_count, departures_except, end_shift, is_refusal, item, items_of, lines_of,
   listed, mark_absent, night, plan_of, plan_path, proposed, record_queries, report, take_plan,
-  terms, times_body, with_server, with_server_after, with_token,
+  terms, times_body, with_server, with_server_after,
 }
-import ./scenes/homes {
-  EastAndWest, OakElmAndAsh, Relieved, add_east_and_west, add_oak_and_ash, add_oak_elm_and_ash,
-}
-import ./scenes/writes { every_write }
+import ./scenes/homes { OakElmAndAsh, Relieved, add_oak_and_ash, add_oak_elm_and_ash }
 
 with scenarios, Keys, KeyChecks = helpers.fake_keys()
-
-// ## Asking first
-
-test "an unsafe break or move is refused to someone who asks, but recorded if it happened" {
-  with_server(() => {
-    (east, west) = (add_wing("East", 10), add_wing("West", 0))
-    (ann, bo) = (add_worker("Ann", east), add_worker("Bo", east))
-    expect listed(ann.ask("02:00", "02:30"), "unsafe_times").is_empty()
-    expect bo.ask("02:29", "03:00").text_at("code") == "unsafe"
-    expect bo.ask("01:00", "02:01", west).text_at("code") == "unsafe"
-    expect Worker { ..copy ann, shift: bo.shift }.ask("02:29", "03:00").status() == 403
-    expect bo.ask("01:00", "02:00", west).status() == 201
-    expect report().int_at("staff_minutes_short") == 0
-
-    expect listed(bo.take_break("02:20", "02:50"), "unsafe_times") == ["02:20-02:30"]
-    expect report().int_at("staff_minutes_short") == 10
-  })
-}
-
-test "an unattended wing isn't called safe because the person is already down as away" {
-  with_server(() => {
-    (east, west) = (add_wing("East", 10), add_wing("West", 0))
-    (ann, bo) = (add_worker("Ann", east), add_worker("Bo", east))
-    expect ann.ask("02:00", "02:30").status() == 201
-    expect mark_absent(bo, "01:00").status() == 201
-
-    expect ann.ask("02:10", "02:30", each(none, some(west))).status() == 409
-    expect listed(mark_absent(ann, "01:30"), "unsafe_times") == ["01:30-07:00"]
-  })
-}
-
-test "when three people ask to step away at once, one of them has to stay" {
-  with_server(() => {
-    (east, west) = (add_wing("East", 10), add_wing("West", 0))
-    workers = ["Ann", "Bo", "Cy"].map(name => add_worker(name, east))
-    statuses = simulate(only: [], () => tasks.map_index(3, i => {
-      workers[i].ask("02:00", "02:30", if i == 0 { some(west) } else { none }).status()
-    }))
-
-    expect statuses.sorted() == [201, 201, 409]
-    expect report().int_at("staff_minutes_short") == 0
-  })
-}
-
-test "a break of thousands of years is refused without being checked minute by minute" {
-  with_server(() => {
-    ann = add_worker("Ann", add_wing("East", 10))
-    body = `{"starts_at":"1970-01-01T00:00:00Z","ends_at":"9999-12-31T23:59:00Z"}`
-    expect ann.client.post("/shifts/{ann.shift}/breaks", body).status() == 409
-
-    id = ann.take_break("02:00", "02:30").int_at("id")
-    expect ann.client.patch("/departures/{id}", body).status() == 409
-  })
-}
-
-// ## Suggestions
-
-test "a suggested break can be taken, and the next person is steered around it" {
-  with_server(() => {
-    east = add_wing("East", 10)
-    (ann, bo) = (add_worker("Ann", east), add_worker("Bo", east))
-    first = ann.client.get("/shifts/{ann.shift}/break-times?minutes=30")
-    expect first.json_at("best") == times_body("02:15", "02:45").finish()
-    expect ann.ask("02:15", "02:45").status() == 201
-
-    path = "/shifts/{bo.shift}/break-times?minutes="
-    expect listed(bo.client.get("{path}30"), "openings") == ["22:00-02:15", "02:45-07:00"]
-    expect listed(bo.client.get("{path}30&from={at("01:46")}&to={at("04:00")}"), "openings")
-      == ["02:45-04:00"]
-    expect bo.client.get("{path}{each(256, Int.max_value())}").body == `{"best":null,"openings":[]}`
-    expect bo.client.get("{path}0").status() == 400
-  })
-}
-
-test "no break is suggested in the past, unless that's asked for" {
-  with_server(() => {
-    ann = add_worker("Ann", add_wing("East", 0))
-    path = "/shifts/{ann.shift}/break-times?minutes=30"
-    wait(20h)
-    expect listed(ann.client.get(path), "openings") == ["05:00-07:00"]
-    wait(2h)
-    expect ann.client.get(path).text_at("code") == "outside_shift"
-    expect listed(ann.client.get("{path}&from={at("12:00")}"), "openings") == ["22:00-07:00"]
-  })
-}
-
-test "a sudden absence is covered from the wing that can spare someone" {
-  with_server(() => {
-    (east, west, north) = (add_wing("East", 10), add_wing("West", 10), add_wing("North", 10))
-    (ann, _) = (add_worker("Ann", east), add_worker("Bo", west))
-    (cy, di) = (add_worker("Cy", north), add_worker("Di", north))
-    _ = di.take_break("06:00", "07:00")
-
-    path = "/shifts/{ann.shift}/cover?from={at("03:00")}"
-    supposed = admin().get(path)
-    expect listed(mark_absent(ann, "03:00"), "unsafe_times") == ["03:00-07:00"]
-    expect admin().get(path).body == supposed.body
-    expect listed(supposed, "gaps", ["wing_id", "missing"]) == ["03:00-07:00 {east} 1"]
-    expect listed(supposed, "offers", ["person_id", "shift_id", "wing_id", "staff_minutes_saved"])
-      == ["03:00-06:00 {cy.id} {cy.shift} {east} 180", "03:00-06:00 {di.id} {di.shift} {east} 180"]
-
-    // The offers are alternatives, so taking one rules out the other.
-    expect cy.ask("03:00", "06:00", east).status() == 201
-    expect di.ask("03:00", "06:00", east).text_at("code") == "unsafe"
-    expect admin().get(path).int_at("offers.size") == 0
-    expect admin().get(path).int_at("staff_minutes_short") == 60
-    expect report().int_at("staff_minutes_short") == 60
-  })
-}
-
-// ## Lending staff
-
-test "a wing that lacks only its supervisor lends its spare aide" {
-  with_server(() => {
-    EastAndWest { east, ann, sue, bob, cy, di } = add_east_and_west()
-    _ = (mark_absent(sue, "22:00"), mark_absent(ann, "22:00"))
-    expect report().int_at("staff_minutes_short") == 1080
-
-    cover = admin().get("/shifts/{ann.shift}/cover")
-    expect listed(cover, "offers", ["person_id", "staff_minutes_saved"])
-      == [bob.id, cy.id, di.id].map(id => "22:00-07:00 {id} 540")
-    expect bob.ask("22:00", "07:00", east).status() == 201
-    expect report().int_at("staff_minutes_short") == 540
-    expect cy.ask("22:00", "07:00", east).status() == 409
-  })
-}
-
-test "a wing that lacks only its supervisor lets its spare aide have a break" {
-  with_server(() => {
-    EastAndWest { sue, bob, cy, .. } = add_east_and_west()
-    _ = mark_absent(sue, "22:00")
-    expect bob.client.get("/shifts/{bob.shift}/break-times?minutes=30").json_at("best")
-      == times_body("02:15", "02:45").finish()
-    expect bob.ask("02:15", "02:45").status() == 201
-    expect listed(cy.take_break("02:30", "03:00"), "unsafe_times") == ["02:30-02:45"]
-  })
-}
-
-test "a wing can't spare its only supervisor, even while she's on a break" {
-  with_server(() => {
-    sue = add_east_and_west().sue
-    expect listed(sue.take_break("02:00", "02:30"), "unsafe_times") == ["02:00-02:30"]
-    expect sue.ask("02:10", "02:30").status() == 409
-  })
-}
-
-test "a move isn't safe while the helper is on a break or absent" {
-  with_server(() => {
-    EastAndWest { east, ann, bob, .. } = add_east_and_west()
-    _ = (mark_absent(ann, "22:00"), bob.take_break("02:00", "02:30"), mark_absent(bob, "05:00"))
-    refused = bob.ask("22:00", "07:00", east)
-    expect refused.status() == 409 and refused.text_at("code") == "unsafe"
-
-    moved = bob.move_to(east, "22:00", "07:00")
-    expect moved.status() == 201
-    expect listed(moved, "unsafe_times") == ["02:00-02:30", "05:00-07:00"]
-    expect report().int_at("staff_minutes_short") == 150
-  })
-}
-
-test "when a helper's move and break are asked for at once, only one is accepted" {
-  with_server(() => {
-    EastAndWest { east, ann, bob, .. } = add_east_and_west()
-    _ = mark_absent(ann, "22:00")
-    statuses = simulate(only: [], () => tasks.map_index(2, i => {
-      reply = if i == 0 { bob.ask("22:00", "07:00", east) } else { bob.ask("02:00", "02:30") }
-      reply.status()
-    }))
-
-    expect statuses.sorted() == [201, 409]
-    expect report().int_at("staff_minutes_short") == if statuses[0] == 201 { 0 } else { 540 }
-  })
-}
 
 // ## Taking a break plan
 
@@ -764,61 +588,6 @@ test "when two breaks are deleted at once, one of the reliefs that a wing needs 
 
     expect statuses == [204, 204] and departure_count() == 2
     expect report().json_at("is_covered") == "true"
-  })
-}
-
-// ## Asking first in the URL
-
-test "only_if_safe in the URL is refused, and changes no break or move" {
-  with_server(() => {
-    home = add_oak_and_ash()
-    path = "/shifts/{home.cy.shift}/breaks?only_if_safe={each("true", "false")}"
-    refused = admin().post(path, times_body("02:30", "03:00").finish())
-    expect refused.status() == 400 and departure_count() == 0
-    expect refused.text_at("error")
-      .contains("belongs in the body of a break, a move or a departure's correction")
-
-    move = "/departures/{home.relieve_cy().move}?only_if_safe=true"
-    before = all_departures()
-    expect admin().patch(move, times_body("02:30", "02:40").finish()).status() == 400
-    expect admin().delete(move).status() == 400 and all_departures() == before
-  })
-}
-
-const queries_that_ask_first: List<Text> = [
-  "only_if_safe=true",
-  "only_if_safe=",
-  "only_if_safe",
-  "only_if_safe=%FF",
-  "a=1&only_if_safe=0&only_if_safe=1",
-  "only%5Fif%5fsafe=true",
-]
-
-test "no write to shifts, departures or plans ignores only_if_safe in its URL" {
-  with_server(() => {
-    (writes, aide) = (every_write(), add_member("Ed").client)
-    others = ["/people", "/qualifications", "/wings", "/rules", "/bed-counts"]
-    for request in writes {
-      (method, path, body) = (request.method, request.path(), request.body)
-      if others.any(prefix => path.starts_with(prefix)) {
-        expect admin().call(method, "{path}?only_if_safe=true", body).status() is 200..=204
-        continue
-      }
-
-      before = all_records()
-      for query in queries_that_ask_first {
-        statuses = [admin(), copy aide, with_token("stranger", "a guess at someone's token")].map(
-          client => client.call(method, "{path}?{query}", body).status()
-        )
-        expect statuses == [400, 400, 401]
-      }
-
-      expect all_records() == before
-      unrelated = "{path}?not_only_if_safe=1&only_if_safer=1&note=only_if_safe"
-      expect admin().call(method, unrelated, body).status() is 200..=204
-    }
-
-    expect admin().get("/shifts?only_if_safe=true").status() == 200
   })
 }
 

@@ -3,7 +3,8 @@ import keys
 import tasks
 import server/scenarios
 import ./helpers {
-  add_wing, add_worker, admin, at, end_shift, listed, mark_absent, try_ending_shift, with_server,
+  add_shift, add_wing, add_worker, admin, at, end_shift, listed, mark_absent, report,
+  try_ending_shift, with_server,
 }
 import ./homes { OakAndAsh, add_oak_and_ash }
 
@@ -50,5 +51,28 @@ test "someone who goes home just as their shift is extended is absent to its new
     }))
 
     expect statuses == [200, 201] and listed(cy.departures(), "items") == ["02:00-08:00"]
+  })
+}
+
+test "an absence follows a shift that was cut back to meet it, and a break or a move never does" {
+  with_server(() => {
+    OakAndAsh { ash, ann, bob, cy, .. } = add_oak_and_ash()
+    _ = mark_absent(cy, "02:00", "06:00")
+    _ = (bob.take_break("06:30", "07:00"), ann.move_to(ash, "06:00", "07:00"))
+    end_shift(cy, "06:00")
+    for worker in [ann, bob, cy] { end_shift(worker, "08:00") }
+    expect listed(cy.departures(), "items") == ["02:00-08:00"]
+    expect listed(bob.departures(), "items") == ["06:30-07:00"]
+    expect listed(ann.departures(), "items") == ["06:00-07:00"]
+  })
+}
+
+test "an absence covers one shift, even if the person's next shift meets it" {
+  with_server(() => {
+    OakAndAsh { ash, cy, .. } = add_oak_and_ash()
+    end_shift(cy, "02:00")
+    expect add_shift(cy.id, ash, "02:00", "07:00").status() == 201
+    expect mark_absent(cy, "00:00").text_at("ends_at") == at("02:00")
+    expect report().int_at("wings.1.staff_minutes_short") == 120
   })
 }

@@ -7,7 +7,7 @@ import ./helpers {
   item, items_of, lines_of, listed, mark_absent, plan_of, plan_path, proposed, report, take_plan,
   terms, times_body, with_server,
 }
-import ./homes { OakElmAndAsh, add_oak_and_ash, add_oak_elm_and_ash }
+import ./homes { OakAndAsh, OakElmAndAsh, add_oak_and_ash, add_oak_elm_and_ash }
 
 with scenarios, Keys, keys.KeyChecks = helpers.fake_keys()
 
@@ -64,6 +64,15 @@ test "a break outside the window counts, but a shorter one or an absence doesn't
       "Tia 01:45 (Ann to Elm)",
       "Cy 02:15 (Ann to Ash)",
     ]
+  })
+}
+
+test "two shorter breaks that meet don't count as one" {
+  with_server(() => {
+    OakAndAsh { ann, bob, .. } = add_oak_and_ash()
+    _ = (ann.take_break("23:00", "23:15"), ann.take_break("23:15", "23:30"))
+    _ = bob.take_break("22:30", "23:00")
+    expect proposed() == ["Ann 00:00", "Sue 00:30", "Cy 01:00 (Ann to Ash)"]
   })
 }
 

@@ -26,3 +26,14 @@ test "only coordinators add people and hand out tokens" {
     expect cat.client.post("/people/99/token", "").status() == 404
   })
 }
+
+test "a person's or a wing's name has 1 to 100 characters, and isn't blank" {
+  with_server(() => {
+    (path, fields) = each(("/people", `,"role":"aide"}`), ("/wings", `}`))
+    expect admin().post(path, `{"name":"` + "é".repeat(100) + `"` + fields).status() == 201
+    for name in ["é".repeat(101), " ".repeat(3)] {
+      refused = admin().post(path, `{"name":"` + name + `"` + fields)
+      expect refused.status() == 400 and refused.text_at("field") == "name"
+    }
+  })
+}

@@ -1,4 +1,5 @@
 // A planned break and its relief, which is the move that covers it.
+import json
 import keys
 import sql { Sql }
 import tasks
@@ -182,6 +183,21 @@ test "a break can slip just as its relief is deleted" {
   })
 }
 
+test "changing a shift's wing doesn't redirect its relief" {
+  with_server(() => {
+    home = add_oak_and_ash()
+    _ = home.relieve_cy()
+    for (shift, wing) in [(home.cy.shift, home.oak), (home.bob.shift, home.ash)] {
+      body = json.object().put("wing_id", wing).finish()
+      expect admin().patch("/shifts/{shift}", body).status() == 200
+    }
+
+    expect listed(home.ann.departures(), "items", ["wing_id"]) == ["02:30-03:00 {home.ash}"]
+    expect listed(report(), "wings.0.periods", ["staff_minutes_short"]) == ["02:30-03:00 30"]
+    expect listed(report(), "wings.1.periods").is_empty()
+  })
+}
+
 // ## Deleting
 
 test "a break outlasts its relief, and doesn't adopt another move at the same time" {
@@ -264,6 +280,20 @@ test "a relief outlasts its break if the plan's other breaks rely on it" {
     others = departures_except([anns])
     expect admin().delete("/departures/{anns}").status() == 204
     expect all_departures() == others and report().json_at("is_covered") == "true"
+  })
+}
+
+test "a relief outlasts its break if its wing's need isn't known" {
+  with_server(() => {
+    home = add_oak_and_ash()
+    cys = home.relieve_cy()
+    beds = admin().get("/wings/{home.ash}/bed-counts").int_at("items.0.id")
+    expect admin().delete("/bed-counts/{beds}").status() == 204
+
+    expect admin().delete("/departures/{cys.rest}").status() == 204
+    expect listed(home.ann.departures(), "items", ["id"]) == ["02:30-03:00 {cys.move}"]
+    expect report().int_at("minutes_unchecked") == 540
+    expect report().int_at("staff_minutes_short") == 0
   })
 }
 

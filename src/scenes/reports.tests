@@ -5,6 +5,7 @@ import ./helpers {
   add_bare_wing, add_member, add_shift, add_wing, add_worker, admin, at, listed, night, report,
   set_beds, set_rule, terms, with_server,
 }
+import ./homes { add_oak_and_ash }
 
 with scenarios, Keys, keys.KeyChecks = helpers.fake_keys()
 
@@ -61,6 +62,21 @@ test "a wing is unchecked, and not covered, until it has a rule and a bed count"
     _ = (add_worker("Ann", east), set_rule(east, at("23:00"), 10), set_beds(east, at("01:00"), 5))
     expect listed(report(), "wings.0.periods", ["status"]) == ["22:00-01:00 unchecked"]
     expect report().json_at("is_covered") == "false" and report().int_at("minutes_unchecked") == 180
+  })
+}
+
+test "a new wing makes a covered night unchecked, until it has an earlier rule and bed count" {
+  with_server(() => {
+    _ = add_oak_and_ash()
+    expect report().json_at("is_covered") == "true"
+
+    elm = add_bare_wing("Elm")
+    expect report().json_at("is_covered") == "false" and report().int_at("minutes_unchecked") == 540
+    expect report().int_at("staff_minutes_short") == 0
+    expect set_rule(elm, at("12:00"), 10).status() == 201
+    expect report().int_at("minutes_unchecked") == 540
+    expect set_beds(elm, at("12:00"), 0).status() == 201
+    expect report().json_at("is_covered") == "true"
   })
 }
 

@@ -141,6 +141,29 @@ test "a coordinator who replaces her token just as it's revoked is left with non
   })
 }
 
+test "a token outlasts that of the coordinator who issued it, and two can't revoke each other" {
+  with_server(() => {
+    di = add_member("Di", "coordinator")
+    ed = di.client.post("/people", `{"name":"Ed","role":"coordinator"}`).int_at("id")
+    eds = with_token("Ed", di.client.post("/people/{ed}/token", "").text_at("token"))
+    revoke(di.id)
+    expect di.client.get("/people").status() == 401 and eds.get("/people").status() == 200
+
+    dis = with_token("Di anew", admin().post("/people/{di.id}/token", "").text_at("token"))
+    (ids, clients) = ([di.id, ed], [dis, eds])
+    statuses = simulate(only: [], () => {
+      tasks.map_index(2, i => clients[i].delete("/people/{ids[1 - i]}/token").status())
+    })
+
+    expect statuses.sorted() == [204, 401]
+    for i, status in statuses {
+      expect clients[i].get("/people").status() == if status == 204 { 200 } else { 401 }
+    }
+
+    expect test_db.rows("select id from person where token_hash is not null").size == 1
+  })
+}
+
 test "a request that's very slow or very large is refused just when its token has ended" {
   with_server(() => {
     di = add_member("Di", "coordinator")

@@ -1,4 +1,5 @@
 // Wings, with their staffing rules and bed counts.
+import json
 import keys
 import server/scenarios
 import ./helpers { add_bare_wing, admin, at, set_beds, set_rule, with_server }
@@ -41,5 +42,29 @@ test "a rule or a bed count that makes no sense is refused" {
     expect set_beds(east, at("22:00"), -1).text_at("field") == "occupied"
     expect set_beds(east, "2027-03-01T22:00:30Z", 1).text_at("field") == "starts_at"
     expect set_beds(99, at("22:00"), 1).status() == 404
+  })
+}
+
+test "a number of beds or staff is at most 10,000" {
+  with_server(() => {
+    east = add_bare_wing("East")
+    for (kind, fields) in [
+      ("bed-counts", "occupied"),
+      ("rules", "residents_per_staff min_staff min_supervisors"),
+    ] {
+      for large in fields.words() {
+        replies = [10_000, 10_001].map(number => {
+          var body = json.object().put("starts_at", at("22:00"))
+          for field in fields.words() {
+            body = body.put(field, if field == large { number } else { 1 })
+          }
+
+          admin().post("/wings/{east}/{kind}", body.finish())
+        })
+
+        expect replies.map(reply => reply.status()) == [201, 400]
+        expect replies[1].text_at("field") == large
+      }
+    }
   })
 }

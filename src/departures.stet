@@ -13,10 +13,10 @@ import server/verbs { Verbs }
 import ./access { Departures, User, Writer }
 import ./core/corrections { Correction }
 import ./core/safety
-import ./core/shifts { WingId }
+import ./core/shifts { Shift, WingId }
 import ./core/spans { Span }
 import ./schedule
-import ./snapshot
+import ./snapshot { Snapshot }
 import ./times { SpanView, Time, minute_of, time_of }
 import ./wings
 
@@ -176,108 +176,103 @@ spec fn Recorded.shows(self, departure: Departure, span: Span) -> Bool {
   @departure.value.id == departure.id and @departure.value.span() == span
 }
 
-// This puts the record right, as when a break runs long.
+// This puts the record right, as when a break runs long. A break's relief gets the same times.
 fn change_departure(user: Writer, edit tx: Tx, id: Int, changes: Changes) -> Recorded {
   // Someone who asks first is only accepted if the times in the reply were judged to be safe.
   claim if succeeds and changes.only_if_safe {
-    (any judge_correction(_, judged, span) returned unsafe_times {
+    any judge(_, judged, _, span) returned unsafe_times {
       result.shows(judged, span) and unsafe_times.is_empty()
-    })
-      or any judge_with_relief(_, judged, _, span) returned unsafe_times {
-        result.shows(judged, span) and unsafe_times.is_empty()
-      }
+    }
   }
 
   editable = access.editable_departures(user)
   before = error.found(tx.find<Departure>(editable, id))
-  after = Departure {
-    ..before,
-    starts_at: changes.starts_at else before.starts_at,
-    ends_at: changes.ends_at else before.ends_at,
-  }
+  span = times.span_between(
+    changes.starts_at else before.starts_at,
+    changes.ends_at else before.ends_at,
+    "ends_at",
+  )
+  relief = find_relief(edit tx, user, before)
+  unsafe_times = judge(edit tx, before, relief, span)
 
-  span = times.span_between(after.starts_at, after.ends_at, "ends_at")
-  check_inside(schedule.find(edit tx, before.shift_id), span)
-
-  unsafe_times = match find_relief(edit tx, user, before) {
-    some(move) => {
-      judged = judge_with_relief(edit tx, before, move, span)
-      followed = Departure { ..move, starts_at: after.starts_at, ends_at: after.ends_at }
-      tx.save(editable, move, followed)
-      judged
-    }
-    none => judge_correction(edit tx, before, span)
-  }
-
-  tx.save(editable, before, after)
+  if relief is some(move) { _ = save_times(edit tx, editable, move, span) }
+  after = save_times(edit tx, editable, before, span)
   accept_or_refuse(after, unsafe_times, changes.only_if_safe)
+}
+
+fn save_times(
+  edit tx: Tx,
+  editable: sql.Writable<Departures, sql.Everyone>,
+  before: Departure,
+  span: Span,
+) -> Departure {
+  after = Departure { ..before, starts_at: time_of(span.start), ends_at: time_of(span.end) }
+  tx.save(editable, before, after)
+  after
+}
+
+// Returns the times that are unsafe if the departure, and any relief, get this span. Fails with 409
+// unless that's inside each one's shift. Call it before saving either.
+fn judge(edit tx: Tx, departure: Departure, relief: Departure?, span: Span) -> List<Span> {
+  // The roster is read for each old time as well as the new, since cut minutes are judged too.
+  claim if succeeds {
+    any snapshot.load_with_entries(_, loaded, _) returned found {
+      loaded.contains(span) and has_all_of(loaded, departure) and any who, ours in found.roster {
+        ours.id == departure.shift_id
+          and correction_in(found, ours, departure, span) is some(first)
+          and match relief {
+            none => result == corrections.unsafe_parts(found.wings, found.roster, who, first)
+            some(move) => has_all_of(loaded, move) and any helper, theirs in found.roster {
+              theirs.id == move.shift_id
+                and helper != who
+                and correction_in(found, theirs, move, span) is some(second)
+                and result == corrections.unsafe_parts_together(
+                  found.wings, found.roster, who, first, helper, second,
+                )
+            }
+          }
+      }
+    }
+  }
+
+  check_inside(schedule.find(edit tx, departure.shift_id), span)
+  var window = span.stretched_over(departure.span()), ids: List<Int> = [departure.id.value]
+  if relief is some(move) {
+    check_inside(schedule.find(edit tx, move.shift_id), span)
+    window = window.stretched_over(move.span())
+    ids.push(move.id.value)
+  }
+
+  home = snapshot.load_with_entries(edit tx, window, ids)
+  (who, first) = locate(home, departure, span)
+  move = relief else return corrections.unsafe_parts(home.wings, home.roster, who, first)
+  (helper, second) = locate(home, move, span)
+  corrections.unsafe_parts_together(home.wings, home.roster, who, first, helper, second)
+}
+
+// Returns the index of the departure's shift, and the correction that gives it this span.
+fn locate(home: Snapshot, departure: Departure, span: Span) -> (Size, Correction) {
+  (home.index_of(departure.shift_id), Correction { entry: home.entry_of(departure.id.value), span })
+}
+
+spec fn has_all_of(window: Span, departure: Departure) -> Bool {
+  window.start <= minute_of(departure.starts_at) and minute_of(departure.ends_at) <= window.end
+}
+
+// The correction that gives the departure this span, if the snapshot puts it in this shift.
+spec fn correction_in(
+  home: Snapshot,
+  shift: Shift,
+  departure: Departure,
+  span: Span,
+) -> Correction? {
+  entry = try home.entries.get(departure.id.value)
+  if entry.is_in(shift) { Correction { entry, span } } else { none }
 }
 
 // A relief is someone else's move, so it isn't found for an aide, whose break changes alone.
 fn find_relief(edit tx: Tx, user: Writer, departure: Departure) -> Departure? {
   tx.find<Departure>(access.editable_departures(user), try departure.relief_id)
-}
-
-// Returns the times that are unsafe if the departure gets this span. Call it before saving that.
-fn judge_correction(edit tx: Tx, departure: Departure, span: Span) -> List<Span> {
-  // The roster is read for the old time as well as the new, since cut minutes are judged too.
-  claim if succeeds {
-    any snapshot.load(_, loaded) returned found {
-      loaded.start <= min(span.start, minute_of(departure.starts_at))
-        and loaded.end >= max(span.end, minute_of(departure.ends_at))
-        and any snapshot.entry_of(_, _, departure_id, _) returned entry {
-          departure_id == departure.id.value and any at, theirs in found.roster {
-            theirs.id == departure.shift_id
-              and entry.is_in(theirs)
-              and result == corrections.unsafe_parts(found.wings, found.roster, at, Correction {
-                entry,
-                span,
-              })
-          }
-        }
-    }
-  }
-
-  home = snapshot.load(edit tx, span.stretched_over(departure.span()))
-  who = home.index_of(departure.shift_id)
-  is_move = departure.kind == :moved
-  entry = snapshot.entry_of(edit tx, departure.shift_id, departure.id.value, is_move)
-  corrections.unsafe_parts(home.wings, home.roster, who, Correction { entry, span })
-}
-
-// Like `judge_correction`, for a break and its relief, which both get this span. Fails with 409
-// unless that's inside the helper's shift.
-fn judge_with_relief(edit tx: Tx, rest: Departure, relief: Departure, span: Span) -> List<Span> {
-  // The roster is read for both old times, which differ if either was corrected by itself.
-  claim if succeeds {
-    any snapshot.load(_, loaded) returned found {
-      [span, rest.span(), relief.span()].all(time => loaded.contains(time))
-        and any corrections.unsafe_parts_together(
-          wings, roster, who, away, helper, move,
-        ) returned parts {
-          wings == found.wings
-            and roster == found.roster
-            and roster[who].id == rest.shift_id
-            and roster[helper].id == relief.shift_id
-            and away.span == span
-            and move.span == span
-            and result == parts
-        }
-    }
-  }
-
-  check_inside(schedule.find(edit tx, relief.shift_id), span)
-  home = snapshot.load(edit tx, span.stretched_over(rest.span()).stretched_over(relief.span()))
-  rest_entry = snapshot.entry_of(edit tx, rest.shift_id, rest.id.value, is_move: false)
-  relief_entry = snapshot.entry_of(edit tx, relief.shift_id, relief.id.value, is_move: true)
-  corrections.unsafe_parts_together(
-    home.wings,
-    home.roster,
-    home.index_of(rest.shift_id),
-    Correction { entry: rest_entry, span },
-    home.index_of(relief.shift_id),
-    Correction { entry: relief_entry, span },
-  )
 }
 
 fn delete_departure(user: Writer, edit tx: Tx, id: Int) {
@@ -291,8 +286,7 @@ fn delete_departure(user: Writer, edit tx: Tx, id: Int) {
 }
 
 fn can_drop(edit tx: Tx, move: Departure) -> Bool {
-  home = snapshot.load(edit tx, move.span())
-  :move(at) = snapshot.entry_of(edit tx, move.shift_id, move.id.value, is_move: true)
-    else panic("a move's entry was asked for")
-  corrections.can_drop_move(home.wings, home.roster, home.index_of(move.shift_id), at)
+  home = snapshot.load_with_entries(edit tx, move.span(), [move.id.value])
+  (who, entry) = (home.index_of(move.shift_id), home.entry_of(move.id.value))
+  corrections.can_drop(home.wings, home.roster, who, entry)
 }

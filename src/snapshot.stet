@@ -12,9 +12,19 @@ import ./core/spans { Span }
 import ./times { Time, minute_of, time_of }
 
 // It's only complete for the span that it was loaded for.
-pub data Snapshot { wings: List<Wing>, roster: List<Shift> }
+pub data Snapshot {
+  wings: List<Wing>,
+  roster: List<Shift>,
+  entries: Map<Int, Entry> = Map(),  // Each departure that was asked for, by its id.
+}
 
-pub fn load(edit tx: Tx, window: Span) -> Snapshot { load_among(edit tx, access.shifts(), window) }
+pub fn load(edit tx: Tx, window: Span) -> Snapshot { load_with_entries(edit tx, window, []) }
+
+// Also keeps the place that each of these departures is given in its shift. A long report has too
+// many to keep them all.
+pub fn load_with_entries(edit tx: Tx, window: Span, departure_ids: [Int]) -> Snapshot {
+  load_among(edit tx, access.shifts(), window, departure_ids)
+}
 
 // It's complete for the time of each of these shifts that exists. They may be months apart, so the
 // shifts in between aren't read.
@@ -28,20 +38,30 @@ pub fn load_around(edit tx: Tx, shift_ids: [Int]) -> Snapshot {
     exists (select 1 from {named} named
       where named.starts_at < shift.ends_at and named.ends_at > shift.starts_at)
     """)
-  load_among(edit tx, beside, window)
+  load_among(edit tx, beside, window, [])
 }
 
-fn load_among(edit tx: Tx, shifts: sql.Rows<Shifts>, window: Span) -> Snapshot {
+fn load_among(
+  edit tx: Tx,
+  shifts: sql.Rows<Shifts>,
+  window: Span,
+  departure_ids: [Int],
+) -> Snapshot {
   (from, to) = (time_of(window.start), time_of(window.end))
   ids = tx.all<Int>("select id from {access.wings()} order by id")
   var wings = List<Wing>()
   for id in ids { wings.push(load_wing(edit tx, id, from, to)) }
-  Snapshot { wings, roster: load_roster(edit tx, shifts, from, to) }
+  (roster, entries) = load_roster(edit tx, shifts, from, to, departure_ids)
+  Snapshot { wings, roster, entries }
 }
 
 // The shift has to overlap the span that was loaded.
 pub fn Snapshot.index_of(self, shift_id: Int) -> Size {
   @roster.find_where(shift => shift.id == shift_id) else panic("the shift overlaps the span")
+}
+
+pub fn Snapshot.entry_of(self, departure_id: Int) -> Entry {
+  @entries.get(departure_id) else panic("it was asked for, and its shift overlaps the span")
 }
 
 // ## Wings
@@ -84,13 +104,19 @@ fn Times.span(self) -> Span {
 data ShiftRow is Row { id: Int, person_id: Int, wing_id: Int, times: Times }
 
 // A departure with a wing is a move, and one without is time away.
-data DepartureRow is Row { shift_id: Int, wing_id: Int?, is_break: Bool, times: Times }
+data DepartureRow is Row { id: Int, shift_id: Int, wing_id: Int?, is_break: Bool, times: Times }
 
 // A request is stopped if it computes for 250 ms without waiting, as it could if it converted all
 // of a long report's departures at once.
 const shifts_per_statement = 250
 
-fn load_roster(edit tx: Tx, shifts: sql.Rows<Shifts>, from: Time, to: Time) -> List<Shift> {
+fn load_roster(
+  edit tx: Tx,
+  shifts: sql.Rows<Shifts>,
+  from: Time,
+  to: Time,
+  departure_ids: [Int],
+) -> (List<Shift>, Map<Int, Entry>) {
   in_window = shifts.where("ends_at > {from} and starts_at < {to}")
   rows = tx.all<ShiftRow>("select * from {in_window} order by id")
   held = load_qualifications(edit tx, rows.map(row => row.person_id))
@@ -108,37 +134,36 @@ fn load_roster(edit tx: Tx, shifts: sql.Rows<Shifts>, from: Time, to: Time) -> L
     ),
   )
 
+  var entries = Map<Int, Entry>()
   shift_ids = roster.keys()
   for batch in shift_ids.chunks(shifts_per_statement) {
     // The order matters, since the last move that was recorded wins.
     departures = tx.all<DepartureRow>("""
-      select shift_id, wing_id, kind = 'break' as is_break, starts_at, ends_at
+      select id, shift_id, wing_id, kind = 'break' as is_break, starts_at, ends_at
       from {access.departures()} where shift_id = any({batch}) order by id
       """)
     for row in departures {
       edit shift = roster.get(row.shift_id) else panic("only these shifts' departures were read")
       span = row.times.span()
-      match row.wing_id {
-        some(id) => shift.moves.push(Move { wing: WingId(id), span })
-        none => shift.away.push(span)
+      entry: Entry = match row.wing_id {
+        some(id) => {
+          shift.moves.push(Move { wing: WingId(id), span })
+          :move(shift.moves.size - 1)
+        }
+        none => {
+          shift.away.push(span)
+          :away(shift.away.size - 1)
+        }
       }
 
+      if departure_ids.has(row.id) { entries[row.id] = entry }
       if row.is_break {
         shift.longest_break = max(shift.longest_break, span.minutes())
       }
     }
   }
 
-  roster.values()
-}
-
-// Returns the place that `load` gives a departure in its shift.
-pub fn entry_of(edit tx: Tx, shift_id: Int, departure_id: Int, is_move: Bool) -> Entry {
-  earlier = tx.all<Int>("""
-    select id from {access.departures()}
-    where shift_id = {shift_id} and id < {departure_id} and (wing_id is not null) = {is_move}
-    """)
-  if is_move { :move(earlier.size) } else { :away(earlier.size) }
+  (roster.values(), entries)
 }
 
 data QualificationRow is Row {

@@ -75,10 +75,11 @@ fn can_cut(wings: [Wing], roster: [Shift], who: Size, at: Size, minute: Minute) 
   then_due == shift.moves[at].wing or safety.can_leave(wings, roster, who, minute)
 }
 
-// Returns true if it's safe to cut every minute from the person's move at this index.
-pub fn can_drop_move(wings: [Wing], roster: [Shift], who: Size, at: Size) -> Bool {
-  require who < roster.size, at < roster[who].moves.size
+// Returns true if it's safe to cut every minute from the departure, as it always is from time away.
+pub fn can_drop(wings: [Wing], roster: [Shift], who: Size, entry: Entry) -> Bool {
+  require who < roster.size, entry.is_in(roster[who])
 
+  :move(at) = entry else return true
   span = roster[who].moves[at].span
   span.last_where(minute => not can_cut(wings, roster, who, at, minute)) is none
 }
@@ -225,7 +226,7 @@ pub proof fn dropping_a_move_safely_does_no_harm(
   require who < roster.size, at < roster[who].moves.size, wings.has(wing)
   require after.moves == roster[who].moves[..at] + roster[who].moves[at + 1..]
   require after == Shift { ..roster[who], moves: after.moves }
-  require can_drop_move(wings, roster, who, at)
+  require can_drop(wings, roster, who, :move(at))
 
   claim safety.does_no_harm(wing, roster, who, after, minute)
 }

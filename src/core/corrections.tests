@@ -89,3 +89,11 @@ test "the minutes cut from a relief are judged, however far they are from the br
     relief,
   ) == [span(520, 530)]
 }
+
+test "time away can always be dropped, and a move only if its wing can do without it" {
+  shift = Shift { ..on_duty(1, west, :aide), moves: [move_to(east, 100, 130)], away: [span(0, 30)] }
+  residents = each(0, 10)
+  wings = [wing_with(east, residents), wing_with(west, 10)]
+  expect can_drop(wings, [shift], 0, :away(0))
+  expect can_drop(wings, [shift], 0, :move(0)) == (residents == 0)
+}

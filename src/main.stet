@@ -12,6 +12,7 @@ import server/http
 import ./access { Role, User }
 import ./break_plans
 import ./database
+import ./departure_changes
 import ./departures
 import ./people
 import ./qualifications
@@ -27,6 +28,7 @@ fn add_routes(edit router: http.Router<User>) {
   qualifications.add_routes(edit router)
   schedule.add_routes(edit router)
   departures.add_routes(edit router)
+  departure_changes.add_routes(edit router)
   reports.add_routes(edit router)
   suggestions.add_routes(edit router)
   break_plans.add_routes(edit router)

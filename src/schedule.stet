@@ -11,6 +11,7 @@ import server/verbs { Verbs }
 import ./access { Coordinator, Shifts, User }
 import ./core/spans { Span }
 import ./people
+import ./reliefs
 import ./times { Time, minute_of }
 import ./wings
 
@@ -112,9 +113,6 @@ fn check_free(edit tx: Tx, others: sql.Rows<Shifts>, person_id: Int, start: Time
 
 fn delete_shift(coordinator: Coordinator, edit tx: Tx, id: Int) {
   // The database deletes the shift's own departures, but its breaks' reliefs are in other shifts.
-  departures = access.all_editable_departures(coordinator)
-  tx.execute("""
-    delete from {departures} where id in (select relief_id from {departures} where shift_id = {id})
-    """)
+  reliefs.delete_for_shift(edit tx, coordinator, id)
   tx.must_change("delete from {access.editable_shifts(coordinator)} where id = {id}")
 }

@@ -7,4 +7,5 @@ limits src/main.stet
 
   // One file says which rows a statement can reach.
   only src/access may use server/tables
+  only src/access, src/tokens may use src/access.row_to_lock
   nobody may use db.unchecked

@@ -2,7 +2,6 @@
 // functions, so a handler can't forget a rule. Everyone who's signed in may read the whole roster.
 // Changing it takes a `Writer` or a `Coordinator`, whose token is good until the change is over.
 
-import error
 import json { Json }
 import keys
 import sql { Row }
@@ -12,6 +11,7 @@ import server/http { MaybeStaff, Staff }
 import server/row_ids
 import server/tables
 import server/verbs
+import ./tokens
 
 // ## Callers
 
@@ -21,10 +21,10 @@ pub Role is Json
 pub Role is Row
 
 // The first migration adds this person, who is a coordinator.
-const admin_id = 1
+pub const admin_id = 1
 
 // A person, and the token that they signed in with. The admin's has no hash.
-pub type User { id: Int, token_hash: [u8; 32]? }
+pub type User { pub readonly id: Int, pub readonly token_hash: [u8; 32]? }
 
 fn User.account_id(self) -> Text { "{@id}" }
 
@@ -63,7 +63,7 @@ pub Writer is verbs.Caller<User> {
   checks = ["token"]
   fn admit(take by: MaybeStaff<User>, _given: (), edit tx: Tx) -> Writer {
     user = by.caller.id
-    user.hold_token(edit tx)
+    tokens.hold(edit tx, user)
     Writer { id: user.id, is_coordinator: by.staff is not none }
   }
 }
@@ -74,44 +74,9 @@ pub check Coordinator {}
 pub Coordinator is verbs.Caller<User> {
   checks = ["token"]
   fn admit(take by: Staff<User>, _given: (), edit tx: Tx) -> Coordinator {
-    by.id.hold_token(edit tx)
+    tokens.hold(edit tx, by.id)
     Coordinator {}
   }
-}
-
-// ## Tokens that end during a request
-
-// Fails with 401 if the token has been revoked or replaced since the user signed in.
-pub fn User.check_token(self, edit tx: Tx) {
-  hash = @token_hash else return
-  if tx.one<Int>("select id from {People.rows()} where token_hash = {hash}") is none {
-    fail token_ended()
-  }
-}
-
-// Like `check_token`, and the token can't then end until the transaction does. Checking isn't
-// enough, since a serializable transaction may commit after a change to what it read.
-fn User.hold_token(self, edit tx: Tx) {
-  hash = @token_hash else return
-
-  // Ahead of a large body, `admit` also runs in a snapshot, where no row can be locked.
-  is_snapshot = tx.one<Text>("select current_setting('transaction_read_only')") == "on"
-  if is_snapshot { return @check_token(edit tx) }
-
-  _ = tx.one<Int>("select 1 from pg_advisory_xact_lock_shared({token_queue(@id)})")
-  owner = People.rows().where("id = {@id} and token_hash = {hash}")
-  if tx.one<Int>("select id from {owner} for share") is none { fail token_ended() }
-}
-
-// The library has these words for a token that it doesn't know.
-fn token_ended() -> error.Error { error.new(401, "sign in to do this") }
-
-type LockKey {}
-
-// A shared lock on a row can overtake an update that's waiting, so a stream of someone's writes
-// could hold off their revocation forever. This advisory lock makes them queue behind it.
-fn token_queue(person_id: Int) -> sql.Fragment<LockKey> {
-  "hashtextextended(current_schema() || ' token', {person_id})"
 }
 
 // ## People
@@ -128,19 +93,9 @@ pub fn people() -> sql.Rows<People> { People.rows().read_only() }
 
 pub fn editable_people(_: Coordinator) -> sql.Writable<People, sql.Everyone> { People.rows() }
 
-// Waits for this person's changes that are under way, and returns the row in which their token is
-// kept. Fails with 409 for the admin, whose isn't.
-pub fn token_holder(
-  edit tx: Tx,
-  coordinator: Coordinator,
-  id: Int,
-) -> sql.Writable<People, sql.Everyone> {
-  if id == admin_id {
-    fail error.conflict("Change the ADMIN_TOKEN setting instead.", code: "admin_token")
-  }
-
-  _ = tx.one<Int>("select 1 from pg_advisory_xact_lock({token_queue(id)})")
-  editable_people(coordinator).where("id = {id}")
+// The user's own row, for src/tokens.stet to lock. Rows that are read-only can't be locked.
+pub fn row_to_lock(user: User) -> sql.Writable<People, sql.Everyone> {
+  People.rows().where("id = {user.id}")
 }
 
 pub type Qualifications {}

@@ -23,7 +23,6 @@ pub fn add_routes(edit router: http.Router<User>) {
 // ## Correcting
 
 data Changes { starts_at: Time?, ends_at: Time?, only_if_safe: Bool = false }
-
 Changes is Json { null_is_none = false }
 
 // The reply is this departure, with these times.

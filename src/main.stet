@@ -20,10 +20,12 @@ import ./refusals
 import ./reports
 import ./schedule
 import ./suggestions
+import ./tokens
 import ./wings
 
 fn add_routes(edit router: http.Router<User>) {
   people.add_routes(edit router)
+  tokens.add_routes(edit router)
   wings.add_routes(edit router)
   qualifications.add_routes(edit router)
   schedule.add_routes(edit router)

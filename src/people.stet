@@ -2,7 +2,6 @@
 import error
 import json { Json }
 import sql { Row }
-import server/auth
 import server/db { Page, Tx }
 import server/http { Created, SignedIn }
 import server/owned
@@ -14,10 +13,6 @@ import ./access { Coordinator, People, Role, User }
 pub fn add_routes(edit router: http.Router<User>) {
   router.read("GET /people", list_people)
   router.change("POST /people", add_person)
-
-  // A token is never stored, so a retry can't be sent the same one. It gets a new one.
-  router.change("POST /people/:id/token", replace_token, key: :ignored)
-  router.change("DELETE /people/:id/token", revoke_token)
 }
 
 type Name = Text where not it.is_blank() and it.char_count() <= 100, "must have 1 to 100 characters"
@@ -42,18 +37,4 @@ fn add_person(coordinator: Coordinator, edit tx: Tx, new: NewPerson) -> Created<
     insert into {access.editable_people(coordinator)} (name, role) values ({new.name}, {new.role})
     returning id, name, role
     """)))
-}
-
-// The person's last token stops working.
-fn replace_token(coordinator: Coordinator, edit tx: Tx, id: Int) -> http.Response {
-  token = auth.new_token()
-  holder = access.token_holder(edit tx, coordinator, id)
-  tx.must_change("update {holder} set token_hash = {token.hash}")
-  http.json_with_token(201, "token", token)
-}
-
-// Someone who leaves loses their token, but stays in the record of past nights.
-fn revoke_token(coordinator: Coordinator, edit tx: Tx, id: Int) {
-  holder = access.token_holder(edit tx, coordinator, id)
-  tx.must_change("update {holder} set token_hash = null")
 }

@@ -1,8 +1,8 @@
 // The refusals that a write can get without reaching its handler, beyond the library's own.
 import error
-import server/db
 import server/http
 import ./access { User }
+import ./tokens
 
 pub data Order {}
 
@@ -19,11 +19,7 @@ pub Order is http.Order<User> {
       fail error.with_field(refusal, "only_if_safe")
     }
 
-    arrived.run(steps, route) catch e {
-      // If a token ends while its request waits for some seconds, the library drops that with 503.
-      if e.cause is :not_started { db.snapshot(tx => user.check_token(edit tx)) }
-      fail e
-    }
+    tokens.run_write(edit arrived, steps, route, user)
   }
 }
 

@@ -5,6 +5,7 @@ import server/db { Tx }
 import server/http { Created, SignedIn }
 import server/verbs { Verbs }
 import ./access { Coordinator, User }
+import ./asking_first
 import ./core/drafts { Draft, Refusal, Step }
 import ./core/plans { Plan, Reason, Wanted }
 import ./core/shifts { Shift, WingId }
@@ -18,6 +19,9 @@ import ./times { Time, minute_of, time_of }
 const max_plan_bytes = 4 << 20
 
 pub fn add_routes(edit router: http.Router<User>) {
+  // Each of these writes refuses `only_if_safe` in its URL.
+  claim before http.Router.adds(_, route, _) { asking_first.is_checked_if_it_writes(route) }
+
   router.read("GET /break-plan", propose_plan)
   router.with(http.Options { max_body: max_plan_bytes }, group => {
     group.change("POST /break-plan", take_plan)

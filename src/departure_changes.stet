@@ -6,6 +6,7 @@ import server/db { Tx }
 import server/http
 import server/verbs { Verbs }
 import ./access { Departures, User, Writer }
+import ./asking_first
 import ./core/corrections { Correction }
 import ./core/shifts { Shift }
 import ./core/spans { Span }
@@ -16,6 +17,9 @@ import ./snapshot { Snapshot }
 import ./times { Time, minute_of, time_of }
 
 pub fn add_routes(edit router: http.Router<User>) {
+  // Each of these writes refuses `only_if_safe` in its URL.
+  claim before http.Router.adds(_, route, _) { asking_first.is_checked_if_it_writes(route) }
+
   router.change("PATCH /departures/:id", change_departure)
   router.change("DELETE /departures/:id", delete_departure)
 }

@@ -11,6 +11,7 @@ import server/row
 import server/row_ids { Id }
 import server/verbs { Verbs }
 import ./access { Departures, User, Writer }
+import ./asking_first
 import ./core/safety
 import ./core/shifts { WingId }
 import ./core/spans { Span }
@@ -20,6 +21,9 @@ import ./times { SpanView, Time, minute_of, time_of }
 import ./wings
 
 pub fn add_routes(edit router: http.Router<User>) {
+  // Each of these writes refuses `only_if_safe` in its URL.
+  claim before http.Router.adds(_, route, _) { asking_first.is_checked_if_it_writes(route) }
+
   router.query("GET /shifts/:id/departures", list_departures)
   router.change("POST /shifts/:id/breaks", add_break)
   router.change("POST /shifts/:id/moves", add_move)

@@ -9,6 +9,7 @@ import server/row
 import server/row_ids { Id }
 import server/verbs { Verbs }
 import ./access { Coordinator, Shifts, User }
+import ./asking_first
 import ./core/spans { Span }
 import ./people
 import ./reliefs
@@ -16,6 +17,9 @@ import ./times { Time, minute_of }
 import ./wings
 
 pub fn add_routes(edit router: http.Router<User>) {
+  // Each of these writes refuses `only_if_safe` in its URL.
+  claim before http.Router.adds(_, route, _) { asking_first.is_checked_if_it_writes(route) }
+
   router.read("GET /shifts", list_shifts)
   router.query("GET /shifts/:id", (_: SignedIn<User>, edit tx: Tx, id: Int) => find(edit tx, id))
   router.change("POST /shifts", add_shift)

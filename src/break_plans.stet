@@ -198,7 +198,7 @@ fn record(
   }
 
   claim if succeeds {
-    step.turns((old draft).roster[step.who], draft.roster[step.who])
+    step.transforms((old draft).roster[step.who], draft.roster[step.who])
   }
 
   if draft.refusal(step) is some(refusal) { fail error_for(refusal, item_shift_id) }

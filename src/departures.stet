@@ -76,7 +76,7 @@ data NewMove is Json { wing_id: Int, starts_at: Time, ends_at: Time, only_if_saf
 // With no end, it lasts for the rest of the shift.
 data NewAbsence is Json { starts_at: Time, ends_at: Time? = none }
 
-data Draft { kind: Kind, wing_id: Int? = none, span: Span, only_if_safe: Bool = false }
+data Requested { kind: Kind, wing_id: Int? = none, span: Span, only_if_safe: Bool = false }
 
 // `unsafe_times` are those for which `only_if_safe` would have refused it.
 pub data Recorded is Json { departure: format.Flat<Departure>, unsafe_times: List<SpanView> }
@@ -84,52 +84,63 @@ pub data Recorded is Json { departure: format.Flat<Departure>, unsafe_times: Lis
 fn add_break(user: Writer, edit tx: Tx, id: Int, new: NewBreak) -> Created<Recorded> {
   shift = schedule.find(edit tx, id)
   span = times.span_between(new.starts_at, new.ends_at, "ends_at")
-  record(edit tx, user, shift, Draft { kind: :on_break, span, only_if_safe: new.only_if_safe })
+  record(edit tx, user, shift, Requested { kind: :on_break, span, only_if_safe: new.only_if_safe })
 }
 
 fn add_move(user: Writer, edit tx: Tx, id: Int, new: NewMove) -> Created<Recorded> {
   (shift, wing) = (schedule.find(edit tx, id), wings.find(edit tx, new.wing_id))
   span = times.span_between(new.starts_at, new.ends_at, "ends_at")
-  draft = Draft { kind: :moved, wing_id: wing.id.value, span, only_if_safe: new.only_if_safe }
-  record(edit tx, user, shift, draft)
+  requested = Requested {
+    kind: :moved,
+    wing_id: wing.id.value,
+    span,
+    only_if_safe: new.only_if_safe,
+  }
+
+  record(edit tx, user, shift, requested)
 }
 
 fn add_absence(user: Writer, edit tx: Tx, id: Int, new: NewAbsence) -> Created<Recorded> {
   shift = schedule.find(edit tx, id)
   span = times.span_between(new.starts_at, new.ends_at else shift.ends_at, "ends_at")
-  record(edit tx, user, shift, Draft { kind: :absent, span })
+  record(edit tx, user, shift, Requested { kind: :absent, span })
 }
 
 // Transactions are serializable, so of two people who each rely on the other staying, the second
 // sees that the first has gone.
-fn record(edit tx: Tx, user: Writer, shift: schedule.Shift, draft: Draft) -> Created<Recorded> {
+fn record(
+  edit tx: Tx,
+  user: Writer,
+  shift: schedule.Shift,
+  requested: Requested,
+) -> Created<Recorded> {
   // Someone who asks first is only accepted if it's safe, by the roster that this transaction read.
-  claim if succeeds and draft.only_if_safe {
+  claim if succeeds and requested.only_if_safe {
     any snapshot.load(_, loaded) returned found {
-      loaded == draft.span and any at, theirs in found.roster {
+      loaded == requested.span and any at, theirs in found.roster {
         theirs.id == shift.id.value
           and safety.is_safe(
             found.wings,
             found.roster,
             at,
-            draft.wing_id.map(id => WingId(id)),
-            draft.span,
+            requested.wing_id.map(id => WingId(id)),
+            requested.span,
           )
       }
     }
   }
 
-  span = draft.span
+  span = requested.span
   check_inside(shift, span)
   home = snapshot.load(edit tx, span)
   who = home.index_of(shift.id.value)
-  destination = draft.wing_id.map(id => WingId(id))
+  destination = requested.wing_id.map(id => WingId(id))
   unsafe_times = safety.unsafe_parts(home.wings, home.roster, who, destination, span)
 
   // This comes before the refusal, which undoes it, so that the wrong person always gets 403.
   editable = access.editable_departures(user)
-  departure = insert(edit tx, editable, shift.id.value, draft.kind, draft.wing_id, span)
-  Created(accept_or_refuse(departure, unsafe_times, draft.only_if_safe))
+  departure = insert(edit tx, editable, shift.id.value, requested.kind, requested.wing_id, span)
+  Created(accept_or_refuse(departure, unsafe_times, requested.only_if_safe))
 }
 
 pub fn insert(

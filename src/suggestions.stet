@@ -7,7 +7,7 @@ import server/http { SignedIn }
 import server/verbs { Verbs }
 import ./access { User }
 import ./core/breaks
-import ./core/relief { Gap, Offer }
+import ./core/cover_offers { Gap, Offer }
 import ./core/shifts { Shift }
 import ./core/spans { Minutes, Span }
 import ./core/timeline
@@ -172,18 +172,18 @@ spec fn OfferView.shows(self, offer: Offer, roster: [Shift]) -> Bool {
 fn find_cover(question: Question) -> CoverOptions {
   spec wings = question.home.wings
   spec roster = question.home.roster
-  spec all_gaps = relief.gaps(wings, roster, question.who, question.span)
-  spec all_offers = relief.offers(wings, roster, question.who, question.span)
+  spec all_gaps = cover_offers.gaps(wings, roster, question.who, question.span)
+  spec all_offers = cover_offers.offers(wings, roster, question.who, question.span)
   claim result.staff_minutes_short == wings.sum(
-    wing => relief.shortage_while_due(wing, roster, roster[question.who], question.span)
+    wing => cover_offers.shortage_while_due(wing, roster, roster[question.who], question.span)
   )
   claim result.gaps.size == all_gaps.size and result.offers.size == all_offers.size
   claim every i, gap in all_gaps { result.gaps[i].shows(gap) }
   claim every i, offer in all_offers { result.offers[i].shows(offer, roster) }
 
   Question { span, home, who } = question
-  gaps = relief.gaps(home.wings, home.roster, who, span)
-  offers = relief.offers(home.wings, home.roster, who, span)
+  gaps = cover_offers.gaps(home.wings, home.roster, who, span)
+  offers = cover_offers.offers(home.wings, home.roster, who, span)
   CoverOptions {
     staff_minutes_short: timeline.staff_minutes_short(gaps.map(gap => gap.period)),
     gaps: gaps.map(gap => GapView {

@@ -132,7 +132,7 @@ pub fn unsafe_parts_together(
 fn corrected(roster: [Shift], who: Size, correction: Correction) -> List<Shift> {
   require who < roster.size, correction.entry.is_in(roster[who])
   claim result.size == roster.size and result == roster.with_item_at(who, result[who])
-  claim correction.turns(roster[who], result[who])
+  claim correction.transforms(roster[who], result[who])
 
   var after = copy roster
   match correction.entry {
@@ -146,7 +146,7 @@ fn corrected(roster: [Shift], who: Size, correction: Correction) -> List<Shift> 
 // ## What being safe means
 
 // `after` is the shift once it's been corrected.
-spec fn Correction.turns(self, before: Shift, after: Shift) -> Bool {
+spec fn Correction.transforms(self, before: Shift, after: Shift) -> Bool {
   @entry.is_in(before) and match @entry {
     :away(at) => after.away == before.away.with_item_at(at, @span)
       and after == Shift { ..before, away: after.away }
@@ -164,7 +164,7 @@ pub proof fn a_safe_correction_does_no_harm(
   after: Shift,
   minute: Minute,
 ) {
-  require who < roster.size, correction.turns(roster[who], after)
+  require who < roster.size, correction.transforms(roster[who], after)
 
   spec is_harmless = every wing in wings { safety.does_no_harm(wing, roster, who, after, minute) }
   claim if is_safe_at(wings, roster, who, correction, minute) { is_harmless }
@@ -188,7 +188,7 @@ pub proof fn two_safe_corrections_do_no_harm(
   minute: Minute,
 ) {
   require who < roster.size, helper < roster.size, helper != who, after.size == roster.size
-  require rest.turns(roster[who], after[who]), relief.turns(roster[helper], after[helper])
+  require rest.transforms(roster[who], after[who]), relief.transforms(roster[helper], after[helper])
   require after == roster.with_item_at(who, after[who]).with_item_at(helper, after[helper])
   require unsafe_parts_together(wings, roster, who, rest, helper, relief).is_empty(),
     wings.has(wing)

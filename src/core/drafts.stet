@@ -37,7 +37,7 @@ pub spec fn Step.holds_in(self, shift: Shift) -> Bool {
 }
 
 // `after` is the shift once the step has been recorded.
-pub spec fn Step.turns(self, before: Shift, after: Shift) -> Bool {
+pub spec fn Step.transforms(self, before: Shift, after: Shift) -> Bool {
   match @destination {
     some(wing) => after.moves == before.moves + [Move { wing, span: @span }]
       and after == Shift { ..before, moves: after.moves }
@@ -91,7 +91,7 @@ pub fn Draft.add(edit self, step: Step) {
   claim @wings == old @wings and @original == old @original
   claim @roster.size == (old @roster).size
   claim @roster == (old @roster).with_item_at(step.who, @roster[step.who])
-  claim step.turns((old @roster)[step.who], @roster[step.who])
+  claim step.transforms((old @roster)[step.who], @roster[step.who])
   claim @steps == (old @steps).with_item_at(step.who, (old @steps)[step.who] + [step])
 
   after = step.applied_to(@roster[step.who])
@@ -114,7 +114,7 @@ proof fn a_safe_step_does_no_harm(
   minute: Minute,
 ) {
   require safety.is_safe(wings, roster, step.who, step.destination, step.span)
-  require step.turns(roster[step.who], after), wings.has(wing)
+  require step.transforms(roster[step.who], after), wings.has(wing)
 
   claim safety.does_no_harm(wing, roster, step.who, after, minute)
 
@@ -134,7 +134,7 @@ proof fn a_safe_step_does_no_harm(
 }
 
 fn Step.applied_to(self, shift: Shift) -> Shift {
-  claim @turns(shift, result)
+  claim @transforms(shift, result)
 
   var after = copy shift
   match @destination {

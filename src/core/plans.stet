@@ -25,7 +25,7 @@ pub fn propose(wings: [Wing], roster: [Shift], wanted: Wanted) -> Plan {
   claim every rest in result.breaks { wanted.window.contains(rest.span) }
 
   var planner = Planner(Draft(copy wings, copy roster), wanted.window), plan = Plan {}
-  order = turns(roster, wanted)
+  order = planning_order(roster, wanted)
   for done, who in order {
     invariant every each in 0..roster.size {
       plan.times_listed(each) == order[..done].count(other => other == each)
@@ -54,7 +54,7 @@ spec fn Plan.times_listed(self, who: Int) -> Int {
 }
 
 // Returns the shifts that are owed a break, in planning order.
-fn turns(roster: [Shift], wanted: Wanted) -> List<Size> {
+fn planning_order(roster: [Shift], wanted: Wanted) -> List<Size> {
   claim every who in result { who < roster.size }
   claim every who in 0..roster.size {
     result.count(other => other == who) == if is_due_a_break(roster[who], wanted) { 1 } else { 0 }
@@ -259,7 +259,7 @@ fn Planner.is_safe_at(self, who: Size, relief: Relief?, minute: Minute) -> Bool 
   var move = Change {}
   if relief is some(Relief { who: helper, wing }) {
     move = change_of(@draft.roster[helper], wing, minute)
-    if move.from is none or (move.from != wing and not can_spare(covers, Change {}, move)) {
+    if move.from is none or (move.from != wing and not can_spare_after(covers, Change {}, move)) {
       return false
     }
   }
@@ -269,7 +269,7 @@ fn Planner.is_safe_at(self, who: Size, relief: Relief?, minute: Minute) -> Bool 
   }
 
   rest = change_of(@draft.roster[who], none, minute)
-  rest.from is not none and can_spare(covers, move, rest)
+  rest.from is not none and can_spare_after(covers, move, rest)
 }
 
 // In one minute, someone with this grade leaves one wing for another. Either may be none.
@@ -281,7 +281,7 @@ fn change_of(shift: Shift, destination: WingId?, minute: Minute) -> Change {
 }
 
 // Returns true if the wing that's left in `next` can spare the person, once `earlier` has happened.
-fn can_spare(covers: [WingCover], earlier: Change, next: Change) -> Bool {
+fn can_spare_after(covers: [WingCover], earlier: Change, next: Change) -> Bool {
   covers.all(
     each => each.id != next.from or safety.can_spare(each.after(earlier).cover, next.grade)
   )
@@ -315,7 +315,7 @@ fn Planner.add(edit self, step: Step) {
   claim @window == old @window and @draft.roster.size == (old @draft).roster.size
   claim @draft.wings == (old @draft).wings and @draft.original == (old @draft).original
   claim @draft.roster == (old @draft).roster.with_item_at(step.who, @draft.roster[step.who])
-  claim step.turns((old @draft).roster[step.who], @draft.roster[step.who])
+  claim step.transforms((old @draft).roster[step.who], @draft.roster[step.who])
   claim @draft.steps
     == (old @draft).steps.with_item_at(step.who, (old @draft).steps[step.who] + [step])
 

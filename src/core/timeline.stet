@@ -186,39 +186,42 @@ proof fn periods_add_up(wing: Wing, roster: [Shift], list: [Period], start: Minu
 }
 
 // ## Finding the next change
-// Each of these returns the first minute after `rest.start` at which something may change, or
-// `rest.end` if nothing does before then.
+// Each of these returns the first minute after `remaining.start` at which something may change, or
+// `remaining.end` if nothing does before then.
 
-fn next_change(wing: Wing, roster: [Shift], rest: Span) -> Minute {
-  claim rest.start < result <= rest.end
-  claim every minute in rest.start..result {
-    wing.cover_at(roster, minute) == wing.cover_at(roster, rest.start)
+fn next_change(wing: Wing, roster: [Shift], remaining: Span) -> Minute {
+  claim remaining.start < result <= remaining.end
+  claim every minute in remaining.start..result {
+    wing.cover_at(roster, minute) == wing.cover_at(roster, remaining.start)
   }
 
-  first = min(next_entry(wing.rules, rest), next_entry(wing.occupied_beds, rest))
+  first = min(next_entry(wing.rules, remaining), next_entry(wing.occupied_beds, remaining))
   var end = first
   for at, shift in roster {
-    invariant rest.start < end <= rest.end and end <= first
-    invariant every done in roster[..at] { is_steady(done, rest.start, end) }
+    invariant remaining.start < end <= remaining.end and end <= first
+    invariant every done in roster[..at] { is_steady(done, remaining.start, end) }
 
-    end = min(end, next_in_shift(shift, rest))
+    end = min(end, next_in_shift(shift, remaining))
   }
 
-  prove every minute in rest.start..end { wing.need_at(minute) == wing.need_at(rest.start) }
-  prove every minute in rest.start..end {
-    shifts.headcount(roster, wing.id, minute) == shifts.headcount(roster, wing.id, rest.start)
+  prove every minute in remaining.start..end {
+    wing.need_at(minute) == wing.need_at(remaining.start)
+  }
+
+  prove every minute in remaining.start..end {
+    shifts.headcount(roster, wing.id, minute) == shifts.headcount(roster, wing.id, remaining.start)
   }
 
   end
 }
 
-fn next_entry<T: Plain + Copy + Equal>(entries: [Dated<T>], rest: Span) -> Minute {
-  claim rest.start < result <= rest.end
-  claim every entry in entries { entry.start <= rest.start or result <= entry.start }
+fn next_entry<T: Plain + Copy + Equal>(entries: [Dated<T>], remaining: Span) -> Minute {
+  claim remaining.start < result <= remaining.end
+  claim every entry in entries { entry.start <= remaining.start or result <= entry.start }
 
-  var end = rest.end
+  var end = remaining.end
   for entry in entries {
-    if entry.start > rest.start { end = min(end, entry.start) }
+    if entry.start > remaining.start { end = min(end, entry.start) }
   }
 
   end
@@ -231,28 +234,28 @@ spec fn is_steady(shift: Shift, start: Minute, end: Minute) -> Bool {
   }
 }
 
-fn next_in_shift(shift: Shift, rest: Span) -> Minute {
-  claim rest.start < result <= rest.end
-  claim is_steady(shift, rest.start, result)
+fn next_in_shift(shift: Shift, remaining: Span) -> Minute {
+  claim remaining.start < result <= remaining.end
+  claim is_steady(shift, remaining.start, result)
 
-  var end = next_edge(shift.span, rest)
-  if not shift.span.has(rest.start) { return end }
-  end = min(end, next_edge_in(shift.away, rest, gap => gap))
-  end = min(end, next_edge_in(shift.moves, rest, move => move.span))
-  min(end, next_edge_in(shift.qualifications, rest, held => held.span))
+  var end = next_edge(shift.span, remaining)
+  if not shift.span.has(remaining.start) { return end }
+  end = min(end, next_edge_in(shift.away, remaining, gap => gap))
+  end = min(end, next_edge_in(shift.moves, remaining, move => move.span))
+  min(end, next_edge_in(shift.qualifications, remaining, held => held.span))
 }
 
-fn next_edge_in<T>(items: [T], rest: Span, span_of: pure fn(T) -> Span) -> Minute {
-  claim rest.start < result <= rest.end
-  claim every item in items { result <= next_edge(span_of(item), rest) }
+fn next_edge_in<T>(items: [T], remaining: Span, span_of: pure fn(T) -> Span) -> Minute {
+  claim remaining.start < result <= remaining.end
+  claim every item in items { result <= next_edge(span_of(item), remaining) }
 
-  var end = rest.end
-  for item in items { end = min(end, next_edge(span_of(item), rest)) }
+  var end = remaining.end
+  for item in items { end = min(end, next_edge(span_of(item), remaining)) }
   end
 }
 
-fn next_edge(span: Span, rest: Span) -> Minute {
-  if span.start > rest.start { return min(span.start, rest.end) }
-  if span.end > rest.start { return min(span.end, rest.end) }
-  rest.end
+fn next_edge(span: Span, remaining: Span) -> Minute {
+  if span.start > remaining.start { return min(span.start, remaining.end) }
+  if span.end > remaining.start { return min(span.end, remaining.end) }
+  remaining.end
 }

@@ -112,13 +112,7 @@ spec fn lacks_fewer(before: Cover, after: Cover) -> Bool {
 }
 
 // The person is on another wing, which can spare them, and they'd be of help on this one.
-spec fn can_relieve(
-  target: Wing,
-  wings: [Wing],
-  roster: [Shift],
-  who: Int,
-  minute: Minute,
-) -> Bool {
+spec fn can_help(target: Wing, wings: [Wing], roster: [Shift], who: Int, minute: Minute) -> Bool {
   cover = target.cover_at(roster, minute)
   0 <= who < roster.size
     and roster[who].wing_at(minute) is some(here)
@@ -131,7 +125,7 @@ spec fn saving(cover: Cover, grade: Grade?) -> Int {
   cover.missing() - joined_by(cover, grade).missing()
 }
 
-// The move is to `target` and inside `window`, the person can relieve the wing throughout, and the
+// The move is to `target` and inside `window`, the person can help that wing throughout, and the
 // saving is exact.
 spec fn Offer.is_true_of(self, target: Wing, wings: [Wing], roster: [Shift], window: Span) -> Bool {
   span = @move.span
@@ -141,7 +135,7 @@ spec fn Offer.is_true_of(self, target: Wing, wings: [Wing], roster: [Shift], win
     and span.end <= window.end
     and @staff_minutes_saved == range_list(span.start, span.end)
       .sum(minute => saving(target.cover_at(roster, minute), roster[@who].grade_at(minute)))
-    and every minute in span.start..span.end { can_relieve(target, wings, roster, @who, minute) }
+    and every minute in span.start..span.end { can_help(target, wings, roster, @who, minute) }
 }
 
 spec fn is_offered(list: [Offer], wing: WingId, who: Int, minute: Minute) -> Bool {
@@ -198,8 +192,7 @@ spec fn has_every_offer(
 ) -> Bool {
   every who in 0..roster.size {
     every minute in window.start..window.end {
-      if absent.posting_at(minute) == target.id
-          and can_relieve(target, wings, roster, who, minute) {
+      if absent.posting_at(minute) == target.id and can_help(target, wings, roster, who, minute) {
         is_offered(list, target.id, who, minute)
       }
     }
@@ -246,9 +239,7 @@ fn offers_during(target: Wing, wings: [Wing], roster: [Shift], due: Span) -> Lis
   claim every offer in result { offer.is_true_of(target, wings, roster, due) }
   claim every who in 0..roster.size {
     every minute in due.start..due.end {
-      if can_relieve(target, wings, roster, who, minute) {
-        is_offered(result, target.id, who, minute)
-      }
+      if can_help(target, wings, roster, who, minute) { is_offered(result, target.id, who, minute) }
     }
   }
 
@@ -261,7 +252,7 @@ fn offers_during(target: Wing, wings: [Wing], roster: [Shift], due: Span) -> Lis
     invariant every offer in found { offer.is_true_of(target, wings, roster, due) }
     invariant every done in 0..who {
       every minute in due.start..due.end {
-        if can_relieve(target, wings, roster, done, minute) {
+        if can_help(target, wings, roster, done, minute) {
           is_offered(found, target.id, done, minute)
         }
       }
@@ -274,11 +265,11 @@ fn offers_during(target: Wing, wings: [Wing], roster: [Shift], due: Span) -> Lis
     })
 
     prove every span in usable {
-      every minute in span.start..span.end { can_relieve(target, wings, roster, who, minute) }
+      every minute in span.start..span.end { can_help(target, wings, roster, who, minute) }
     }
 
     prove every minute in due.start..due.end {
-      if can_relieve(target, wings, roster, who, minute) {
+      if can_help(target, wings, roster, who, minute) {
         any span in usable { span.start <= minute < span.end }
       }
     }

@@ -221,6 +221,6 @@ fn error_for(refusal: Refusal, item_shift_id: Int) -> error.Error {
       "Shift {item_shift_id} can't have that break, since it or its relief isn't safe.",
       code: "unsafe",
     )
-    :shift_is_full => error.conflict("A shift can have at most 100 breaks, moves and absences.")
+    :shift_is_full => departures.shift_is_full()
   }
 }

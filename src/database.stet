@@ -87,6 +87,7 @@ pub Migrations is db.Schema {
         create index departure_by_shift on departure (shift_id, id)
         """,
     ),
+    // These two rules' messages are also in src/departures.stet, and the limit is `max_departures`.
     db_rules.always(
       "departures_are_inside_shift",
       "shift",

@@ -12,6 +12,7 @@ import server/row_ids { Id }
 import server/verbs { Verbs }
 import ./access { Departures, User, Writer }
 import ./asking_first
+import ./core/drafts { max_departures }
 import ./core/safety
 import ./core/shifts { WingId }
 import ./core/spans { Span }
@@ -164,8 +165,14 @@ pub fn check_inside(shift: schedule.Shift, span: Span) {
   if not shift.span().contains(span) { fail outside_shift() }
 }
 
+// The database refuses these two things in the same words. Its migrations can't share them, or the
+// limit, so src/scenes/departures.tests keeps them alike.
 pub fn outside_shift() -> error.Error {
   error.conflict("A shift's breaks, moves and absences have to be inside it.")
+}
+
+pub fn shift_is_full() -> error.Error {
+  error.conflict("A shift can have at most {max_departures} breaks, moves and absences.")
 }
 
 // A refusal undoes whatever the request has saved.

@@ -2,9 +2,10 @@
 import keys
 import tasks
 import server/scenarios
+import ../core/drafts
 import ./helpers {
-  Worker, add_bare_wing, add_worker, admin, at, correct, departure_count, mark_absent, times_body,
-  with_server,
+  Worker, add_bare_wing, add_wing, add_worker, admin, at, correct, departure_count, item,
+  mark_absent, take_plan, times_body, try_ending_shift, with_server,
 }
 
 with scenarios, Keys, keys.KeyChecks = helpers.fake_keys()
@@ -80,6 +81,32 @@ test "a shift has at most 100 departures" {
     ann = add_worker("Ann", add_bare_wing("East"))
     for _ in 0..100 { expect ann.take_break("03:00", "03:01").status() == 201 }
     expect ann.take_break("03:00", "03:01").status() == 409
+  })
+}
+
+test "the database has the program's limit on departures, and refuses one more in its words" {
+  with_server(() => {
+    ann = add_worker("Ann", add_wing("East", 0))
+    for _ in 0..drafts.max_departures { expect ann.take_break("03:00", "03:01").status() == 201 }
+
+    // A single break is left to the database, and a plan's is counted before it's saved.
+    by_database = ann.take_break("04:00", "04:30")
+    by_program = take_plan([item(ann.shift, "04:00", "04:30")])
+    expect by_database.status() == 409 and by_program.status() == 409
+    expect by_database.body == by_program.body
+    expect by_program.text_at("error") == "A shift can have at most 100 breaks, moves and absences."
+  })
+}
+
+test "the database refuses a departure outside its shift in the program's words" {
+  with_server(() => {
+    ann = add_worker("Ann", add_bare_wing("East"))
+    expect ann.take_break("06:30", "07:00").status() == 201
+
+    // A shorter shift is left to the database, and a new break is checked before it's saved.
+    (by_database, by_program) = (try_ending_shift(ann, "06:59"), ann.take_break("06:30", "07:01"))
+    expect by_database.status() == 409 and by_program.status() == 409
+    expect by_database.body == by_program.body
   })
 }
 

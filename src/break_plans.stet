@@ -76,7 +76,7 @@ fn propose_plan(_: SignedIn<User>, request: http.Request, question: Question) ->
     }
   }
 
-  wanted = question.wanted(Clock.now().seconds() / 60)
+  wanted = question.wanted(times.current_minute())
   (home, names) = db.snapshot(tx => {
     found = snapshot.load(edit tx, wanted.window)
     ids = found.roster.map(shift => shift.person_id)

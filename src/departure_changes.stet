@@ -14,7 +14,7 @@ import ./departures { Departure, Recorded }
 import ./reliefs
 import ./schedule
 import ./snapshot { Snapshot }
-import ./times { Time, minute_of, time_of }
+import ./times { Time, minute_of, span_of, time_of }
 
 pub fn add_routes(edit router: http.Router<User>) {
   // Each of these writes refuses `only_if_safe` in its URL.
@@ -31,7 +31,8 @@ Changes is Json { null_is_none = false }
 
 // The reply is this departure, with these times.
 spec fn shows(reply: Recorded, departure: Departure, span: Span) -> Bool {
-  reply.departure.value.id == departure.id and reply.departure.value.span() == span
+  shown = reply.departure.value
+  shown.id == departure.id and span_of(shown.starts_at, shown.ends_at) == span
 }
 
 // This puts the record right, as when a break runs long. A break's relief gets the same times.
@@ -94,10 +95,11 @@ fn judge(edit tx: Tx, departure: Departure, relief: Departure?, span: Span) -> L
   }
 
   departures.check_inside(schedule.find(edit tx, departure.shift_id), span)
-  var window = span.stretched_over(departure.span()), ids: List<Int> = [departure.id.value]
+  var window = span.stretched_over(span_of(departure.starts_at, departure.ends_at))
+  var ids: List<Int> = [departure.id.value]
   if relief is some(move) {
     departures.check_inside(schedule.find(edit tx, move.shift_id), span)
-    window = window.stretched_over(move.span())
+    window = window.stretched_over(span_of(move.starts_at, move.ends_at))
     ids.push(move.id.value)
   }
 

@@ -18,7 +18,7 @@ import ./core/shifts { WingId }
 import ./core/spans { Span }
 import ./schedule
 import ./snapshot
-import ./times { SpanView, Time, minute_of, time_of }
+import ./times { SpanView, Time, span_of, time_of }
 import ./wings
 
 pub fn add_routes(edit router: http.Router<User>) {
@@ -53,10 +53,6 @@ pub data Departure is Json, Row {
   starts_at: Time,
   ends_at: Time,
   relief_id: Int?,  // The move that a plan recorded to cover this break.
-}
-
-pub fn Departure.span(self) -> Span {
-  Span { start: minute_of(@starts_at), end: minute_of(@ends_at) }
 }
 
 fn list_departures(
@@ -162,7 +158,7 @@ pub fn insert(
 
 // The database checks this too, but only after every minute of the span has been looked at.
 pub fn check_inside(shift: schedule.Shift, span: Span) {
-  if not shift.span().contains(span) { fail outside_shift() }
+  if not span_of(shift.starts_at, shift.ends_at).contains(span) { fail outside_shift() }
 }
 
 // The database refuses these two things in the same words. Its migrations can't share them, or the

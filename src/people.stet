@@ -9,13 +9,12 @@ import server/row
 import server/row_ids { Id }
 import server/verbs { Verbs }
 import ./access { Coordinator, People, Role, User }
+import ./names { Name }
 
 pub fn add_routes(edit router: http.Router<User>) {
   router.read("GET /people", list_people)
   router.change("POST /people", add_person)
 }
-
-type Name = Text where not it.is_blank() and it.char_count() <= 100, "must have 1 to 100 characters"
 
 data NewPerson is Json { name: Name, role: Role }
 pub data Person is Json, Row { id: Id<People>, name: Text, role: Role }

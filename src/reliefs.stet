@@ -5,6 +5,7 @@ import ./access { Coordinator, Writer }
 import ./core/corrections
 import ./departures { Departure }
 import ./snapshot
+import ./times
 
 // A relief is someone else's move, so it isn't found for an aide, whose break changes alone.
 pub fn find(edit tx: Tx, user: Writer, departure: Departure) -> Departure? {
@@ -15,7 +16,8 @@ pub fn find(edit tx: Tx, user: Writer, departure: Departure) -> Departure? {
 // after deleting the departure, so that the relief is judged with its break already gone.
 pub fn delete_if_safe(edit tx: Tx, user: Writer, deleted: Departure) {
   move = find(edit tx, user, deleted) else return
-  home = snapshot.load_with_entries(edit tx, move.span(), [move.id.value])
+  span = times.span_of(move.starts_at, move.ends_at)
+  home = snapshot.load_with_entries(edit tx, span, [move.id.value])
   (helper, entry) = (home.index_of(move.shift_id), home.entry_of(move.id.value))
   if corrections.can_drop(home.wings, home.roster, helper, entry) {
     tx.delete(access.editable_departures(user), move)

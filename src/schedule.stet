@@ -10,10 +10,9 @@ import server/row_ids { Id }
 import server/verbs { Verbs }
 import ./access { Coordinator, Shifts, User }
 import ./asking_first
-import ./core/spans { Span }
 import ./people
 import ./reliefs
-import ./times { Time, minute_of }
+import ./times { Time }
 import ./wings
 
 pub fn add_routes(edit router: http.Router<User>) {
@@ -38,10 +37,6 @@ pub data Shift is Json, Row {
   wing_id: Int,
   starts_at: Time,
   ends_at: Time,
-}
-
-pub fn Shift.span(self) -> Span {
-  Span { start: minute_of(@starts_at), end: minute_of(@ends_at) }
 }
 
 // Fails with 404 if there's no such shift.

@@ -9,7 +9,7 @@ import ./core/corrections { Entry }
 import ./core/needs { Count, Dated, Rule, Wing }
 import ./core/shifts { Grade, Move, Qualification, Shift, WingId }
 import ./core/spans { Span }
-import ./times { Time, minute_of, time_of }
+import ./times { Time, minute_of, span_of, time_of }
 
 // It's only complete for the span that it was loaded for.
 pub data Snapshot {
@@ -30,10 +30,9 @@ pub fn load_with_entries(edit tx: Tx, window: Span, departure_ids: [Int]) -> Sna
 // shifts in between aren't read.
 pub fn load_around(edit tx: Tx, shift_ids: [Int]) -> Snapshot {
   named = access.shifts().where("id = any({shift_ids})")
-  rows = tx.all<Times>("select starts_at, ends_at from {named}")
-  first = rows.first() else return Snapshot { wings: [], roster: [] }
-  var window = first.span()
-  for row in rows { window = window.stretched_over(row.span()) }
+  spans = tx.all<ShiftRow>("select * from {named}").map(row => span_of(row.starts_at, row.ends_at))
+  var window = spans.first() else return Snapshot { wings: [], roster: [] }
+  for span in spans { window = window.stretched_over(span) }
   beside = access.shifts().where("""
     exists (select 1 from {named} named
       where named.starts_at < shift.ends_at and named.ends_at > shift.starts_at)
@@ -95,16 +94,17 @@ fn load_wing(edit tx: Tx, id: Int, from: Time, to: Time) -> Wing {
 
 // ## Shifts
 
-data Times is Row { starts_at: Time, ends_at: Time }
-
-fn Times.span(self) -> Span {
-  Span { start: minute_of(@starts_at), end: minute_of(@ends_at) }
-}
-
-data ShiftRow is Row { id: Int, person_id: Int, wing_id: Int, times: Times }
+data ShiftRow is Row { id: Int, person_id: Int, wing_id: Int, starts_at: Time, ends_at: Time }
 
 // A departure with a wing is a move, and one without is time away.
-data DepartureRow is Row { id: Int, shift_id: Int, wing_id: Int?, is_break: Bool, times: Times }
+data DepartureRow is Row {
+  id: Int,
+  shift_id: Int,
+  wing_id: Int?,
+  is_break: Bool,
+  starts_at: Time,
+  ends_at: Time,
+}
 
 // A request is stopped if it computes for 250 ms without waiting, as it could if it converted all
 // of a long report's departures at once.
@@ -128,7 +128,7 @@ fn load_roster(
         id: row.id,
         person_id: row.person_id,
         wing: WingId(row.wing_id),
-        span: row.times.span(),
+        span: span_of(row.starts_at, row.ends_at),
         qualifications: held.get(row.person_id) else [],
       },
     ),
@@ -144,7 +144,7 @@ fn load_roster(
       """)
     for row in departures {
       edit shift = roster.get(row.shift_id) else panic("only these shifts' departures were read")
-      span = row.times.span()
+      span = span_of(row.starts_at, row.ends_at)
       entry: Entry = match row.wing_id {
         some(id) => {
           shift.moves.push(Move { wing: WingId(id), span })

@@ -48,9 +48,10 @@ fn load_question(shift_id: Int, window: Window) -> Question {
     }
   }
 
-  from = window.from.map(minute_of) else Clock.now().seconds() / 60
+  from = window.from.map(minute_of) else times.current_minute()
   db.snapshot(tx => {
-    shift = schedule.find(edit tx, shift_id).span()
+    stored = schedule.find(edit tx, shift_id)
+    shift = times.span_of(stored.starts_at, stored.ends_at)
     start = max(shift.start, from)
     end = min(shift.end, window.to.map(minute_of) else shift.end)
     if end <= start {

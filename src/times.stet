@@ -27,6 +27,14 @@ pub fn time_of(minute: Minute) -> Time {
   Timestamp.of(Moment.from_seconds(minute * 60))
 }
 
+pub fn current_minute() -> Minute { Clock.now().seconds() / 60 }
+
+// This is for a stored record, which always ends after it starts. `span_between` is for a
+// request's times.
+pub fn span_of(starts_at: Time, ends_at: Time) -> Span {
+  Span { start: minute_of(starts_at), end: minute_of(ends_at) }
+}
+
 pub data SpanView is Json { starts_at: Time, ends_at: Time }
 
 pub spec fn SpanView.shows(self, span: Span) -> Bool {

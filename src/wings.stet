@@ -10,6 +10,7 @@ import server/row_ids { Id }
 import server/verbs { Verbs }
 import ./access { BedCounts, Coordinator, Rules, User, Wings }
 import ./core/needs { Count, Ratio }
+import ./names { Name }
 import ./times { Time }
 
 pub fn add_routes(edit router: http.Router<User>) {
@@ -24,8 +25,6 @@ pub fn add_routes(edit router: http.Router<User>) {
 }
 
 type Paging = owned.Wanted<200>
-
-type Name = Text where not it.is_blank() and it.char_count() <= 100, "must have 1 to 100 characters"
 
 data NewWing is Json { name: Name }
 pub data Wing is Json, Row { id: Id<Wings>, name: Text }

@@ -7,7 +7,7 @@ Each is compared as it was entered, and again as its records are corrected and d
 """
 import random
 import sys
-from collections import Counter
+from collections import Counter, namedtuple
 from datetime import date, datetime, timedelta
 from zoneinfo import ZoneInfo
 
@@ -18,8 +18,13 @@ ZONE = "Europe/Berlin"
 GRADES = ["trainee", "aide", "supervisor"]
 seen, corrections, judged, endings = Counter(), Counter(), Counter(), Counter()
 
+# The kind is "break", "move" or "absence", and only a move has a wing.
+Departure = namedtuple("Departure", "kind minutes wing", defaults=[None])
+
 
 class Night:
+    """Each shift keeps its departures by their ids, in the order that they were recorded."""
+
     def __init__(self, rng, wings, day):
         midnight = int(datetime(day.year, day.month, day.day, tzinfo=ZoneInfo(ZONE)).timestamp()) // 60
         self.rng, self.wings, self.day, self.midnight = rng, wings, day, midnight
@@ -54,46 +59,63 @@ class Night:
 
     def add_person(self):
         rng = self.rng
-        person = call("POST", "/people", {"name": "Someone", "role": "aide"})["id"]
+        name = f"Person {len(self.shifts)}"
+        person = call("POST", "/people", {"name": name, "role": "aide"})["id"]
         held = {}
         for grade in rng.sample(GRADES, rng.randint(1, 2)):
             terms = self.some_terms(grade)
             held[call("POST", f"/people/{person}/qualifications", terms)["id"]] = terms
 
-        start, end, handover = self.minutes.start, self.minutes.stop, rng.choice(self.minutes[1:])
-        for minutes in rng.choice([[self.minutes], [range(start, handover), range(handover, end)],
-                                   [self.minutes], [self.some_part(self.minutes)]]):
+        for minutes in self.some_shift_times():
             wing = rng.choice(list(self.wings))
             body = {"person_id": person, "wing_id": wing, **times(minutes.start, minutes.stop)}
-            shift = {"id": call("POST", "/shifts", body)["id"], "person": person, "wing": wing,
-                     "minutes": minutes, "held": held, "departures": {}, "absences": set()}
+            shift = {"id": call("POST", "/shifts", body)["id"], "person": person, "name": name, "wing": wing,
+                     "minutes": minutes, "held": held, "departures": {}}
             self.shifts.append(shift)
-            for _ in range(rng.randint(0, 2)):
-                self.add_departure(shift)
+            self.add_some_departures(shift)
+
+    def some_shift_times(self):
+        """Returns the minutes of each of one person's shifts."""
+        start, end, handover = self.minutes.start, self.minutes.stop, self.rng.choice(self.minutes[1:])
+        return self.rng.choice([[self.minutes], [range(start, handover), range(handover, end)],
+                                [self.minutes], [self.some_part(self.minutes)]])
+
+    def add_some_departures(self, shift):
+        for _ in range(self.rng.randint(0, 2)):
+            self.add_departure(shift)
+
+    def some_kind(self):
+        return self.rng.choice(["break", "move", "move", "absence"])
+
+    def some_departure(self, kind, part):
+        return Departure(kind, part, self.rng.choice(list(self.wings)) if kind == "move" else None)
 
     def add_departure(self, shift, to_the_end=False):
-        kind = self.rng.choice(["breaks", "moves", "moves", "absences"])
-        part = self.some_part(shift["minutes"])
+        kind, part = self.some_kind(), self.some_part(shift["minutes"])
         if to_the_end:
             part = range(part.start, shift["minutes"].stop)
-        wing = self.rng.choice(list(self.wings)) if kind == "moves" else None
-        body = times(part.start, part.stop) | ({"wing_id": wing} if wing else {})
-        path = f"/shifts/{shift['id']}/{kind}"
-
-        unsafe = [m for m in part if not self.can_go(shift, wing, m)]
+        departure = self.some_departure(kind, part)
+        unsafe = [m for m in part if not self.can_go(shift, departure.wing, m)]
 
         # Everyone asks first, and goes anyway if they're refused.
-        if kind != "absences":
+        asking = {}
+        if kind != "absence":
             if unsafe:
-                assert call("POST", path, body | {"only_if_safe": True}, 409)["code"] == "unsafe"
-            body["only_if_safe"] = not unsafe
+                assert self.post(shift, departure, 409, only_if_safe=True)["code"] == "unsafe"
+            asking = {"only_if_safe": not unsafe}
             seen["refused" if unsafe else "allowed"] += 1
 
-        reply = call("POST", path, body)
-        shift["departures"][reply["id"]] = (part, wing)
-        if kind == "absences":
-            shift["absences"].add(reply["id"])
+        reply = self.post(shift, departure, **asking)
         assert [minutes_in(each) for each in reply["unsafe_times"]] == runs(unsafe)
+
+    def post(self, shift, departure, status=201, **fields):
+        """Sends the departure, and keeps it unless it's meant to be refused."""
+        kind, part, wing = departure
+        body = times(part.start, part.stop) | ({"wing_id": wing} if wing else {}) | fields
+        reply = call("POST", f"/shifts/{shift['id']}/{kind}s", body, status)
+        if status == 201:
+            shift["departures"][reply["id"]] = departure
+        return reply
 
     # Correcting a night
 
@@ -128,17 +150,19 @@ class Night:
         move = self.rng.choice([{}, {"wing_id": self.rng.choice(list(self.wings))}])
         after, changes = self.some_change(shift["minutes"])
         old_end = shift["minutes"].stop
-        following = {key: (range(part.start, after.stop), None) for key, (part, _) in shift["departures"].items()
-                     if key in shift["absences"] and part.stop == old_end}
+        following = {key: Departure(kind, range(part.start, after.stop))
+                     for key, (kind, part, _) in shift["departures"].items()
+                     if kind == "absence" and part.stop == old_end}
         departures = shift["departures"] | following
         busy = {m for other in others if other["person"] == shift["person"] for m in other["minutes"]}
-        is_allowed = busy.isdisjoint(after) and all(part and set(part) <= set(after) for part, _ in departures.values())
+        is_allowed = busy.isdisjoint(after) and all(
+            part and set(part) <= set(after) for _, part, _ in departures.values())
 
         status = 400 if not after else 200 if is_allowed else 409
         correct("PATCH", path, changes | move, status)
         if status == 200:
             shift.update(minutes=after, wing=move.get("wing_id", shift["wing"]), departures=departures)
-        assert shift["departures"] == {each["id"]: (minutes_in(each), each.get("wing_id"))
+        assert shift["departures"] == {each["id"]: departure_in(each)
                                        for each in call("GET", f"{path}/departures")["items"]}
         if following and after and after.stop != old_end:
             endings["later" if after.stop > old_end else "earlier", status] += 1
@@ -147,7 +171,7 @@ class Night:
         departures = shift["departures"]
         if not departures:
             return self.add_departure(shift)
-        key, (part, wing) = self.rng.choice(list(departures.items()))
+        key, (kind, part, wing) = self.rng.choice(list(departures.items()))
         path = f"/departures/{key}"
         if self.should_delete():
             correct("DELETE", path, None, 204)
@@ -166,7 +190,7 @@ class Night:
         assert [minutes_in(each) for each in reply["unsafe_times"]] == runs(unsafe)
 
         before = self.all_shortfalls()
-        departures[key] = (after, wing)
+        departures[key] = Departure(kind, after, wing)
         assert unsafe or not self.all_shortfalls() - before
         judged.update(("move" if wing else "away", "added" if m in after else "cut", m not in unsafe)
                       for m in set(part) ^ set(after))
@@ -198,11 +222,11 @@ class Night:
     # The model
 
     def posting_of(self, shift, minute):
-        moves = [wing for part, wing in shift["departures"].values() if wing and minute in part]
+        moves = [wing for _, part, wing in shift["departures"].values() if wing and minute in part]
         return ([shift["wing"]] + moves)[-1] if minute in shift["minutes"] else None
 
     def wing_of(self, shift, minute):
-        is_away = any(minute in part and not wing for part, wing in shift["departures"].values())
+        is_away = any(minute in part and not wing for _, part, wing in shift["departures"].values())
         return None if is_away else self.posting_of(shift, minute)
 
     def grades_of(self, shift, minute):
@@ -233,7 +257,7 @@ class Night:
 
     def can_spare(self, shift, minute):
         due = self.posting_of(shift, minute)
-        lacking = self.supposing(shift, ([minute], None), lambda: self.shortfalls(due, minute))
+        lacking = self.supposing(shift, None, minute, lambda: self.shortfalls(due, minute))
         if lacking is None:
             return False
         staff, supervisors = lacking
@@ -241,22 +265,23 @@ class Night:
 
     def can_go(self, shift, wing, minute):
         """Judges a minute of a new move, or of a break or an absence if there's no wing."""
-        arrives = self.supposing(shift, ([minute], wing), lambda: self.wing_of(shift, minute) == wing)
+        arrives = self.supposing(shift, wing, minute, lambda: self.wing_of(shift, minute) == wing)
         return arrives and (self.posting_of(shift, minute) == wing or self.can_spare(shift, minute))
 
     def can_correct(self, shift, key, after, minute):
         """Judges a minute that's added to a departure or cut from it."""
         departures = shift["departures"]
-        _, wing = departures[key]
-        if wing and any(other > key and to and minute in part for other, (part, to) in departures.items()):
+        kind, _, wing = departures[key]
+        if wing and any(other > key and to and minute in part for other, (_, part, to) in departures.items()):
             return True
         if minute in after:
             return self.can_go(shift, wing, minute)
-        corrected = shift | {"departures": departures | {key: (after, wing)}}
+        corrected = shift | {"departures": departures | {key: Departure(kind, after, wing)}}
         return not wing or self.posting_of(corrected, minute) == wing or self.can_spare(shift, minute)
 
-    def supposing(self, shift, departure, question):
-        shift["departures"]["supposed"] = departure
+    def supposing(self, shift, wing, minute, question):
+        """Answers the question with the person moved to the wing for this minute, or away if it's None."""
+        shift["departures"]["supposed"] = Departure("move" if wing else "absence", [minute], wing)
         answer = question()
         del shift["departures"]["supposed"]
         return answer
@@ -310,7 +335,7 @@ class Night:
 
     def check_cover(self, absent, asked, minutes):
         reply = call("GET", f"/shifts/{absent['id']}/cover?{asked}")
-        absent["departures"]["absence"] = (minutes, None)
+        absent["departures"]["absence"] = Departure("absence", minutes)
         due = {m: self.posting_of(absent, m) for m in minutes}
         assert [(gap["wing_id"], m, missing) for gap in reply["gaps"] for m, missing in by_minute([gap])] == [
             (due[m], m, self.missing(due[m], m)) for m in due if self.missing(due[m], m) != 0]
@@ -343,7 +368,7 @@ class Night:
         source, before = self.wing_of(shift, minute), self.shortfalls(wing, minute)
         if source in (None, wing) or before is None:
             return None
-        after = self.supposing(shift, ([minute], wing), lambda: self.shortfalls(wing, minute))
+        after = self.supposing(shift, wing, minute, lambda: self.shortfalls(wing, minute))
         return max(before) - max(after) if after != before and self.can_spare(shift, minute) else None
 
     def check_taking(self, offer):
@@ -365,6 +390,10 @@ class Night:
 def correct(method, path, body, status):
     corrections[method, path.split("/")[1], status] += 1
     return call(method, path, body, status)
+
+
+def departure_in(record):
+    return Departure(record["kind"], minutes_in(record), record.get("wing_id"))
 
 
 def query(window):

@@ -5,6 +5,7 @@ The model is written from the rules in NOTES.md. It tries every time and helper 
 each in a copy of the night. A taken plan's breaks and reliefs are then corrected and deleted.
 """
 import copy
+import itertools
 import random
 import re
 import sys
@@ -12,46 +13,33 @@ from collections import Counter
 from datetime import date, timedelta
 
 sys.dont_write_bytecode = True
-from model import GRADES, ZONE, Night, query, runs
+from model import ZONE, Departure, Night, departure_in, query, runs
 from service import call, minutes_in, running, times
 
 planned, followed, deleted = Counter(), Counter(), Counter()
+
+# These stand in for the ids of departures that only the model has.
+unsaved_ids = itertools.count(-1, -1)
 
 
 class PlannedNight(Night):
     """Shifts reach about an hour past the crowded minutes, so a first or last hour often ends in them."""
 
-    def add_person(self):
+    def some_shift_times(self):
         rng = self.rng
-        name = f"Person {len(self.shifts)}"
-        person = call("POST", "/people", {"name": name, "role": "aide"})["id"]
-        held = {}
-        for grade in rng.sample(GRADES, rng.randint(1, 2)):
-            terms = self.some_terms(grade)
-            held[call("POST", f"/people/{person}/qualifications", terms)["id"]] = terms
-
         start, end = self.minutes.start - rng.choice([70, 60, 50]), self.minutes.stop + rng.choice([70, 60, 50])
         handover = rng.choice(self.minutes[1:])
-        for minutes in [range(start, end)] if rng.random() < 0.8 else [range(start, handover), range(handover, end)]:
-            wing = rng.choice(list(self.wings))
-            body = {"person_id": person, "wing_id": wing, **times(minutes.start, minutes.stop)}
-            shift = {"id": call("POST", "/shifts", body)["id"], "person": person, "name": name, "wing": wing,
-                     "minutes": minutes, "held": held, "departures": {}, "breaks": []}
-            self.shifts.append(shift)
-            for _ in range(rng.randint(0, 2)):
-                first = rng.choice([m for m in self.minutes if m in minutes])
-                part = range(first, min(first + rng.choice([1, 2, 4, 30]), minutes.stop))
-                self.post(shift, rng.choice(["breaks", "moves", "moves", "absences"]), part)
-            if rng.random() < 0.08:
-                for _ in range(rng.choice([98, 99, 100]) - len(shift["departures"])):
-                    self.post(shift, "absences", minutes[:1])
+        return [range(start, end)] if rng.random() < 0.8 else [range(start, handover), range(handover, end)]
 
-    def post(self, shift, kind, part):
-        wing = self.rng.choice(list(self.wings)) if kind == "moves" else None
-        call("POST", f"/shifts/{shift['id']}/{kind}",
-             times(part.start, part.stop) | ({"wing_id": wing} if wing else {}))
-        shift["departures"][len(shift["departures"])] = (part, wing)
-        shift["breaks"] += [len(part)] * (kind == "breaks")
+    def add_some_departures(self, shift):
+        rng, minutes = self.rng, shift["minutes"]
+        for _ in range(rng.randint(0, 2)):
+            first = rng.choice([m for m in self.minutes if m in minutes])
+            part = range(first, min(first + rng.choice([1, 2, 4, 30]), minutes.stop))
+            self.post(shift, self.some_departure(self.some_kind(), part))
+        if rng.random() < 0.08:
+            for _ in range(rng.choice([98, 99, 100]) - len(shift["departures"])):
+                self.post(shift, Departure("absence", minutes[:1]))
 
     # The model. An item is a shift's id, some minutes, and None or a helper's shift id and a wing.
 
@@ -73,7 +61,7 @@ class PlannedNight(Night):
         resting, part = self.shift(item[0]), item[1]
         if not resting:
             return "unknown"
-        if any(length >= len(part) for length in resting["breaks"]):
+        if has_break(resting, len(part)):
             return "has_break"
         for shift_id, wing in steps_of(item):
             shift = self.shift(shift_id)
@@ -85,13 +73,12 @@ class PlannedNight(Night):
                 return "unsafe"
             if len(shift["departures"]) == 100:
                 return "full"
-            shift["departures"][len(shift["departures"])] = (part, wing)
-        resting["breaks"] = resting["breaks"] + [len(part)]
+            shift["departures"][next(unsaved_ids)] = Departure("move" if wing else "break", part, wing)
         return None
 
     def plan(self, window, length, min_shift):
         owed = [shift for shift in self.shifts if any(self.wing_of(shift, m) for m in window)
-                and len(shift["minutes"]) >= min_shift and not any(had >= length for had in shift["breaks"])]
+                and len(shift["minutes"]) >= min_shift and not has_break(shift, length)]
         so_far, items, unplaced = self.copied(), [], []
         for shift_id in [shift["id"] for shift in sorted(owed, key=lambda s: (s["minutes"].stop, s["id"]))]:
             shift = so_far.shift(shift_id)
@@ -140,8 +127,8 @@ class PlannedNight(Night):
 
     def check_taking_plan(self, items):
         """Returns the night as it is afterward, and the new records."""
-        body, after = {"breaks": self.shown(items)}, self.copied()
-        refusals = ((item[0], why) for item in items if (why := after.record(item)))
+        body, so_far = {"breaks": self.shown(items)}, self.copied()
+        refusals = ((item[0], why) for item in items if (why := so_far.record(item)))
         shift_id, why = (None, "clash") if self.has_clash(items) else next(refusals, (None, None))
         reply = call("POST", "/break-plan", body, {None: 201, "clash": 400, "unknown": 404}.get(why, 409))
         planned[why or "taken"] += 1
@@ -155,6 +142,9 @@ class PlannedNight(Night):
         records = reply["departures"]
         assert [(each["shift_id"], each.get("wing_id"), each["kind"], minutes_in(each)) for each in records] == [
             (shift_id, wing, "move" if wing else "break", item[1]) for item in items for shift_id, wing in steps_of(item)]
+        after = self.copied()
+        for each in records:
+            after.shift(each["shift_id"])["departures"][each["id"]] = departure_in(each)
         after.check_report(self.minutes)
         assert not after.all_shortfalls() - self.all_shortfalls()
         assert all(after.wing_of(after.shift(shift_id), m) == wing
@@ -164,78 +154,70 @@ class PlannedNight(Night):
             i: records[i - 1]["id"] for i in range(len(records)) if is_relieved[i]}
         return after, records
 
-    def places_of(self, records):
-        """Returns the shift's id and the model's key for each of the latest records, by the record's id."""
-        return {each["id"]: (each["shift_id"], len(self.shift(each["shift_id"])["departures"])
-                             - sum(later["shift_id"] == each["shift_id"] for later in records[i:]))
-                for i, each in enumerate(records)}
+    def shift_with(self, key):
+        """Returns the shift that has the departure with this id, or None."""
+        return next((shift for shift in self.shifts if key in shift["departures"]), None)
 
-    def part_at(self, place):
-        shift_id, key = place
-        return self.shift(shift_id)["departures"][key][0]
+    def part_of(self, key):
+        return self.shift_with(key)["departures"][key].minutes
 
-    def retimed(self, places, part):
+    def retimed(self, keys, part):
         other = self.copied()
-        for shift_id, key in places:
-            departures = other.shift(shift_id)["departures"]
-            departures[key] = (part, departures[key][1])
+        for key in keys:
+            departures = other.shift_with(key)["departures"]
+            departures[key] = departures[key]._replace(minutes=part)
         return other
 
-    def unsafe_minutes(self, place, part):
-        shift_id, key = place
-        return {m for m in set(self.part_at(place)) ^ set(part)
-                if not self.can_correct(self.shift(shift_id), key, part, m)}
+    def unsafe_minutes(self, key, part):
+        shift = self.shift_with(key)
+        return {m for m in set(self.part_of(key)) ^ set(part) if not self.can_correct(shift, key, part, m)}
 
-    def check_correcting(self, record_id, places):
-        """Corrects the record, which is at the first place. One at a second place should follow it."""
-        path = f"/departures/{record_id}"
-        part, changes = self.some_change(self.part_at(places[0]))
-        if not part or any(m not in self.shift(shift_id)["minutes"] for shift_id, _ in places for m in part):
+    def check_correcting(self, keys):
+        """Corrects the departure with the first id. One with a second id should follow it."""
+        path = f"/departures/{keys[0]}"
+        part, changes = self.some_change(self.part_of(keys[0]))
+        if not part or any(m not in self.shift_with(key)["minutes"] for key in keys for m in part):
             call("PATCH", path, changes, 409 if part else 400)
             return
 
-        each_unsafe = [self.retimed(set(places) - {place}, part).unsafe_minutes(place, part) for place in places]
+        each_unsafe = [self.retimed(set(keys) - {key}, part).unsafe_minutes(key, part) for key in keys]
         unsafe = sorted(set().union(*each_unsafe))
         if unsafe:
             assert call("PATCH", path, changes | {"only_if_safe": True}, 409)["code"] == "unsafe"
         reply = call("PATCH", path, changes | {"only_if_safe": not unsafe})
         assert [minutes_in(each) for each in reply["unsafe_times"]] == runs(unsafe)
 
-        after = self.retimed(places, part)
+        after = self.retimed(keys, part)
         assert unsafe or not after.all_shortfalls() - self.all_shortfalls()
         self.shifts = after.shifts
         followed[tuple(map(bool, each_unsafe))] += 1
 
     def check_reliefs(self, records):
-        places = self.places_of(records)
         pairs = [(each["id"], each["relief_id"]) for each in records if "relief_id" in each]
         for rest, move in pairs * 6:
-            changed = self.rng.choice([[rest, move], [rest, move], [move]])
-            self.check_correcting(changed[0], [places[each] for each in changed])
+            self.check_correcting(self.rng.choice([[rest, move], [rest, move], [move]]))
         if pairs:
             self.check_report(self.minutes)
 
         for each in self.rng.sample(records, len(records)):
-            self.check_deleting(each, places)
+            self.check_deleting(each["id"], each.get("relief_id"))
 
-    def forget(self, place):
-        shift_id, key = place
-        del self.shift(shift_id)["departures"][key]
+    def forget(self, key):
+        del self.shift_with(key)["departures"][key]
 
-    def check_deleting(self, record, places):
-        """`places` has the records that are left, and loses those that go."""
-        call("DELETE", f"/departures/{record['id']}", None, 204 if record["id"] in places else 404)
-        if record["id"] not in places:
+    def check_deleting(self, key, relief):
+        is_left = self.shift_with(key) is not None
+        call("DELETE", f"/departures/{key}", None, 204 if is_left else 404)
+        if not is_left:
             return
-        relief = record.get("relief_id")
-        if relief not in places:
-            return self.forget(places.pop(record["id"]))
+        if not self.shift_with(relief):
+            return self.forget(key)
 
         before = self.all_shortfalls()
-        self.forget(places.pop(record["id"]))
-        is_needed = self.unsafe_minutes(places[relief], range(0))
+        self.forget(key)
+        is_needed = self.unsafe_minutes(relief, range(0))
         if not is_needed:
-            self.forget(places.pop(relief))
+            self.forget(relief)
         self.check_report(self.minutes)
         assert not self.all_shortfalls() - before
         deleted["alone" if is_needed else "with its relief"] += 1
@@ -247,6 +229,10 @@ class PlannedNight(Night):
             if after:
                 after.check_reliefs(records)
         assert after, "the proposal was refused"
+
+
+def has_break(shift, length):
+    return any(kind == "break" and len(part) >= length for kind, part, _ in shift["departures"].values())
 
 
 def steps_of(item):

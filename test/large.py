@@ -1,23 +1,16 @@
 #!/usr/bin/env python3
 """Sends the largest requests that the limits allow, for a home with 20 wings and 100 people on duty."""
 import sys
-import time
 
 sys.dont_write_bytecode = True
+from large_home import DAY, add_home, timed
 from service import call, minute_of, run_sql, running, stamp, times
 
-DAY = 24 * 60
-
 # Each wing has five aides and needs four.
-HOME = """
-insert into wing (name) select 'Wing ' || n from generate_series(1, 20) n;
-insert into staffing_rule (wing_id, starts_at, residents_per_staff, min_staff, min_supervisors)
-  select id, '2030-01-01Z', 10, 1, 0 from wing;
+BED_COUNTS = """
 insert into bed_count (wing_id, starts_at, occupied)
   select id, timestamptz '2030-01-01Z' + n * interval '6 hours', 31 + n % 9
   from wing, generate_series(0, 400) n;
-insert into person (name, role) select 'Aide ' || n, 'aide' from generate_series(1, 100) n;
-insert into qualification (person_id, grade, valid_from) select id, 'aide', '2029-01-01' from person;
 """
 
 # Five weeks of shifts with three breaks each. A wing's five breaks begin 20 minutes apart and last
@@ -57,16 +50,9 @@ insert into departure (shift_id, kind, wing_id, starts_at, ends_at)
 analyze shift, departure, bed_count;
 """
 
-
-def timed(method, path, body=None):
-    began = time.monotonic()
-    reply = call(method, path, body)
-    print(f"{time.monotonic() - began:.2f} s for {method} {path}")
-    return reply
-
-
 with running("UTC"):
-    run_sql(HOME + FIVE_WEEKS + LONGEST_SHIFTS + BUSIEST_WEEKS)
+    add_home()
+    run_sql(BED_COUNTS + FIVE_WEEKS + LONGEST_SHIFTS + BUSIEST_WEEKS)
 
     start = minute_of("2030-01-01T00:00:00Z")
     window = f"from={stamp(start)}&to={stamp(start + 35 * DAY)}"

@@ -1,21 +1,10 @@
 #!/usr/bin/env python3
 """Proposes and takes the largest break plans, for a home with 20 wings and 100 people on duty."""
 import sys
-import time
 
 sys.dont_write_bytecode = True
+from large_home import DAY, add_home, timed
 from service import call, minute_of, run_sql, running, stamp, times
-
-DAY = 24 * 60
-
-# Each wing has five aides, whose names take the most bytes that JSON can give them.
-HOME = """
-insert into wing (name) select 'Wing ' || n from generate_series(1, 20) n;
-insert into staffing_rule (wing_id, starts_at, residents_per_staff, min_staff, min_supervisors)
-  select id, '2099-01-01Z', 10, 1, 0 from wing;
-insert into person (name, role) select repeat(chr(128512), 100), 'aide' from generate_series(1, 100);
-insert into qualification (person_id, grade, valid_from) select id, 'aide', '2029-01-01' from person;
-"""
 
 
 def add_shifts(month, minutes, count=1, moves=0):
@@ -42,13 +31,6 @@ def set_beds(start, occupied, wings=range(1, 21)):
         call("POST", f"/wings/{wing}/bed-counts", {"starts_at": stamp(start), "occupied": occupied})
 
 
-def timed(method, path, body=None):
-    began = time.monotonic()
-    reply = call(method, path, body)
-    print(f"{time.monotonic() - began:.2f} s for {method} {path}")
-    return reply
-
-
 def window(start):
     return f"from={stamp(start)}&to={stamp(start + DAY)}"
 
@@ -66,7 +48,7 @@ def take(start, plan):
 
 
 with running("UTC"):
-    run_sql(HOME)
+    add_home()
 
     for month, moves in [(1, 0), (2, 90)]:
         print(f"Nobody can be spared, and each has {moves} moves")

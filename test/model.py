@@ -31,6 +31,11 @@ class Night:
         self.minutes = range(midnight - 15, midnight + 15)
         self.shifts = []
 
+        # Of the earlier nights' rules and bed counts, only the last can still be in force.
+        for entries in (each for wing in wings.values() for each in wing.values()):
+            for start in sorted(entries)[:-1]:
+                del entries[start]
+
     # Entering a night
 
     def some_part(self, minutes):
@@ -305,8 +310,8 @@ class Night:
 
     def check_report(self, window):
         report = call("GET", f"/shortages?{query(window)}")
-        expected = [(wing, m, self.missing(wing, m)) for wing in self.wings for m in window
-                    if self.missing(wing, m) != 0]
+        expected = [(wing, m, missing) for wing in self.wings for m in window
+                    if (missing := self.missing(wing, m)) != 0]
         assert expected == [(wing["wing_id"], m, missing)
                             for wing in report["wings"] for m, missing in by_minute(wing["periods"])]
         assert report["staff_minutes_short"] == sum(missing or 0 for _, _, missing in expected)
@@ -337,14 +342,14 @@ class Night:
         reply = call("GET", f"/shifts/{absent['id']}/cover?{asked}")
         absent["departures"]["absence"] = Departure("absence", minutes)
         due = {m: self.posting_of(absent, m) for m in minutes}
-        assert [(gap["wing_id"], m, missing) for gap in reply["gaps"] for m, missing in by_minute([gap])] == [
-            (due[m], m, self.missing(due[m], m)) for m in due if self.missing(due[m], m) != 0]
-        assert reply["staff_minutes_short"] == sum(self.missing(due[m], m) or 0 for m in due)
+        gaps = [(due[m], m, missing) for m in due if (missing := self.missing(due[m], m)) != 0]
+        assert gaps == [(gap["wing_id"], m, missing) for gap in reply["gaps"] for m, missing in by_minute([gap])]
+        assert reply["staff_minutes_short"] == sum(missing or 0 for _, _, missing in gaps)
 
-        expected = []
+        expected, lacking = [], {m: self.shortfalls(due[m], m) for m in due}
         for shift in self.shifts:
             for wing in self.wings:
-                saved = {m: self.saved_by(shift, wing, m) for m in due if due[m] == wing}
+                saved = {m: self.saved_by(shift, wing, m, lacking[m]) for m in due if due[m] == wing}
                 for run in runs([m for m in saved if saved[m] is not None]):
                     expected.append({"person_id": shift["person"], "shift_id": shift["id"], "wing_id": wing,
                                      **times(run.start, run.stop),
@@ -363,10 +368,9 @@ class Night:
             call("DELETE", f"/departures/{absence['id']}")
         seen.update(offers=len(offers))
 
-    def saved_by(self, shift, wing, minute):
-        """Returns what a move of one minute saves, or None if it's unsafe or no help."""
-        source, before = self.wing_of(shift, minute), self.shortfalls(wing, minute)
-        if source in (None, wing) or before is None:
+    def saved_by(self, shift, wing, minute, before):
+        """Returns what a move of one minute saves from those shortfalls, or None if it's unsafe or no help."""
+        if self.wing_of(shift, minute) in (None, wing) or before is None:
             return None
         after = self.supposing(shift, wing, minute, lambda: self.shortfalls(wing, minute))
         return max(before) - max(after) if after != before and self.can_spare(shift, minute) else None

@@ -1,5 +1,6 @@
 """Starts the built program for the scripts beside this file, and calls it."""
 import contextlib
+import functools
 import http.client
 import json
 import os
@@ -15,6 +16,7 @@ def stamp(minute):
     return datetime.fromtimestamp(minute * 60, timezone.utc).strftime("%Y-%m-%dT%H:%M:%SZ")
 
 
+@functools.cache
 def minute_of(text):
     return int(datetime.strptime(text, "%Y-%m-%dT%H:%M:%S%z").timestamp()) // 60
 

@@ -4,6 +4,7 @@
 The model is written from SPEC.md and NOTES.md. The nights are short and crowded, so that times
 often meet or tie, and each crosses the home's midnight, when qualifications begin and lapse.
 Each is compared as it was entered, and again as its records are corrected and deleted.
+model_suggestions.py and taken_offers.py check the same nights' suggestions, so that no script is slow.
 """
 import random
 import sys
@@ -16,6 +17,7 @@ from service import call, minutes_in, running, stamp, times
 
 ZONE = "Europe/Berlin"
 GRADES = ["trainee", "aide", "supervisor"]
+CORRECTIONS = 20
 seen, corrections, judged, endings = Counter(), Counter(), Counter(), Counter()
 
 # The kind is "break", "move" or "absence", and only a move has a wing.
@@ -293,20 +295,33 @@ class Night:
 
     # Comparing
 
-    def check_everything(self):
-        for window in (self.minutes, self.some_part(self.minutes)):
-            self.check_report(window)
-            for wing in self.wings:
-                self.check_timeline(wing, window)
+    def some_questions(self):
+        """Returns a window to report on, and some questions about suggestions.
+
+        Each has a shift, a query, the shift's minutes in that query and the length of a break. Every
+        script draws all of this, so that they go on to make the same corrections.
+        """
+        window, questions = self.some_part(self.minutes), []
         for shift in self.shifts:
             part = self.some_part(self.minutes)
             for asked, minutes in [(f"from={stamp(0)}", shift["minutes"]),
                                    (query(part), [m for m in shift["minutes"] if m in part])]:
-                if minutes:
-                    self.check_breaks(shift, asked, minutes)
-                    self.check_cover(shift, asked, minutes)
-                else:
-                    call("GET", f"/shifts/{shift['id']}/cover?{asked}", status=409)
+                questions.append((shift, asked, minutes, self.rng.randint(1, 5) if minutes else None))
+        return window, questions
+
+    def questions_around_corrections(self):
+        """Yields questions about the night as it was entered, then corrects it, and yields some more."""
+        yield from self.some_questions()[1]
+        for _ in range(CORRECTIONS):
+            self.correct_something()
+        yield from self.some_questions()[1]
+
+    def check_reports_and_timelines(self):
+        part, _ = self.some_questions()
+        for window in (self.minutes, part):
+            self.check_report(window)
+            for wing in self.wings:
+                self.check_timeline(wing, window)
 
     def check_report(self, window):
         report = call("GET", f"/shortages?{query(window)}")
@@ -324,71 +339,6 @@ class Night:
         reply = call("GET", f"/wings/{wing}/timeline?{query(window)}")
         assert by_minute(reply["periods"]) == [(m, self.missing(wing, m)) for m in window]
         assert reply["staff_minutes_short"] == sum(self.missing(wing, m) or 0 for m in window)
-
-    def check_breaks(self, shift, asked, minutes):
-        length = self.rng.randint(1, 5)
-        reply = call("GET", f"/shifts/{shift['id']}/break-times?{asked}&minutes={length}")
-        safe = [m for m in minutes if self.wing_of(shift, m) and self.can_spare(shift, m)]
-        openings = [run for run in runs(safe) if len(run) >= length]
-        assert [minutes_in(each) for each in reply["openings"]] == openings
-
-        starts = [m for run in openings for m in run if m + length <= run.stop]
-        twice_middle = shift["minutes"].start + shift["minutes"].stop
-        best = min(starts, key=lambda m: abs(2 * m + length - twice_middle), default=None)
-        assert reply["best"] == (best and times(best, best + length))
-        seen.update(openings=len(openings))
-
-    def check_cover(self, absent, asked, minutes):
-        reply = call("GET", f"/shifts/{absent['id']}/cover?{asked}")
-        absent["departures"]["absence"] = Departure("absence", minutes)
-        due = {m: self.posting_of(absent, m) for m in minutes}
-        gaps = [(due[m], m, missing) for m in due if (missing := self.missing(due[m], m)) != 0]
-        assert gaps == [(gap["wing_id"], m, missing) for gap in reply["gaps"] for m, missing in by_minute([gap])]
-        assert reply["staff_minutes_short"] == sum(missing or 0 for _, _, missing in gaps)
-
-        expected, lacking = [], {m: self.shortfalls(due[m], m) for m in due}
-        for shift in self.shifts:
-            for wing in self.wings:
-                saved = {m: self.saved_by(shift, wing, m, lacking[m]) for m in due if due[m] == wing}
-                for run in runs([m for m in saved if saved[m] is not None]):
-                    expected.append({"person_id": shift["person"], "shift_id": shift["id"], "wing_id": wing,
-                                     **times(run.start, run.stop),
-                                     "staff_minutes_saved": sum(saved[m] for m in run)})
-        del absent["departures"]["absence"]
-
-        offers = reply["offers"]
-        assert len(offers) == len(expected) and all(offer in offers for offer in expected)
-        assert offers == sorted(offers, key=lambda offer: (-offer["staff_minutes_saved"], -len(minutes_in(offer))))
-
-        # An offer is safe whether or not the absence is recorded, and saves what it says once it is.
-        for offer in offers[:2]:
-            self.check_taking(offer)
-            absence = call("POST", f"/shifts/{absent['id']}/absences", times(minutes[0], minutes[-1] + 1))
-            assert self.check_taking(offer) == offer["staff_minutes_saved"]
-            call("DELETE", f"/departures/{absence['id']}")
-        seen.update(offers=len(offers))
-
-    def saved_by(self, shift, wing, minute, before):
-        """Returns what a move of one minute saves from those shortfalls, or None if it's unsafe or no help."""
-        if self.wing_of(shift, minute) in (None, wing) or before is None:
-            return None
-        after = self.supposing(shift, wing, minute, lambda: self.shortfalls(wing, minute))
-        return max(before) - max(after) if after != before and self.can_spare(shift, minute) else None
-
-    def check_taking(self, offer):
-        """Returns what the offer saves by the server's own report, in which no wing may get shorter."""
-        def reported():
-            report = call("GET", f"/shortages?from={offer['starts_at']}&to={offer['ends_at']}")
-            return Counter({(wing["wing_id"], m): each["missing"] for wing in report["wings"]
-                            for each in wing["periods"] for m in minutes_in(each)})
-
-        before = reported()
-        body = {name: offer[name] for name in ("wing_id", "starts_at", "ends_at")}
-        move = call("POST", f"/shifts/{offer['shift_id']}/moves", {**body, "only_if_safe": True})
-        after = reported()
-        assert not after - before
-        call("DELETE", f"/departures/{move['id']}")
-        return sum((before - after).values())
 
 
 def correct(method, path, body, status):
@@ -421,34 +371,37 @@ def runs(minutes):
     return [range(start, end) for start, end in zip(starts, ends)]
 
 
-def compare_nights(count):
-    with running(ZONE):
-        wings = {call("POST", "/wings", {"name": name})["id"]: {"rules": {}, "bed-counts": {}} for name in "ABC"}
-        for seed in range(count):
-            print("night", seed)
-            night = Night(random.Random(seed), wings, date(2027, 3, 1) + timedelta(seed))
-            night.enter()
-            night.check_everything()
-            for _ in range(20):
-                night.correct_something()
-                night.check_report(night.minutes)
-            night.check_everything()
-            for _ in range(30):
-                night.correct_departure(night.rng.choice(night.shifts))
-            night.check_report(night.minutes)
-            for _ in range(3):
-                night.add_person()
-                shift = night.shifts[-1]
-                night.add_departure(shift, to_the_end=True)
-                for _ in range(8):
-                    night.retime_shift(shift)
-            night.check_report(night.minutes)
+def entered_nights(night_class, count=40, first_day=date(2027, 3, 1)):
+    wings = {call("POST", "/wings", {"name": name})["id"]: {"rules": {}, "bed-counts": {}} for name in "ABC"}
+    for seed in range(count):
+        print("night", seed)
+        night = night_class(random.Random(seed), wings, first_day + timedelta(seed))
+        night.enter()
+        yield night
+
+
+def compare(night):
+    night.check_reports_and_timelines()
+    for _ in range(CORRECTIONS):
+        night.correct_something()
+        night.check_report(night.minutes)
+    night.check_reports_and_timelines()
+    for _ in range(30):
+        night.correct_departure(night.rng.choice(night.shifts))
+    night.check_report(night.minutes)
+    for _ in range(3):
+        night.add_person()
+        shift = night.shifts[-1]
+        night.add_departure(shift, to_the_end=True)
+        for _ in range(8):
+            night.retime_shift(shift)
+    night.check_report(night.minutes)
 
 
 def check_variety():
     print(dict(seen), dict(corrections), dict(judged), dict(endings))
     assert seen["unchecked"] > 0 and seen["covered"] > 0
-    assert all(seen[kind] > 50 for kind in ("short", "openings", "offers", "allowed", "refused"))
+    assert all(seen[kind] > 50 for kind in ("short", "allowed", "refused"))
 
     # Five kinds of record were deleted and one replaced, and two were patched with each of three statuses.
     assert len(corrections) == 5 + 1 + 2 * 3 and min(corrections.values()) >= 5
@@ -461,4 +414,7 @@ def check_variety():
 
 
 if __name__ == "__main__":
-    compare_nights(15)  # slow/many_nights.py goes on to more.
+    with running(ZONE):
+        for night in entered_nights(Night):
+            compare(night)
+    check_variety()

@@ -6,14 +6,13 @@ each in a copy of the night. A taken plan's breaks and reliefs are then correcte
 """
 import copy
 import itertools
-import random
 import re
 import sys
 from collections import Counter
-from datetime import date, timedelta
+from datetime import date
 
 sys.dont_write_bytecode = True
-from model import ZONE, Departure, Night, departure_in, query, runs
+from model import ZONE, Departure, Night, departure_in, entered_nights, query, runs
 from service import call, minutes_in, running, times
 
 planned, followed, deleted = Counter(), Counter(), Counter()
@@ -242,11 +241,7 @@ def steps_of(item):
 
 
 with running(ZONE):
-    wings = {call("POST", "/wings", {"name": name})["id"]: {"rules": {}, "bed-counts": {}} for name in "ABC"}
-    for seed in range(60):
-        print("night", seed)
-        night = PlannedNight(random.Random(seed), wings, date(2099, 3, 1) + timedelta(seed))
-        night.enter()
+    for night in entered_nights(PlannedNight, 60, date(2099, 3, 1)):
         for _ in range(4):
             night.check_plans()
 

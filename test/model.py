@@ -1,8 +1,8 @@
 #!/usr/bin/env python3
 """Enters random nights, and compares the replies with a plain model that looks at every minute.
 
-The model is written from SPEC.md and NOTES.md. The nights are short and crowded, so that times
-often meet or tie, and each crosses the home's midnight, when qualifications begin and lapse.
+The model is written from SPEC.md, README.md and NOTES.md. The nights are short and crowded, so that
+times often meet or tie, and each crosses the home's midnight, when qualifications begin and lapse.
 Each is compared as it was entered, and again as its records are corrected and deleted.
 model_suggestions.py and taken_offers.py check the same nights' suggestions, so that no script is slow.
 """

@@ -1,8 +1,8 @@
 #!/usr/bin/env python3
 """Proposes, edits and takes break plans on random nights, and compares them with a plain model.
 
-The model is written from the rules in NOTES.md. It tries every time and helper in order, by recording
-each in a copy of the night. A taken plan's breaks and reliefs are then corrected and deleted.
+The model is written from the rules in README.md and NOTES.md. It tries every time and helper in order, by
+recording each in a copy of the night. A taken plan's breaks and reliefs are then corrected and deleted.
 """
 import copy
 import itertools

@@ -328,7 +328,7 @@ fn Planner.add(edit self, step: Step) {
   @draft.add(step)  // allow(slow-guard): a shift has at most 100 steps
 }
 
-// ## The rules, as NOTES.md has them
+// ## The rules, as README.md and NOTES.md have them
 
 spec fn is_due_a_break(shift: Shift, wanted: Wanted) -> Bool {
   shift.span.end - shift.span.start >= wanted.min_shift_minutes

@@ -98,7 +98,7 @@ data ShiftRow is Row { id: Int, person_id: Int, wing_id: Int, starts_at: Time, e
 
 // A departure with a wing is a move, and one without is time away.
 data DepartureRow is Row {
-  id: Int,
+  departure_id: Int?,  // It's none unless some were asked for.
   shift_id: Int,
   wing_id: Int?,
   is_break: Bool,
@@ -134,12 +134,19 @@ fn load_roster(
     ),
   )
 
+  // The ids would slow a long report by a few percent, so they're only read if one is wanted.
+  id_column: sql.Fragment<DepartureRow> = if departure_ids.is_empty() {
+    "null::bigint"
+  } else {
+    "departure.id"
+  }
+
   var entries = Map<Int, Entry>()
   shift_ids = roster.keys()
   for batch in shift_ids.chunks(shifts_per_statement) {
     // The order matters, since the last move that was recorded wins.
     departures = tx.all<DepartureRow>("""
-      select id, shift_id, wing_id, kind = 'break' as is_break, starts_at, ends_at
+      select {id_column} as departure_id, shift_id, wing_id, kind = 'break' as is_break, starts_at, ends_at
       from {access.departures()} where shift_id = any({batch}) order by id
       """)
     for row in departures {
@@ -156,7 +163,7 @@ fn load_roster(
         }
       }
 
-      if departure_ids.has(row.id) { entries[row.id] = entry }
+      if row.departure_id is some(id) and departure_ids.has(id) { entries[id] = entry }
       if row.is_break {
         shift.longest_break = max(shift.longest_break, span.minutes())
       }
